@@ -1,0 +1,17 @@
+# Notes
+
+## Open questions
+- **Is a healthy spacecraft a candidate?** The spec only speaks of faults, so only listed rows are. A fault that might trip nothing will then fit an all-quiet sample, and may get its recovery recommended. To prevent that, list `healthy` as a fault with a recovery such as `none`, as the example does.
+- **Can two faults happen at once?** We assume not. A sample is explained by one listed fault, or by none.
+- **Must the proposal be the cheapest?** The spec doesn't say so, and finding the cheapest can take exponential time. We search for a fixed amount of work, and say whether the search finished.
+
+## Rules that must always hold
+1. Two faults are told apart only when some monitor definitely trips for one and definitely stays quiet for the other.
+2. The pairs that I'm shown are exactly those that a plain comparison finds to look alike and need different recoveries. None is missing, invented or repeated.
+3. No recovery is recommended while the remaining candidates disagree about it, or when there are none.
+4. The fault that really raised the alarms is never ruled out, so if it's listed, I'm never told to use another recovery than its own.
+5. The proposed monitors separate every pair that the priced list can separate, and I'm told about every pair that's left.
+6. I'm never asked to buy a monitor that I could do without, and a proposal is only called the cheapest if it is.
+7. A mistake in my files is refused with its line. Nothing is guessed.
+
+## Other rules

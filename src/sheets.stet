@@ -1,0 +1,100 @@
+// Reads the engineer's CSV files, and refuses any mistake in them with its line.
+import csv
+import unicode
+import ./faults { Fault, Response, Spacecraft }
+
+pub data Mistake { line: Size, message: Text }
+
+// A CSV file that's being read. Its header has some fixed labels, and then the monitors' names.
+type Sheet { reader: csv.Reader, label_count: Size, monitors: List<Text> = [] }
+
+fn Sheet.open(text: Str, labels: [Str]) -> Sheet {
+  var sheet = Sheet { reader: csv.reader(text, ','), label_count: labels.size }
+  has_header = sheet.advance()
+    and sheet.reader.row.first_items(labels.size).map(cell => unicode.trim(cell)) == labels
+  if not has_header {
+    fail sheet.mistake("the header must begin with {labels.join(",")}")
+  }
+
+  var monitors = Set<Text>()
+  for column in labels.size..sheet.reader.row.size {
+    _ = sheet.new_name(column, "monitor", edit monitors)
+  }
+
+  sheet.monitors = monitors.keys()
+  sheet
+}
+
+fn Sheet.mistake(self, message: Str) -> Mistake { Mistake { line: @reader.line, message } }
+
+fn Sheet.cell(self, column: Int) -> Str { unicode.trim(@reader.row[column]) }
+
+// Moves to the next row that isn't blank. Spreadsheets save a blank row as a line of commas.
+fn Sheet.advance(edit self) -> Bool {
+  loop {
+    has_row = @reader.next() catch e {
+      fail Mistake { line: e.line, message: "{e.kind.message()}" }
+    }
+
+    if not has_row { return false }
+    if not @reader.row.all(cell => cell.is_blank()) { return true }
+  }
+}
+
+// Moves to the next row, which must be as wide as the header. Returns false at the end.
+fn Sheet.next(edit self) -> Bool {
+  if not @advance() { return false }
+  width = @label_count + @monitors.size
+  if @reader.row.size != width {
+    fail @mistake(
+      "the row has {@reader.row.size.with_noun("cell", "cells")}, but the header has {width}"
+    )
+  }
+
+  true
+}
+
+// Names are printed in reports, so one mustn't be able to start a line or drive the terminal.
+fn Sheet.name(self, column: Int, kind: Str) -> Text {
+  name = @cell(column)
+  if name.is_empty() { fail @mistake("a {kind} has no name") }
+  if name.chars.any(char => char.is_unsafe_to_print()) {
+    fail @mistake("a {kind}'s name has a control character")
+  }
+
+  name
+}
+
+fn Sheet.new_name(self, column: Int, kind: Str, edit seen: Set<Text>) -> Text {
+  name = @name(column, kind)
+  if not seen.add(name) { fail @mistake("the {kind} {name} is listed twice") }
+  name
+}
+
+// Returns the current row's response for each of the sheet's monitors.
+fn Sheet.responses(self) -> List<Response> {
+  List.filled_by(@monitors.size, monitor => {
+    cell = @cell(@label_count + monitor)
+    response_of(cell) else fail @mistake("{@monitors[monitor]} must be 1, 0 or ?, not \"{cell}\"")
+  })
+}
+
+table response_of(cell: Str) -> Response? {
+  "1"  => :trips
+  "0"  => :quiet
+  "?"  => :either
+  else => none
+}
+
+pub fn read_spacecraft(text: Str) -> Spacecraft {
+  var sheet = Sheet.open(text, ["fault", "recovery"])
+  var faults = List<Fault>(), names = Set<Text>()
+  while sheet.next() {
+    name = sheet.new_name(0, "fault", edit names)
+    faults.push(Fault { name, recovery: sheet.name(1, "recovery"), signature: sheet.responses() })
+  }
+
+  // An export that lost its rows mustn't pass as a spacecraft with no look-alikes.
+  if faults.is_empty() { fail sheet.mistake("no faults are listed") }
+  Spacecraft { monitors: sheet.monitors, faults }
+}

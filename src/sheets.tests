@@ -1,0 +1,47 @@
+fn mistake_in(read: fn() fails Mistake) -> Text {
+  read() catch mistake { return "{mistake.line}: {mistake.message}" }
+  "no mistake"
+}
+
+fn mistake_in_faults(text: Str) -> Text {
+  mistake_in(() => { _ = read_spacecraft(text) })
+}
+
+test "faults are read as a spreadsheet saves them" {
+  text = "\u{feff}fault, recovery,a,b\r\n\"leak, slow\",vent, 1 ,?\r\n\r\n,,,\r\nstuck,reset,0,1"
+  expect read_spacecraft(text) == Spacecraft {
+    monitors: ["a", "b"],
+    faults: [
+      Fault { name: "leak, slow", recovery: "vent", signature: [:trips, :either] },
+      Fault { name: "stuck", recovery: "reset", signature: [:quiet, :trips] },
+    ],
+  }
+}
+
+test "each response reads back from its symbol" {
+  response = each(Response.all)
+  expect response_of(response.symbol) == response
+}
+
+test "a spacecraft may have no monitors yet" {
+  expect read_spacecraft("fault,recovery\nleak,vent\n").faults[0].signature.is_empty()
+}
+
+test "a mistake in the faults is refused with its line" {
+  expect mistake_in_faults("") == "1: the header must begin with fault,recovery"
+  expect mistake_in_faults("\nfault\n") == "2: the header must begin with fault,recovery"
+  expect mistake_in_faults("fault,recovery,a, a\n") == "1: the monitor a is listed twice"
+  expect mistake_in_faults("fault,recovery,a,\n") == "1: a monitor has no name"
+
+  header = "fault,recovery,a\n"
+  expect mistake_in_faults(header) == "1: no faults are listed"
+  expect mistake_in_faults("{header}f,r,1\n\nf,s,0") == "4: the fault f is listed twice"
+  expect mistake_in_faults("{header},r,1") == "2: a fault has no name"
+  expect mistake_in_faults("{header}f, ,1") == "2: a recovery has no name"
+  expect mistake_in_faults("{header}\"f\ng\",r,1") == "2: a fault's name has a control character"
+  expect mistake_in_faults("{header}f,r") == "2: the row has 2 cells, but the header has 3"
+  expect mistake_in_faults("{header}f,r,1,0") == "2: the row has 4 cells, but the header has 3"
+  expect mistake_in_faults("{header}f,r,") == "2: a must be 1, 0 or ?, not \"\""
+  expect mistake_in_faults("{header}f,r,10") == "2: a must be 1, 0 or ?, not \"10\""
+  expect mistake_in_faults("{header}\"f,r,1") == "2: a quote isn't closed"
+}

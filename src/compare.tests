@@ -1,0 +1,49 @@
+import random
+import ./faults { Fault, Pair }
+import ./plain
+
+type Percent = Int where 0 <= it <= 100
+type Few = Int where 0 <= it <= 70
+
+test "the pairs match a plain comparison" (
+  seed: u64,
+  fault_count: Few,
+  monitor_count: Few,
+  more_recoveries: Few,
+  definite: Percent,
+) {
+  var rng = random.new(seed)
+  craft =
+    plain.invent_spacecraft(edit rng, fault_count, monitor_count, 1 + more_recoveries, definite)
+  expect find_lookalikes(craft).list() == plain.lookalikes(craft)
+}
+
+test "the pairs match at the edges of words and blocks" {
+  fault_count = each(63, 64, 65, 511, 512, 513, 1025)
+  (monitor_count, definite) = each((0, 0), (8, 100), (40, 45))
+  var rng = random.new(7)
+  craft = plain.invent_spacecraft(edit rng, fault_count, monitor_count, 5, definite)
+  expect find_lookalikes(craft).list() == plain.lookalikes(craft)
+}
+
+test "any one monitor is enough to tell two faults apart" {
+  monitor = each(0..20)
+  quiet = List.filled(20, Response.quiet)
+  var changed = copy quiet
+  changed[monitor] = each(Response.all)
+  craft = Spacecraft {
+    monitors: List.filled_by(20, number => "m{number}"),
+    faults: [
+      Fault { name: "a", recovery: "x", signature: quiet },
+      Fault { name: "b", recovery: "y", signature: changed },
+    ],
+  }
+
+  expected: List<Pair> = if changed[monitor] is :trips {
+    []
+  } else {
+    [Pair { first: 0, second: 1 }]
+  }
+
+  expect find_lookalikes(craft).list() == expected
+}

@@ -1,0 +1,59 @@
+// Slow, obvious answers that are written from the spec's words and call none of the program's
+// rules, and invented spacecraft to try them on.
+import random
+import ./faults { Fault, Pair, Response, Spacecraft }
+
+pub fn tells_apart(a: Response, b: Response) -> Bool {
+  (a == :trips and b == :quiet) or (a == :quiet and b == :trips)
+}
+
+pub fn lookalikes(craft: Spacecraft) -> List<Pair> {
+  var pairs = List<Pair>()
+  for first, a in craft.faults {
+    for second in first + 1..craft.faults.size {
+      b = craft.faults[second]
+      if a.recovery != b.recovery and not any_tells_apart(a.signature, b.signature) {
+        pairs.push(Pair { first, second })
+      }
+    }
+  }
+
+  pairs
+}
+
+fn any_tells_apart(a: [Response], b: [Response]) -> Bool {
+  for monitor in 0..a.size {
+    if tells_apart(a[monitor], b[monitor]) { return true }
+  }
+
+  false
+}
+
+// Each response is definite with a chance of `definite_percent`.
+pub fn invent_responses(
+  edit rng: random.Rng,
+  count: Size,
+  definite_percent: Int,
+) -> List<Response> {
+  List.filled_by(count, _ => {
+    if rng.below(100) >= definite_percent { return Response.either }
+    if rng.below(2) == 0 { Response.trips } else { Response.quiet }
+  })
+}
+
+pub fn invent_spacecraft(
+  edit rng: random.Rng,
+  fault_count: Size,
+  monitor_count: Size,
+  recovery_count: Int,
+  definite_percent: Int,
+) -> Spacecraft {
+  Spacecraft {
+    monitors: List.filled_by(monitor_count, monitor => "m{monitor}"),
+    faults: List.filled_by(fault_count, fault => Fault {
+      name: "f{fault}",
+      recovery: "r{rng.below(recovery_count)}",
+      signature: invent_responses(edit rng, monitor_count, definite_percent),
+    }),
+  }
+}

@@ -1,0 +1,78 @@
+#!/usr/bin/env python3
+"""Runs the built program, $PROGRAM, on thousands of faults, and checks it by plain comparison.
+
+The other tests run vector code a lane at a time, so this is what tries the real instructions.
+It writes its files in the current folder. To time another size, pass a number of faults.
+"""
+import os
+import random
+import subprocess
+import sys
+import time
+from collections import namedtuple
+
+FAULT_COUNT = int(sys.argv[1]) if len(sys.argv) > 1 else 5000
+MONITOR_COUNT = 300
+SYMBOLS_TO_TRIPS = str.maketrans("10?", "100")
+SYMBOLS_TO_QUIET = str.maketrans("10?", "010")
+
+Fault = namedtuple("Fault", "name recovery cells trips quiet")
+rng = random.Random(1)
+
+
+def bits(cells):
+    return int(cells.translate(SYMBOLS_TO_TRIPS), 2), int(cells.translate(SYMBOLS_TO_QUIET), 2)
+
+
+def invent_faults():
+    """Faults come in families that trip much the same few monitors, as a unit's faults would."""
+    families = [rng.sample(range(MONITOR_COUNT), 6) for _ in range(FAULT_COUNT // 20)]
+    faults = []
+    for number in range(FAULT_COUNT):
+        cells = rng.choices("0?", [92, 8], k=MONITOR_COUNT)
+        for monitor in rng.choice(families):
+            cells[monitor] = rng.choices("10?", [55, 15, 30])[0]
+        cells = "".join(cells)
+        faults.append(Fault(f"f{number}", f"r{rng.randrange(12)}", cells, *bits(cells)))
+    return faults
+
+
+def write_csv(name, rows):
+    with open(name, "w") as file:
+        file.writelines(",".join(row) + "\n" for row in rows)
+
+
+def run(*arguments):
+    start = time.monotonic()
+    done = subprocess.run([os.environ["PROGRAM"], *arguments], capture_output=True, text=True)
+    lines = done.stdout.splitlines()
+    print(f"{arguments[0]}: {len(lines)} lines in {time.monotonic() - start:.2f} s")
+    assert (done.returncode, done.stderr) == (1, ""), (done.returncode, done.stderr)
+    return lines
+
+
+def pair_line(a, b):
+    return f"{a.name} ({a.recovery}) could look like {b.name} ({b.recovery})"
+
+
+def check_pairs(faults):
+    pairs = [
+        (a, b)
+        for at, a in enumerate(faults)
+        for b in faults[at + 1:]
+        if not (a.trips & b.quiet or a.quiet & b.trips) and a.recovery != b.recovery
+    ]
+    summary = f"{FAULT_COUNT:,} faults, {MONITOR_COUNT} monitors, {len(pairs):,} look-alike pairs"
+    assert run("pairs", "faults.csv") == [pair_line(a, b) for a, b in pairs] + [summary]
+    return pairs
+
+
+def main():
+    faults = invent_faults()
+    monitors = [f"m{number}" for number in range(MONITOR_COUNT)]
+    rows = [[fault.name, fault.recovery, *fault.cells] for fault in faults]
+    write_csv("faults.csv", [["fault", "recovery", *monitors], *rows])
+    check_pairs(faults)
+
+
+main()

@@ -1,8 +1,10 @@
 // The command line, the files and the exit codes. No other module uses a port.
 import cli
 import io
+import parallel
 import system
 import ./compare
+import ./diagnose
 import ./report
 import ./sheets
 
@@ -12,7 +14,8 @@ import ./sheets
 data Options { command: Command }
 
 type Command =
-  | pairs(faults: cli.File, Listing)  // list the faults that could look alike
+  | pairs(faults: cli.File, Listing)              // list the faults that could look alike
+  | diagnose(faults: cli.File, alarms: cli.File)  // diagnose samples of alarms
 
 data Listing {
   summary: Bool,  // count the look-alike pairs without listing them
@@ -39,9 +42,23 @@ fn list_pairs(faults_file: cli.File, listing: Listing) -> Bool {
   lookalikes.is_empty()
 }
 
+fn diagnose_samples(faults_file: cli.File, alarms_file: cli.File) -> Bool {
+  craft = load(faults_file, sheets.read_spacecraft)
+  samples = load(alarms_file, text => sheets.read_samples(text, craft))
+  diagnoses = parallel.map(samples, sample => diagnose.diagnose(craft, sample.readings))
+  io.with_stdout(add => {
+    for at, sample in samples {
+      add(report.diagnosis_text(craft, sample.name, diagnoses[at]))
+    }
+  })
+
+  diagnoses.all(diagnosis => diagnosis.advice is :recommend(_))
+}
+
 fn run(command: Command) -> Bool {
   match command {
     :pairs(faults, listing) => list_pairs(faults, listing)
+    :diagnose(faults, alarms) => diagnose_samples(faults, alarms)
   }
 }
 

@@ -2,10 +2,12 @@
 import server/scenarios { CommandResult, run_command, write_file }
 
 const example_faults: [u8] = embed "../example/faults.csv"
+const example_alarms: [u8] = embed "../example/alarms.csv"
 
 fn with_example(scene: fn()) {
   scenarios.run(main, autostart: false, () => {
     write_file("faults.csv", example_faults)
+    write_file("alarms.csv", example_alarms)
     scene()
   })
 }
@@ -44,5 +46,35 @@ test "a file that can't be used is named, and nothing is reported" with scenario
     expect run_command("pairs typo.csv") == refusal("typo.csv:3: m must be 1, 0 or ?, not \"l\"")
     expect run_command("pairs gone.csv") == refusal("gone.csv: no such file or folder")
     expect run_command("pairs").exit_code == 2
+  })
+}
+
+test "diagnose recommends only what all the candidates need" with scenarios {
+  with_example(() => {
+    stdout = """
+      launch: recommend none
+        could be healthy (none)
+      orbit_12: recommend switch_off_a
+        could be a_halted, a_bad_memory (switch_off_a)
+      orbit_40: no recommendation, since the candidates disagree
+        could be a_bad_memory (switch_off_a)
+        could be b_bad_memory (switch_off_b)
+      eclipse: recommend switch_off_b
+        could be b_halted, b_bad_memory (switch_off_b)
+      flare: no recommendation, since no listed fault fits
+
+      """
+    expect run_command("diagnose faults.csv alarms.csv") == CommandResult { exit_code: 1, stdout }
+  })
+}
+
+test "diagnose exits with 0 if every sample gets a recovery" with scenarios {
+  with_example(() => {
+    write_file("two.csv", "fault,recovery,m\na,reset,1\nb,vent,0\n")
+    write_file("one.csv", "sample,m\nnoon,0\n")
+    expect run_command("diagnose two.csv one.csv")
+      == CommandResult { stdout: "noon: recommend vent\n  could be b (vent)\n" }
+    expect run_command("diagnose faults.csv one.csv")
+      == refusal("one.csv:1: the monitor m isn't in the list of faults")
   })
 }

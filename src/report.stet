@@ -1,4 +1,5 @@
 // The words that each command prints. A long report is passed to `add` a line at a time.
+import ./diagnose { Diagnosis }
 import ./faults { Spacecraft }
 import ./pairs { PairSet }
 
@@ -16,6 +17,26 @@ pub fn pair_summary(craft: Spacecraft, lookalikes: PairSet) -> Text {
   fault_count = counted(craft.faults.size, "fault")
   monitor_count = counted(craft.monitors.size, "monitor")
   "{fault_count}, {monitor_count}, {counted(lookalikes.count(), "look-alike pair")}\n"
+}
+
+// Gives the advice, and then the candidates, with a line for each recovery that they need.
+pub fn diagnosis_text(craft: Spacecraft, sample_name: Str, diagnosis: Diagnosis) -> Text {
+  var text = match diagnosis.advice {
+    :recommend(recovery) => "{sample_name}: recommend {recovery}\n"
+    :candidates_disagree => "{sample_name}: no recommendation, since the candidates disagree\n"
+    :no_candidates => "{sample_name}: no recommendation, since no listed fault fits\n"
+  }
+
+  var names_by_recovery = Map<Text, List<Str>>()
+  for at in diagnosis.candidates {
+    names_by_recovery.get_or_insert(craft.faults[at].recovery, []).push(craft.faults[at].name)
+  }
+
+  for recovery, names in names_by_recovery {
+    text.add("  could be {names.join(", ")} ({recovery})\n")
+  }
+
+  text
 }
 
 fn counted(count: Int, noun: Str) -> Text {

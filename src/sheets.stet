@@ -1,6 +1,7 @@
 // Reads the engineer's CSV files, and refuses any mistake in them with its line.
 import csv
 import unicode
+import ./diagnose { Sample }
 import ./faults { Fault, Response, Spacecraft }
 
 pub data Mistake { line: Size, message: Text }
@@ -97,4 +98,34 @@ pub fn read_spacecraft(text: Str) -> Spacecraft {
   // An export that lost its rows mustn't pass as a spacecraft with no look-alikes.
   if faults.is_empty() { fail sheet.mistake("no faults are listed") }
   Spacecraft { monitors: sheet.monitors, faults }
+}
+
+// The columns may be in any order, but there must be just one for each fitted monitor.
+pub fn read_samples(text: Str, craft: Spacecraft) -> List<Sample> {
+  var sheet = Sheet.open(text, ["sample"])
+  fitted = Set.of(craft.monitors)
+  if sheet.monitors.first_where(monitor => not fitted.has(monitor)) is some(unknown) {
+    fail sheet.mistake("the monitor {unknown} isn't in the list of faults")
+  }
+
+  position_of = positions(sheet.monitors)
+  columns = craft.monitors.map(monitor => {
+    position_of.get(monitor) else fail sheet.mistake("the monitor {monitor} has no column")
+  })
+
+  var samples = List<Sample>(), names = Set<Text>()
+  while sheet.next() {
+    name = sheet.new_name(0, "sample", edit names)
+    readings = sheet.responses()
+    samples.push(Sample { name, readings: columns.map(column => readings[column]) })
+  }
+
+  if samples.is_empty() { fail sheet.mistake("no samples are listed") }
+  samples
+}
+
+fn positions(names: [Text]) -> Map<Text, Size> {
+  var position_of = Map<Text, Size>()
+  for at, name in names { position_of[name] = at }
+  position_of
 }

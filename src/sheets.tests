@@ -45,3 +45,25 @@ test "a mistake in the faults is refused with its line" {
   expect mistake_in_faults("{header}f,r,10") == "2: a must be 1, 0 or ?, not \"10\""
   expect mistake_in_faults("{header}\"f,r,1") == "2: a quote isn't closed"
 }
+
+fn two_faults() -> Spacecraft {
+  read_spacecraft("fault,recovery,a,b,c\nf,r,1,0,0\ng,s,?,0,0")
+}
+
+fn mistake_in_samples(text: Str) -> Text {
+  mistake_in(() => { _ = read_samples(text, two_faults()) })
+}
+
+test "a sample's readings are matched to monitors by name" {
+  expect read_samples("sample,c,a,b\nnoon,1,0,?", two_faults())
+    == [Sample { name: "noon", readings: [:quiet, :either, :trips] }]
+}
+
+test "a mistake in the samples is refused with its line" {
+  expect mistake_in_samples("fault,a,b,c") == "1: the header must begin with sample"
+  expect mistake_in_samples("sample,a,b") == "1: the monitor c has no column"
+  expect mistake_in_samples("sample,a,b,c,d") == "1: the monitor d isn't in the list of faults"
+  expect mistake_in_samples("sample,a,b,c") == "1: no samples are listed"
+  expect mistake_in_samples("sample,c,b,a\ns,,1,1") == "2: c must be 1, 0 or ?, not \"\""
+  expect mistake_in_samples("sample,a,b,c\ns,1,1,1\ns,0,0,0") == "3: the sample s is listed twice"
+}

@@ -13,6 +13,7 @@ from collections import namedtuple
 
 FAULT_COUNT = int(sys.argv[1]) if len(sys.argv) > 1 else 5000
 MONITOR_COUNT = 300
+SAMPLE_COUNT = 1000
 SYMBOLS_TO_TRIPS = str.maketrans("10?", "100")
 SYMBOLS_TO_QUIET = str.maketrans("10?", "010")
 
@@ -67,12 +68,41 @@ def check_pairs(faults):
     return pairs
 
 
+def diagnosis_lines(name, readings, faults):
+    trips, quiet = bits(readings)
+    candidates = {}
+    for fault in faults:
+        if not (fault.trips & quiet or fault.quiet & trips):
+            candidates.setdefault(fault.recovery, []).append(fault.name)
+    if len(candidates) == 1:
+        yield f"{name}: recommend {next(iter(candidates))}"
+    elif candidates:
+        yield f"{name}: no recommendation, since the candidates disagree"
+    else:
+        yield f"{name}: no recommendation, since no listed fault fits"
+    for recovery, names in candidates.items():
+        yield f"  could be {', '.join(names)} ({recovery})"
+
+
+def check_diagnoses(faults, monitors):
+    samples = {}
+    for number in range(SAMPLE_COUNT):
+        readings = [rng.choice("000001?") if cell == "?" else cell for cell in rng.choice(faults).cells]
+        readings[rng.randrange(MONITOR_COUNT)] = rng.choice("10?")
+        samples[f"s{number}"] = "".join(readings)
+    rows = [[name, *readings] for name, readings in samples.items()]
+    write_csv("alarms.csv", [["sample", *monitors], *rows])
+    expected = [line for sample in samples.items() for line in diagnosis_lines(*sample, faults)]
+    assert run("diagnose", "faults.csv", "alarms.csv") == expected
+
+
 def main():
     faults = invent_faults()
     monitors = [f"m{number}" for number in range(MONITOR_COUNT)]
     rows = [[fault.name, fault.recovery, *fault.cells] for fault in faults]
     write_csv("faults.csv", [["fault", "recovery", *monitors], *rows])
     check_pairs(faults)
+    check_diagnoses(faults, monitors)
 
 
 main()

@@ -3,6 +3,7 @@ import csv
 import unicode
 import ./diagnose { Sample }
 import ./faults { Fault, Response, Spacecraft }
+import ./offers { Offer, Price }
 
 pub data Mistake { line: Size, message: Text }
 
@@ -122,6 +123,60 @@ pub fn read_samples(text: Str, craft: Spacecraft) -> List<Sample> {
 
   if samples.is_empty() { fail sheet.mistake("no samples are listed") }
   samples
+}
+
+// There's a column for each offered monitor. The first row has the prices, and then there must be
+// just one row for each fault, in any order.
+pub fn read_offers(text: Str, craft: Spacecraft) -> List<Offer> {
+  var sheet = Sheet.open(text, ["fault"])
+  fitted = Set.of(craft.monitors)
+  if sheet.monitors.first_where(monitor => fitted.has(monitor)) is some(repeated) {
+    fail sheet.mistake("the monitor {repeated} is already fitted")
+  }
+
+  prices = sheet.next_prices()
+  rows = sheet.rows_by_fault(craft)
+  List.filled_by(prices.size, at => Offer {
+    name: sheet.monitors[at],
+    price: prices[at],
+    responses: rows.map(row => row[at]),
+  })
+}
+
+// The prices' total is checked here, so that no choice of them can overflow later.
+fn Sheet.next_prices(edit self) -> List<Price> {
+  if not @next() or @cell(0) != "price" {
+    fail @mistake("the row after the header must begin with price")
+  }
+
+  var prices = List<Price>(), total = Price.units(0)
+  for at, monitor in @monitors {
+    cell = @cell(@label_count + at)
+    price = Price.read(cell)
+      else fail @mistake("{monitor} needs a price such as 12 or 12.50, not \"{cell}\"")
+    if price.units < 0 { fail @mistake("{monitor} has a negative price") }
+    total = total.checked_add(price) else fail @mistake("the prices are too large to add up")
+    prices.push(price)
+  }
+
+  prices
+}
+
+// Reads the rest of the rows, and returns them in the order of the spacecraft's faults.
+fn Sheet.rows_by_fault(edit self, craft: Spacecraft) -> List<List<Response>> {
+  position_of = positions(craft.faults.map(fault => fault.name))
+  var rows = List.filled(craft.faults.size, List<Response>()), names = Set<Text>()
+  while @next() {
+    name = @new_name(0, "fault", edit names)
+    at = position_of.get(name) else fail @mistake("the fault {name} isn't in the list of faults")
+    rows[at] = @responses()
+  }
+
+  if craft.faults.first_where(fault => not names.has(fault.name)) is some(missing) {
+    fail @mistake("the fault {missing.name} has no row")
+  }
+
+  rows
 }
 
 fn positions(names: [Text]) -> Map<Text, Size> {

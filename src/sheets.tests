@@ -67,3 +67,33 @@ test "a mistake in the samples is refused with its line" {
   expect mistake_in_samples("sample,c,b,a\ns,,1,1") == "2: c must be 1, 0 or ?, not \"\""
   expect mistake_in_samples("sample,a,b,c\ns,1,1,1\ns,0,0,0") == "3: the sample s is listed twice"
 }
+
+fn mistake_in_offers(text: Str) -> Text {
+  mistake_in(() => { _ = read_offers(text, two_faults()) })
+}
+
+test "an offer's responses are matched to faults by name" {
+  expect read_offers("fault,x,y\nprice,12.5,0\ng,1,?\nf,0,1", two_faults()) == [
+    Offer { name: "x", price: 12.50, responses: [:quiet, :trips] },
+    Offer { name: "y", price: 0, responses: [:trips, :either] },
+  ]
+  expect read_offers("fault\nprice\nf\ng", two_faults()).is_empty()
+}
+
+test "a mistake in the priced list is refused with its line" {
+  expect mistake_in_offers("fault,x,a") == "1: the monitor a is already fitted"
+  expect mistake_in_offers("fault,x") == "1: the row after the header must begin with price"
+  expect mistake_in_offers("fault,x\nf,1") == "2: the row after the header must begin with price"
+  expect mistake_in_offers("fault,x\nprice,-1") == "2: x has a negative price"
+  expect mistake_in_offers("fault,x,y\nprice,50000000000000000,50000000000000000")
+    == "2: the prices are too large to add up"
+  expect mistake_in_offers("fault,x\nprice,1\nf,1") == "3: the fault g has no row"
+  expect mistake_in_offers("fault,x\nprice,1\nf,1\nf,0") == "4: the fault f is listed twice"
+  expect mistake_in_offers("fault,x\nprice,1\nh,1") == "3: the fault h isn't in the list of faults"
+}
+
+test "a price is never rounded or guessed" {
+  price = each("", "?", "$5", "0.125", "99999999999999999999")
+  expect mistake_in_offers("fault,x\nprice,{price}")
+    == "2: x needs a price such as 12 or 12.50, not \"{price}\""
+}

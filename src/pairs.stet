@@ -12,6 +12,17 @@ pub fn PairSet.is_empty(self) -> Bool { @groups.is_empty() }
 
 pub fn PairSet.count(self) -> Int { @groups.sum(group => group.seconds.count_ones()) }
 
+// Returns a subset. `keep` gives the bits of each group that stay.
+pub fn PairSet.narrowed(self, keep: fn(Group) -> u64) -> PairSet {
+  var groups = List<Group>()
+  for group in @groups {
+    seconds = group.seconds & keep(group)
+    if seconds != 0 { groups.push(Group { ..group, seconds }) }
+  }
+
+  PairSet { groups }
+}
+
 // Visits the pairs in order.
 pub fn PairSet.for_each<E>(self, visit: fn(Pair) fails E) {
   for group in @groups {

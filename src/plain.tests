@@ -2,6 +2,7 @@
 // rules, and invented spacecraft to try them on.
 import random
 import ./faults { Fault, Pair, Response, Spacecraft }
+import ./offers { Offer, Price }
 
 pub fn tells_apart(a: Response, b: Response) -> Bool {
   (a == :trips and b == :quiet) or (a == :quiet and b == :trips)
@@ -56,4 +57,27 @@ pub fn invent_spacecraft(
       signature: invent_responses(edit rng, monitor_count, definite_percent),
     }),
   }
+}
+
+// The prices are small, so that ties and free monitors are common.
+pub fn invent_offers(
+  edit rng: random.Rng,
+  count: Size,
+  fault_count: Size,
+  definite_percent: Int,
+) -> List<Offer> {
+  List.filled_by(count, offer => Offer {
+    name: "x{offer}",
+    price: Price.units(50 * rng.below(10)),
+    responses: invent_responses(edit rng, fault_count, definite_percent),
+  })
+}
+
+// Returns the pairs that would still look alike with the chosen monitors.
+pub fn left_after(pairs: [Pair], offers: [Offer], chosen: [Size]) -> List<Pair> {
+  pairs.filter(pair => {
+    not chosen.any(
+      at => tells_apart(offers[at].responses[pair.first], offers[at].responses[pair.second])
+    )
+  })
 }

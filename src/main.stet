@@ -5,6 +5,7 @@ import parallel
 import system
 import ./compare
 import ./diagnose
+import ./propose
 import ./report
 import ./sheets
 
@@ -14,8 +15,9 @@ import ./sheets
 data Options { command: Command }
 
 type Command =
-  | pairs(faults: cli.File, Listing)              // list the faults that could look alike
-  | diagnose(faults: cli.File, alarms: cli.File)  // diagnose samples of alarms
+  | pairs(faults: cli.File, Listing)                      // list the faults that could look alike
+  | propose(faults: cli.File, offers: cli.File, Listing)  // pick extra monitors from a priced list
+  | diagnose(faults: cli.File, alarms: cli.File)          // diagnose samples of alarms
 
 data Listing {
   summary: Bool,  // count the look-alike pairs without listing them
@@ -42,6 +44,19 @@ fn list_pairs(faults_file: cli.File, listing: Listing) -> Bool {
   lookalikes.is_empty()
 }
 
+fn propose_monitors(faults_file: cli.File, offers_file: cli.File, listing: Listing) -> Bool {
+  craft = load(faults_file, sheets.read_spacecraft)
+  offered = load(offers_file, text => sheets.read_offers(text, craft))
+  lookalikes = compare.find_lookalikes(craft)
+  proposal = propose.propose(lookalikes, offered)
+  io.with_stdout(add => {
+    add(report.proposal_text(lookalikes, offered, proposal))
+    if not listing.summary { report.pair_lines(craft, proposal.left, add) }
+  })
+
+  proposal.left.is_empty()
+}
+
 fn diagnose_samples(faults_file: cli.File, alarms_file: cli.File) -> Bool {
   craft = load(faults_file, sheets.read_spacecraft)
   samples = load(alarms_file, text => sheets.read_samples(text, craft))
@@ -58,6 +73,7 @@ fn diagnose_samples(faults_file: cli.File, alarms_file: cli.File) -> Bool {
 fn run(command: Command) -> Bool {
   match command {
     :pairs(faults, listing) => list_pairs(faults, listing)
+    :propose(faults, offers, listing) => propose_monitors(faults, offers, listing)
     :diagnose(faults, alarms) => diagnose_samples(faults, alarms)
   }
 }

@@ -2,11 +2,13 @@
 import server/scenarios { CommandResult, run_command, write_file }
 
 const example_faults: [u8] = embed "../example/faults.csv"
+const example_offers: [u8] = embed "../example/offers.csv"
 const example_alarms: [u8] = embed "../example/alarms.csv"
 
 fn with_example(scene: fn()) {
   scenarios.run(main, autostart: false, () => {
     write_file("faults.csv", example_faults)
+    write_file("offers.csv", example_offers)
     write_file("alarms.csv", example_alarms)
     scene()
   })
@@ -76,5 +78,39 @@ test "diagnose exits with 0 if every sample gets a recovery" with scenarios {
       == CommandResult { stdout: "noon: recommend vent\n  could be b (vent)\n" }
     expect run_command("diagnose faults.csv one.csv")
       == refusal("one.csv:1: the monitor m isn't in the list of faults")
+  })
+}
+
+test "propose names the monitors to add and the pairs that are left" with scenarios {
+  with_example(() => {
+    summary = """
+      add a_memory_check for 40.00, which separates 1 pair
+      add bus_traffic for 25.50, which separates 1 pair
+      2 monitors for 65.50 in all
+      3 look-alike pairs before, 1 after, which nothing on the list separates
+
+      """
+    left = "a_power_short (switch_off_a) could look like battery_weak (shed_load)\n"
+    expect run_command("propose faults.csv offers.csv")
+      == CommandResult { exit_code: 1, stdout: summary + left }
+    expect run_command("propose faults.csv offers.csv --summary")
+      == CommandResult { exit_code: 1, stdout: summary }
+  })
+}
+
+test "propose exits with 0 if no pair would be left" with scenarios {
+  with_example(() => {
+    write_file("alike.csv", "fault,recovery,m\na,reset,1\nb,vent,?\n")
+    write_file("apart.csv", "fault,recovery,m\na,reset,1\nb,vent,0\n")
+    write_file("x.csv", "fault,x\nprice,3\na,1\nb,0\n")
+    stdout = """
+      add x for 3.00, which separates 1 pair
+      1 monitor for 3.00 in all
+      1 look-alike pair before, 0 after
+
+      """
+    expect run_command("propose alike.csv x.csv") == CommandResult { stdout }
+    expect run_command("propose apart.csv x.csv")
+      == CommandResult { stdout: "no monitors are proposed\n0 look-alike pairs before, 0 after\n" }
   })
 }

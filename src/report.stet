@@ -1,7 +1,9 @@
 // The words that each command prints. A long report is passed to `add` a line at a time.
 import ./diagnose { Diagnosis }
 import ./faults { Spacecraft }
+import ./offers { Offer }
 import ./pairs { PairSet }
+import ./propose { Proposal }
 
 pub fn pair_lines<E>(craft: Spacecraft, pairs: PairSet, add: fn([u8]) fails E) {
   labels = craft.faults.map(fault => "{fault.name} ({fault.recovery})")
@@ -17,6 +19,27 @@ pub fn pair_summary(craft: Spacecraft, lookalikes: PairSet) -> Text {
   fault_count = counted(craft.faults.size, "fault")
   monitor_count = counted(craft.monitors.size, "monitor")
   "{fault_count}, {monitor_count}, {counted(lookalikes.count(), "look-alike pair")}\n"
+}
+
+pub fn proposal_text(lookalikes: PairSet, offered: [Offer], proposal: Proposal) -> Text {
+  var text = ""
+  for pick in proposal.picks {
+    offer = offered[pick.offer]
+    text.add(
+      "add {offer.name} for {offer.price}, which separates {counted(pick.pair_count, "pair")}\n"
+    )
+  }
+
+  if proposal.picks.is_empty() {
+    text.add("no monitors are proposed\n")
+  } else {
+    text.add("{counted(proposal.picks.size, "monitor")} for {proposal.total} in all\n")
+  }
+
+  left = proposal.left.count()
+  text.add("{counted(lookalikes.count(), "look-alike pair")} before, {left.with_commas()} after")
+  text.add(if left == 0 { "\n" } else { ", which nothing on the list separates\n" })
+  text
 }
 
 // Gives the advice, and then the candidates, with a line for each recovery that they need.

@@ -13,6 +13,7 @@ from collections import namedtuple
 
 FAULT_COUNT = int(sys.argv[1]) if len(sys.argv) > 1 else 5000
 MONITOR_COUNT = 300
+OFFER_COUNT = 200
 SAMPLE_COUNT = 1000
 SYMBOLS_TO_TRIPS = str.maketrans("10?", "100")
 SYMBOLS_TO_QUIET = str.maketrans("10?", "010")
@@ -68,6 +69,34 @@ def check_pairs(faults):
     return pairs
 
 
+def check_proposal(faults, pairs):
+    names = [f"x{number}" for number in range(OFFER_COUNT)]
+    prices = [rng.randrange(10, 500) for _ in names]
+    cells = {fault.name: "".join(rng.choices("10?", [2, 68, 30], k=OFFER_COUNT)) for fault in faults}
+    rows = [[name, *responses] for name, responses in cells.items()]
+    write_csv("offers.csv", [["fault", *names], ["price", *map(str, prices)], *rows])
+
+    lines = run("propose", "faults.csv", "offers.csv")
+    chosen = [names.index(line.split()[1]) for line in lines if line.startswith("add ")]
+    chosen_bits = [1 << (OFFER_COUNT - 1 - offer) for offer in chosen]
+    all_chosen = sum(chosen_bits)
+    packed = {name: bits(responses) for name, responses in cells.items()}
+    left, separated_by = [], set()
+    for a, b in pairs:
+        (a_trips, a_quiet), (b_trips, b_quiet) = packed[a.name], packed[b.name]
+        separating = a_trips & b_quiet | a_quiet & b_trips
+        if separating:
+            separated_by.add(separating & all_chosen)
+        else:
+            left.append(pair_line(a, b))
+
+    assert 0 not in separated_by, "a pair could have been separated"
+    assert separated_by.issuperset(chosen_bits), "a monitor is spare"
+    total = sum(prices[offer] for offer in chosen)
+    assert lines[len(chosen)].startswith(f"{len(chosen)} monitors for {total}.00 in all")
+    assert lines[len(chosen) + 2:] == left
+
+
 def diagnosis_lines(name, readings, faults):
     trips, quiet = bits(readings)
     candidates = {}
@@ -101,7 +130,8 @@ def main():
     monitors = [f"m{number}" for number in range(MONITOR_COUNT)]
     rows = [[fault.name, fault.recovery, *fault.cells] for fault in faults]
     write_csv("faults.csv", [["fault", "recovery", *monitors], *rows])
-    check_pairs(faults)
+    pairs = check_pairs(faults)
+    check_proposal(faults, pairs)
     check_diagnoses(faults, monitors)
 
 

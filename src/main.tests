@@ -86,7 +86,7 @@ test "propose names the monitors to add and the pairs that are left" with scenar
     summary = """
       add a_memory_check for 40.00, which separates 1 pair
       add bus_traffic for 25.50, which separates 1 pair
-      2 monitors for 65.50 in all
+      2 monitors for 65.50 in all, the cheapest choice
       3 look-alike pairs before, 1 after, which nothing on the list separates
 
       """
@@ -105,7 +105,7 @@ test "propose exits with 0 if no pair would be left" with scenarios {
     write_file("x.csv", "fault,x\nprice,3\na,1\nb,0\n")
     stdout = """
       add x for 3.00, which separates 1 pair
-      1 monitor for 3.00 in all
+      1 monitor for 3.00 in all, the cheapest choice
       1 look-alike pair before, 0 after
 
       """

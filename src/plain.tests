@@ -81,3 +81,17 @@ pub fn left_after(pairs: [Pair], offers: [Offer], chosen: [Size]) -> List<Pair> 
     )
   })
 }
+
+// Tries every subset of the offers, and returns the lowest price that does as well as all of them.
+pub fn least_total(pairs: [Pair], offers: [Offer]) -> Price {
+  everything = List.filled_by(offers.size, at => Size(at))
+  inseparable = left_after(pairs, offers, everything)
+  var least = offers.sum(offer => offer.price)
+  for subset in 0..1 << offers.size {
+    chosen = everything.filter(at => (subset >> at) & 1 == 1)
+    total = chosen.sum(at => offers[at].price)
+    if total < least and left_after(pairs, offers, chosen) == inseparable { least = total }
+  }
+
+  least
+}

@@ -1,20 +1,30 @@
 // Picks extra monitors that separate every look-alike pair that the priced list can.
 import parallel
+import ./cheapest
 import ./offers { Offer, Price, Separator, unseparated }
 import ./pairs { Group, PairSet }
+
+// The search for the cheapest choice gives up after a second or two.
+const default_max_work = 200_000_000
 
 // `offer` is a position in the priced list. `pair_count` includes pairs that other picks separate
 // too.
 pub data Pick { offer: Size, pair_count: Int }
 
 // The picks are in the priced list's order. `left` has the pairs that would still look alike.
-pub data Proposal { picks: List<Pick>, total: Price, left: PairSet }
+pub data Proposal { picks: List<Pick>, total: Price, is_cheapest: Bool, left: PairSet }
 
-pub fn propose(lookalikes: PairSet, offered: [Offer]) -> Proposal {
+pub fn propose(
+  lookalikes: PairSet,
+  offered: [Offer],
+  max_work: Int = default_max_work,
+) -> Proposal {
   separators = parallel.map(offered, offer => Separator(offer))
   everything = List.filled_by(offered.size, at => Size(at))
   separable = lookalikes.narrowed(group => ~unseparated(group, separators, everything))
-  chosen = without_spares(choose_by_value(separable, separators), separable, separators)
+  first_try = without_spares(choose_by_value(separable, separators), separable, separators)
+  outcome = cheapest.improve(first_try, separable, separators, max_work)
+  chosen = without_spares(outcome.chosen, separable, separators)
 
   left = lookalikes.narrowed(group => unseparated(group, separators, chosen))
   if left.count() + separable.count() != lookalikes.count() {
@@ -26,6 +36,7 @@ pub fn propose(lookalikes: PairSet, offered: [Offer]) -> Proposal {
       Pick { offer: at, pair_count: separators[at].count_separated(separable) }
     }),
     total: chosen.sum(at => offered[at].price),
+    is_cheapest: outcome.is_cheapest,
     left,
   }
 }

@@ -4,21 +4,23 @@ import ./plain
 import ./sheets
 
 type Percent = Int where 0 <= it <= 100
+type Work = Int where 0 <= it <= 5000
 type OfferCount = Int where 0 <= it <= 8
 
 fn Proposal.chosen(self) -> List<Size> { @picks.map(pick => pick.offer) }
 
-// The fault a has to be told apart from each of b, c and d.
-fn names_proposed(priced_list: Str) -> List<Text> {
+// The fault a has to be told apart from each of b, c and d. By default there's no search.
+fn names_proposed(priced_list: Str, max_work: Int = 0) -> List<Text> {
   craft = sheets.read_spacecraft("fault,recovery\na,reset\nb,vent\nc,vent\nd,vent")
   offered = sheets.read_offers(priced_list, craft)
-  propose(compare.find_lookalikes(craft), offered).chosen().map(at => offered[at].name)
+  propose(compare.find_lookalikes(craft), offered, max_work).chosen().map(at => offered[at].name)
 }
 
 test "a proposal separates all that can be, with nothing to spare" (
   seed: u64,
   offer_count: OfferCount,
   definite: Percent,
+  max_work: Work,
 ) {
   var rng = random.new(seed)
   fault_count = if rng.below(8) == 0 { 70 } else { 2 + rng.below(12) }
@@ -27,7 +29,7 @@ test "a proposal separates all that can be, with nothing to spare" (
   pairs = plain.lookalikes(craft)
   inseparable = plain.left_after(pairs, offered, List.filled_by(offer_count, at => Size(at)))
 
-  proposal = propose(compare.find_lookalikes(craft), offered)
+  proposal = propose(compare.find_lookalikes(craft), offered, max_work)
   chosen = proposal.chosen()
   expect plain.left_after(pairs, offered, chosen) == inseparable
   expect proposal.left.list() == inseparable
@@ -48,4 +50,47 @@ test "a bargain is dropped if a later choice does its job" {
 
 test "of two equal offers, the first is chosen" {
   expect names_proposed("fault,x,y\nprice,2,2\na,1,0\nb,0,1\nc,0,1\nd,0,1") == ["x"]
+}
+
+test "the search sees past a bargain that leads to a dearer whole" {
+  priced_list = "fault,two,third,all\nprice,4,6,9\na,1,1,1\nb,0,?,0\nc,0,?,0\nd,?,0,0"
+  expect names_proposed(priced_list) == ["two", "third"]
+  expect names_proposed(priced_list, max_work: 1000) == ["all"]
+}
+
+test "a proposal is only called the cheapest if no subset of the list is cheaper" (
+  seed: u64,
+  max_work: Work,
+) {
+  var rng = random.new(seed)
+  craft = plain.invent_spacecraft(edit rng, 7, 1, 4, 30)
+  offered = plain.invent_offers(edit rng, 8, 7, 85)
+  least = plain.least_total(plain.lookalikes(craft), offered)
+  lookalikes = compare.find_lookalikes(craft)
+
+  finished = propose(lookalikes, offered)
+  expect finished.is_cheapest and finished.total == least
+  hurried = propose(lookalikes, offered, max_work)
+  expect hurried.total == least or (hurried.total > least and not hurried.is_cheapest)
+}
+
+test "the largest prices don't overflow" {
+  priced_list = "fault,x,y\nprice,46000000000000000,45000000000000000\na,1,1\nb,0,0\nc,0,0\nd,0,0"
+  expect names_proposed(priced_list, max_work: 1000) == ["y"]
+}
+
+test "the search is exact when there are too many pairs to look at in one step" {
+  set_time_limit(120s)
+  var improved_count = 0
+  for seed in 0..6 {
+    var rng = random.new(u64(seed))
+    craft = plain.invent_spacecraft(edit rng, 130, 6, 4, 100)
+    offered = plain.invent_offers(edit rng, 10, 130, 100)
+    lookalikes = compare.find_lookalikes(craft)
+    total = propose(lookalikes, offered).total
+    expect total == plain.least_total(plain.lookalikes(craft), offered)
+    if total < propose(lookalikes, offered, max_work: 0).total { improved_count += 1 }
+  }
+
+  expect improved_count > 0
 }

@@ -33,7 +33,13 @@ pub fn proposal_text(lookalikes: PairSet, offered: [Offer], proposal: Proposal) 
   if proposal.picks.is_empty() {
     text.add("no monitors are proposed\n")
   } else {
-    text.add("{counted(proposal.picks.size, "monitor")} for {proposal.total} in all\n")
+    assurance = if proposal.is_cheapest {
+      "the cheapest choice"
+    } else {
+      "but a cheaper choice may exist"
+    }
+
+    text.add("{counted(proposal.picks.size, "monitor")} for {proposal.total} in all, {assurance}\n")
   }
 
   left = proposal.left.count()

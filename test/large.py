@@ -72,7 +72,9 @@ def check_pairs(faults):
 def check_proposal(faults, pairs):
     names = [f"x{number}" for number in range(OFFER_COUNT)]
     prices = [rng.randrange(10, 500) for _ in names]
-    cells = {fault.name: "".join(rng.choices("10?", [2, 68, 30], k=OFFER_COUNT)) for fault in faults}
+    cells = {fault.name: "".join(rng.choices("10?", [15, 65, 20], k=OFFER_COUNT)) for fault in faults}
+    for fault in faults[::100]:  # No offer helps with these, so some pairs are left.
+        cells[fault.name] = "?" * OFFER_COUNT
     rows = [[name, *responses] for name, responses in cells.items()]
     write_csv("offers.csv", [["fault", *names], ["price", *map(str, prices)], *rows])
 

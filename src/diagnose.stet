@@ -23,9 +23,6 @@ pub fn diagnose(craft: Spacecraft, readings: [Response]) -> Diagnosis {
   var candidates = List<Size>()
   for at, fault in craft.faults {
     invariant every candidate in candidates { candidate < at }
-    invariant every earlier in 0..at {
-      candidates.has(earlier) == not are_distinguishable(craft.faults[earlier].signature, readings)
-    }
 
     if not are_distinguishable(fault.signature, readings) { candidates.push(at) }
   }

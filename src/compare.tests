@@ -1,5 +1,5 @@
 import random
-import ./faults { Fault, Pair }
+import ./faults { Fault, Pair, Response, Spacecraft }
 import ./plain
 
 type Percent = Int where 0 <= it <= 100
@@ -15,7 +15,7 @@ test "the pairs match a plain comparison" (
   var rng = random.new(seed)
   craft =
     plain.invent_spacecraft(edit rng, fault_count, monitor_count, 1 + more_recoveries, definite)
-  expect find_lookalikes(craft).list() == plain.lookalikes(craft)
+  expect find_lookalikes(Design.of(craft)).list() == plain.lookalikes(craft)
 }
 
 test "the pairs match at the edges of words and blocks" {
@@ -23,7 +23,7 @@ test "the pairs match at the edges of words and blocks" {
   (monitor_count, definite) = each((0, 0), (8, 100), (40, 45))
   var rng = random.new(7)
   craft = plain.invent_spacecraft(edit rng, fault_count, monitor_count, 5, definite)
-  expect find_lookalikes(craft).list() == plain.lookalikes(craft)
+  expect find_lookalikes(Design.of(craft)).list() == plain.lookalikes(craft)
 }
 
 test "any one monitor is enough to tell two faults apart" {
@@ -45,5 +45,13 @@ test "any one monitor is enough to tell two faults apart" {
     [Pair { first: 0, second: 1 }]
   }
 
-  expect find_lookalikes(craft).list() == expected
+  expect find_lookalikes(Design.of(craft)).list() == expected
+}
+
+// Faults of one family trip the same few monitors, so a block has crowds of near misses.
+test "the pairs match when faults come in families" {
+  (fault_count, monitor_count) = each((600, 64), (130, 130))
+  var rng = random.new(11)
+  craft = plain.invent_families(edit rng, fault_count, monitor_count, each(1, 3, 12))
+  expect find_lookalikes(Design.of(craft)).list() == plain.lookalikes(craft)
 }

@@ -4,6 +4,7 @@ import io
 import parallel
 import system
 import ./compare
+import ./design { Design }
 import ./diagnose
 import ./propose
 import ./report
@@ -35,7 +36,7 @@ fn load<T: Owned>(file: cli.File, read: fn(Str) -> T fails sheets.Mistake) -> T 
 // Each command returns whether all is clear.
 fn list_pairs(faults_file: cli.File, listing: Listing) -> Bool {
   craft = load(faults_file, sheets.read_spacecraft)
-  lookalikes = compare.find_lookalikes(craft)
+  lookalikes = compare.find_lookalikes(Design.of(craft))
   io.with_stdout(add => {
     if not listing.summary { report.pair_lines(craft, lookalikes, add) }
     add(report.pair_summary(craft, lookalikes))
@@ -47,7 +48,7 @@ fn list_pairs(faults_file: cli.File, listing: Listing) -> Bool {
 fn propose_monitors(faults_file: cli.File, offers_file: cli.File, listing: Listing) -> Bool {
   craft = load(faults_file, sheets.read_spacecraft)
   offered = load(offers_file, text => sheets.read_offers(text, craft))
-  lookalikes = compare.find_lookalikes(craft)
+  lookalikes = compare.find_lookalikes(Design.of(craft))
   proposal = propose.propose(lookalikes, offered)
   io.with_stdout(add => {
     add(report.proposal_text(lookalikes, offered, proposal))

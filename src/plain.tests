@@ -59,6 +59,30 @@ pub fn invent_spacecraft(
   }
 }
 
+// The faults are listed by family. Each trips a few of its family's monitors, or none, might do
+// either on some others, and leaves the rest quiet.
+pub fn invent_families(
+  edit rng: random.Rng,
+  fault_count: Size,
+  monitor_count: Size,
+  family_count: Int,
+) -> Spacecraft {
+  craft = invent_spacecraft(edit rng, fault_count, monitor_count, 3, 0)
+  faults = List.filled_by(fault_count, at => {
+    family = at * family_count / fault_count
+    signature = List.filled_by(monitor_count, monitor => {
+      is_own = monitor % family_count == family and monitor / family_count < 10
+      roll = rng.below(10)
+      if is_own and roll < 3 { return Response.trips }
+      if roll == 9 or (is_own and roll < 7) { Response.either } else { Response.quiet }
+    })
+
+    Fault { ..craft.faults[at], signature }
+  })
+
+  Spacecraft { monitors: craft.monitors, faults }
+}
+
 // The prices are small, so that ties and free monitors are common.
 pub fn invent_offers(
   edit rng: random.Rng,

@@ -1,5 +1,6 @@
 import random
 import ./compare
+import ./design { Design }
 import ./plain
 import ./sheets
 
@@ -13,7 +14,9 @@ fn Proposal.chosen(self) -> List<Size> { @picks.map(pick => pick.offer) }
 fn names_proposed(priced_list: Str, max_work: Int = 0) -> List<Text> {
   craft = sheets.read_spacecraft("fault,recovery\na,reset\nb,vent\nc,vent\nd,vent")
   offered = sheets.read_offers(priced_list, craft)
-  propose(compare.find_lookalikes(craft), offered, max_work).chosen().map(at => offered[at].name)
+  propose(compare.find_lookalikes(Design.of(craft)), offered, max_work)
+    .chosen()
+    .map(at => offered[at].name)
 }
 
 test "a proposal separates all that can be, with nothing to spare" (
@@ -29,7 +32,7 @@ test "a proposal separates all that can be, with nothing to spare" (
   pairs = plain.lookalikes(craft)
   inseparable = plain.left_after(pairs, offered, List.filled_by(offer_count, at => Size(at)))
 
-  proposal = propose(compare.find_lookalikes(craft), offered, max_work)
+  proposal = propose(compare.find_lookalikes(Design.of(craft)), offered, max_work)
   chosen = proposal.chosen()
   expect plain.left_after(pairs, offered, chosen) == inseparable
   expect proposal.left.list() == inseparable
@@ -66,7 +69,7 @@ test "a proposal is only called the cheapest if no subset of the list is cheaper
   craft = plain.invent_spacecraft(edit rng, 7, 1, 4, 30)
   offered = plain.invent_offers(edit rng, 8, 7, 85)
   least = plain.least_total(plain.lookalikes(craft), offered)
-  lookalikes = compare.find_lookalikes(craft)
+  lookalikes = compare.find_lookalikes(Design.of(craft))
 
   finished = propose(lookalikes, offered)
   expect finished.is_cheapest and finished.total == least
@@ -86,7 +89,7 @@ test "the search is exact when there are too many pairs to look at in one step" 
     var rng = random.new(u64(seed))
     craft = plain.invent_spacecraft(edit rng, 130, 6, 4, 100)
     offered = plain.invent_offers(edit rng, 10, 130, 100)
-    lookalikes = compare.find_lookalikes(craft)
+    lookalikes = compare.find_lookalikes(Design.of(craft))
     total = propose(lookalikes, offered).total
     expect total == plain.least_total(plain.lookalikes(craft), offered)
     if total < propose(lookalikes, offered, max_work: 0).total { improved_count += 1 }

@@ -1,0 +1,16 @@
+import random
+
+test "a plane holds one column of the rows" {
+  (row_count, width) = each((0, 1), (1, 1), (65, 2), (512, 1))
+  var rng = random.new(3)
+  rows = List.filled_by(row_count * width, _ => u64(rng.below(1 << 62)) *% 0x9e37_79b9_7f4a_7c15)
+  var planes = List.filled(64 * width, first_bits_of_plane(plane_bits))
+  to_planes(rows, width, edit planes)
+  for column, plane in planes {
+    for row in 0..plane_bits {
+      expect has_bit(plane, row) == (row < row_count and has_bit(rows.chunk(row, width), column))
+    }
+  }
+}
+
+expect first_bits_of_plane(66) == [~u64(0), 3, 0, 0, 0, 0, 0, 0]

@@ -1,13 +1,12 @@
 // The command line, the files and the exit codes. No other module uses a port.
 import cli
 import io
-import parallel
 import system
 import ./compare
 import ./design { Design }
-import ./diagnose
 import ./propose
 import ./report
+import ./samples { Candidates, Samples }
 import ./sheets
 
 // Finds a spacecraft's faults that could look alike but need different recoveries.
@@ -60,15 +59,18 @@ fn propose_monitors(faults_file: cli.File, offers_file: cli.File, listing: Listi
 
 fn diagnose_samples(faults_file: cli.File, alarms_file: cli.File) -> Bool {
   craft = load(faults_file, sheets.read_spacecraft)
-  samples = load(alarms_file, text => sheets.read_samples(text, craft))
-  diagnoses = parallel.map(samples, sample => diagnose.diagnose(craft, sample.readings))
-  io.with_stdout(add => {
-    for at, sample in samples {
-      add(report.diagnosis_text(craft, sample.name, diagnoses[at]))
-    }
+  design = Design.of(craft)
+  alarms = load(alarms_file, text => {
+    Samples.of(craft.monitors.size, sheets.read_samples(text, craft))
   })
 
-  diagnoses.all(diagnosis => diagnosis.advice is :recommend(_))
+  candidates = Candidates(design, alarms)
+  var is_clear = false
+  io.with_stdout(add => {
+    is_clear = report.diagnosis_lines(design, alarms.names.names, candidates, add)
+  })
+
+  is_clear
 }
 
 fn run(command: Command) -> Bool {

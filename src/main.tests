@@ -70,6 +70,23 @@ test "diagnose recommends only what all the candidates need" with scenarios {
   })
 }
 
+test "candidates are grouped by recovery, in the order of the faults" with scenarios {
+  with_example(() => {
+    write_file("mixed.csv", "fault,recovery,m\na,x,0\nb,y,?\nc,x,1\nd,y,1\ne,x,?\n")
+    write_file("two.csv", "sample,m\ndawn,1\ndusk,0\n")
+    stdout = """
+      dawn: no recommendation, since the candidates disagree
+        could be b, d (y)
+        could be c, e (x)
+      dusk: no recommendation, since the candidates disagree
+        could be a, e (x)
+        could be b (y)
+
+      """
+    expect run_command("diagnose mixed.csv two.csv") == CommandResult { exit_code: 1, stdout }
+  })
+}
+
 test "diagnose exits with 0 if every sample gets a recovery" with scenarios {
   with_example(() => {
     write_file("two.csv", "fault,recovery,m\na,reset,1\nb,vent,0\n")

@@ -1,9 +1,13 @@
 // The words that each command prints. A long report is passed to `add` a line at a time.
-import ./diagnose { Diagnosis }
+import ./design { Design }
 import ./faults { Spacecraft }
+import ./names { Names }
 import ./offers { Offer }
 import ./pairs { PairSet }
 import ./propose { Proposal }
+import ./samples { Candidates }
+
+const piece_bytes = 64 * 1024
 
 pub fn pair_lines<E>(craft: Spacecraft, pairs: PairSet, add: fn([u8]) fails E) {
   labels = craft.faults.map(fault => "{fault.name} ({fault.recovery})")
@@ -48,24 +52,89 @@ pub fn proposal_text(lookalikes: PairSet, offered: [Offer], proposal: Proposal) 
   text
 }
 
-// Gives the advice, and then the candidates, with a line for each recovery that they need.
-pub fn diagnosis_text(craft: Spacecraft, sample_name: Str, diagnosis: Diagnosis) -> Text {
-  var text = match diagnosis.advice {
-    :recommend(recovery) => "{sample_name}: recommend {recovery}\n"
-    :candidates_disagree => "{sample_name}: no recommendation, since the candidates disagree\n"
-    :no_candidates => "{sample_name}: no recommendation, since no listed fault fits\n"
+// Gives each sample's advice, and then its candidates, with a line for each recovery that they
+// need. Returns whether every sample gets a recovery.
+pub fn diagnosis_lines<E>(
+  design: Design,
+  sample_names: Names,
+  found: Candidates,
+  add: fn([u8]) fails E,
+) -> Bool {
+  var text = List<u8>(), is_clear = true, sorter = RecoverySorter(design)
+  for sample in 0..sample_names.count() {
+    candidates = found.for_sample(sample)
+    advice = samples.advise(design.recovery_of, candidates)
+    text.extend(sample_names.get(sample))
+    match advice {
+      :recommend(recovery) => {
+        text.extend(": recommend ")
+        text.extend(design.recoveries.get(recovery))
+        text.push('\n')
+        add_candidates(edit text, design, candidates)
+      }
+      :candidates_disagree => {
+        text.extend(": no recommendation, since the candidates disagree\n")
+        sorter.sort(design.recovery_of, candidates)
+        add_candidates(edit text, design, sorter.sorted)
+      }
+      :no_candidates => text.extend(": no recommendation, since no listed fault fits\n")
+    }
+
+    if advice is not :recommend(_) { is_clear = false }
+    if text.size >= piece_bytes {
+      add(text)
+      text.clear()
+    }
   }
 
-  var names_by_recovery = Map<Text, List<Str>>()
-  for at in diagnosis.candidates {
-    names_by_recovery.get_or_insert(craft.faults[at].recovery, []).push(craft.faults[at].name)
+  add(text)
+  is_clear
+}
+
+// Adds a line for each run of candidates that need one recovery.
+fn add_candidates(edit text: List<u8>, design: Design, candidates: [u32]) {
+  var is_new_line = true
+  for at, fault in candidates {
+    if is_new_line { text.extend("  could be ") } else { text.extend(", ") }
+    text.extend(design.names.get(fault))
+    recovery = design.recovery_of[fault]
+    is_new_line = at + 1 == candidates.size or design.recovery_of[candidates[at + 1]] != recovery
+    if is_new_line {
+      text.extend(" (")
+      text.extend(design.recoveries.get(recovery))
+      text.extend(")\n")
+    }
+  }
+}
+
+// Brings together the faults that need each recovery, in the order that the recoveries come up.
+type RecoverySorter {
+  sorted: List<u32> = [],
+  seen: List<u32> = [],
+  places: List<Size>,  // For each recovery. It's 0 between sorts.
+}
+
+fn RecoverySorter.new(design: Design) -> RecoverySorter {
+  RecoverySorter { places: List.filled(design.recoveries.count(), 0) }
+}
+
+fn RecoverySorter.sort(edit self, recovery_of: [u32], faults: [u32]) {
+  @seen.clear()
+  for fault in faults {
+    if @places[recovery_of[fault]] == 0 { @seen.push(recovery_of[fault]) }
+    @places[recovery_of[fault]] += 1
   }
 
-  for recovery, names in names_by_recovery {
-    text.add("  could be {names.join(", ")} ({recovery})\n")
+  var start: Size = 0
+  for recovery in @seen { start += replace(edit @places[recovery], start) }
+  @sorted.clear()
+  @sorted.grow_to(faults.size, 0)
+  for fault in faults {
+    @sorted[@places[recovery_of[fault]]] = fault
+    @places[recovery_of[fault]] += 1
   }
 
-  text
+  for recovery in @seen { @places[recovery] = 0 }
 }
 
 fn counted(count: Int, noun: Str) -> Text {

@@ -1,0 +1,63 @@
+// Diagnoses many samples at once, with SIMD. diagnose.stet says what the answers must be.
+import ./compare
+import ./design { Design }
+import ./diagnose { Sample }
+import ./names { NameSet }
+import ./signatures { Signatures }
+
+// The readings are in the order of the spacecraft's monitors.
+pub data Samples { names: NameSet, readings: Signatures }
+
+// The samples' names must all differ.
+pub fn Samples.of(monitor_count: Size, plain: [Sample]) -> Samples {
+  Samples {
+    names: NameSet.of(plain.map(sample => sample.name)),
+    readings: Signatures.of(monitor_count, plain.map(sample => sample.readings[..])),
+  }
+}
+
+// Each sample's candidates, as positions in the list of faults.
+pub type Candidates { faults: List<u32>, starts: List<Size> }
+
+pub fn Candidates.new(design: Design, samples: Samples) -> Candidates {
+  fits = compare.find_fits(design.signatures, samples.readings)
+
+  // This is a counting sort. Filling a sample's places moves its start to the next one's.
+  var starts = List<Size>.filled(samples.readings.count() + 2, 0)
+  fits.for_each(pair => { starts[pair.second + 2] += 1 })
+  for at in 1..starts.size { starts[at] += starts[at - 1] }
+  var faults = List.filled(starts[starts.size - 1], u32(0))
+  fits.for_each(pair => {
+    faults[starts[pair.second + 1]] = u32(pair.first)
+    starts[pair.second + 1] += 1
+  })
+
+  Candidates { faults, starts }
+}
+
+// They're in the order of the faults.
+pub fn Candidates.for_sample(self, sample: Size) -> [u32] {
+  @faults[@starts[sample]..@starts[sample + 1]]
+}
+
+// A recovery is given by its number.
+pub type Advice = recommend(u32) | candidates_disagree | no_candidates
+
+pub fn advise(recovery_of: [u32], candidates: [u32]) -> Advice {
+  require every at in candidates { at < recovery_of.size }
+
+  // A recovery is recommended just when there are candidates and every one of them needs it.
+  claim match result {
+    :recommend(recovery) => candidates.size > 0
+      and every at in candidates { recovery_of[at] == recovery }
+    :candidates_disagree => any a in candidates {
+      any b in candidates { recovery_of[a] != recovery_of[b] }
+    }
+    :no_candidates => candidates.size == 0
+  }
+
+  first = candidates.first() else return :no_candidates
+  recovery = recovery_of[first]
+  if candidates.any(at => recovery_of[at] != recovery) { return :candidates_disagree }
+  :recommend(recovery)
+}

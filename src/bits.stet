@@ -104,3 +104,16 @@ inline fn swap_bits(edit rows: [Plane; 8], upper: Size, lower: Size, shift: Size
     rows[upper][k] ^= difference <<% shift
   }
 }
+
+pub simd fn count_all(planes: [Plane]) -> Int { planes.sum(plane => count_in(plane)) }
+
+pub fn without(planes: [Plane], removed: [Plane]) -> List<Plane> {
+  require planes.size == removed.size
+
+  var rest = copy planes
+  for at, plane in removed {
+    for k in 0..plane_words { rest[at][k] &= ~plane[k] }
+  }
+
+  rest
+}

@@ -19,6 +19,7 @@ type OutOfWork {}
 type Search {
   best: List<Size>,
   best_cost: Int,
+  costs: List<Int>,
   chosen: List<Size> = [],
   is_tried: List<Bool>,  // Chosen now, or fully explored by an earlier branch.
   work_left: Int,
@@ -26,10 +27,17 @@ type Search {
 
 // The monitors in `known` must separate all of `pairs`. A unit of work is about one test of a
 // monitor against a pair. It's counted and not timed, so that every machine gives the same answer.
-pub fn improve(known: [Size], pairs: PairSet, separators: [Separator], max_work: Int) -> Outcome {
+pub fn improve(
+  known: [Size],
+  pairs: PairSet,
+  separators: [Separator],
+  costs: [Int],
+  max_work: Int,
+) -> Outcome {
   var search = Search {
     best: known,
-    best_cost: known.sum(at => separators[at].cost),
+    best_cost: known.sum(at => costs[at]),
+    costs,
     is_tried: List.filled(separators.size, false),
     work_left: max_work,
   }
@@ -52,13 +60,17 @@ fn Search.explore(edit self, open: PairSet, separators: [Separator], cost: Int) 
 
   @spend(min(open.groups.size, sample_size) * separators.size)
   needs = @sample_needs(open, separators)
-  if needs[0].is_empty() or least_cost(needs, separators) >= @best_cost - cost { return }
+  if needs[0].is_empty() or least_cost(needs, @costs) >= @best_cost - cost { return }
 
-  for at in needs[0].sorted_by(at => separators[at].cost) {
+  for at in needs[0].sorted_by(at => @costs[at]) {
     @spend(open.groups.size * work_per_copied_group)
     @is_tried[at] = true
     @chosen.push(at)
-    @explore(separators[at].leaves(open), separators, cost + separators[at].cost)
+    @explore(
+      open.narrowed(group => ~separators[at].separated(group)),
+      separators,
+      cost + @costs[at],
+    )
     _ = @chosen.pop()
   }
 
@@ -91,8 +103,8 @@ fn Search.sample_needs(self, open: PairSet, separators: [Separator]) -> List<Lis
 // Returns a lower bound on the cost of meeting all these needs, of which none is empty. Each need
 // in turn pays the same share of every monitor that would meet it, until one is paid for in full.
 // No monitor is overpaid, so any choice that meets them all costs at least the sum of the shares.
-fn least_cost(needs: [List<Size>], separators: [Separator]) -> Int {
-  var unpaid = separators.map(separator => separator.cost), total = 0
+fn least_cost(needs: [List<Size>], costs: [Int]) -> Int {
+  var unpaid = copy costs, total = 0
   for need in needs {
     share = need.map(at => unpaid[at]).min() else panic("no need is empty")
     for at in need { unpaid[at] -= share }

@@ -4,6 +4,7 @@ import io
 import system
 import ./compare
 import ./design { Design }
+import ./offers { PricedList }
 import ./propose
 import ./report
 import ./samples { Candidates, Samples }
@@ -46,7 +47,8 @@ fn list_pairs(faults_file: cli.File, listing: Listing) -> Bool {
 
 fn propose_monitors(faults_file: cli.File, offers_file: cli.File, listing: Listing) -> Bool {
   craft = load(faults_file, sheets.read_spacecraft)
-  offered = load(offers_file, text => sheets.read_offers(text, craft))
+  offered =
+    load(offers_file, text => PricedList.of(sheets.read_offers(text, craft), craft.faults.size))
   lookalikes = compare.find_lookalikes(Design.of(craft))
   proposal = propose.propose(lookalikes, offered)
   io.with_stdout(add => {

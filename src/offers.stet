@@ -1,6 +1,8 @@
 // The extra monitors that could be bought, and the pairs that each would separate.
+import ./bits { empty_plane, plane_bits }
 import ./faults { Response }
-import ./pairs { Group, PairSet }
+import ./pairs { Group }
+import ./signatures
 
 // In any one unit, such as dollars or grams.
 pub type Price = Decimal(2)
@@ -8,22 +10,50 @@ pub type Price = Decimal(2)
 // There's a response for each fault, in the spacecraft's order.
 pub data Offer { name: Text, price: Price, responses: List<Response> } where price.units >= 0
 
-// An offer with its responses packed into bits, so that it can test a group of 64 pairs at once.
-pub type Separator {
-  pub readonly cost: Int,  // The price, in hundredths.
-  trips: List<u64>,
-  quiet: List<u64>,
-}
+// The offers, packed. For each fault in turn, `responses` has a row of bits for the offers that it
+// trips, and then a row for those that it leaves quiet.
+pub data PricedList { names: List<Text>, prices: List<Price>, responses: List<u64> }
 
-pub fn Separator.new(offer: Offer) -> Separator {
-  words = List.filled(offer.responses.size.ceil_div(64), u64(0))
-  var separator = Separator { cost: offer.price.units, trips: words, quiet: words }
-  for fault, response in offer.responses {
-    separator.trips[fault / 64] |= u64(response is :trips) << (fault % 64)
-    separator.quiet[fault / 64] |= u64(response is :quiet) << (fault % 64)
+pub fn PricedList.of(offered: [Offer], fault_count: Size) -> PricedList {
+  var responses = List<u64>()
+  for fault in 0..fault_count {
+    (trips, quiet) = signatures.rows_of(offered.map(offer => offer.responses[fault]))
+    responses.extend(trips)
+    responses.extend(quiet)
   }
 
-  separator
+  PricedList {
+    names: offered.map(offer => offer.name),
+    prices: offered.map(offer => offer.price),
+    responses,
+  }
+}
+
+// Returns how many words a row has.
+pub inline fn PricedList.width(self) -> Size { signatures.row_width(@names.size) }
+
+// Fills `need` with the bits of the offers that tell two faults apart.
+pub inline fn PricedList.find_need(self, first: Size, second: Size, edit need: [u64]) {
+  width = need.size
+  (a, b) = (@responses.chunk(first, 2 * width), @responses.chunk(second, 2 * width))
+  for k in 0..width { need[k] = (a[k] & b[width + k]) | (a[width + k] & b[k]) }
+}
+
+// An offer with a bit for each fault, so that it can test a group of 64 pairs at once.
+pub type Separator { trips: List<u64> = [], quiet: List<u64> = [] }
+
+pub fn PricedList.separators(self) -> List<Separator> {
+  var separators = List.filled(@names.size, Separator {})
+  var planes = List.filled(128 * @width(), empty_plane)
+  for rows in @responses.chunks(plane_bits * 2 * @width()) {
+    bits.to_planes(rows, 2 * @width(), edit planes)
+    for at in 0..separators.size {
+      separators[at].trips.extend(planes[at])
+      separators[at].quiet.extend(planes[64 * @width() + at])
+    }
+  }
+
+  separators
 }
 
 // Returns the bits of the group's pairs that this monitor tells apart.
@@ -32,26 +62,4 @@ pub inline fn Separator.separated(self, group: Group) -> u64 {
   if @trips[group.first / 64] & first_bit != 0 { return group.seconds & @quiet[group.word] }
   if @quiet[group.first / 64] & first_bit != 0 { return group.seconds & @trips[group.word] }
   0
-}
-
-// `simd` lets this count bits with the processor's own instruction.
-pub simd fn Separator.count_separated(self, pairs: PairSet) -> Int {
-  var count = 0
-  for group in pairs.groups { count += @separated(group).count_ones() }
-  count
-}
-
-pub fn Separator.leaves(self, pairs: PairSet) -> PairSet {
-  pairs.narrowed(group => ~@separated(group))
-}
-
-// Returns the bits of the group's pairs that none of the chosen monitors tells apart.
-pub fn unseparated(group: Group, separators: [Separator], chosen: [Size]) -> u64 {
-  var left = group.seconds
-  for at in chosen {
-    if left == 0 { break }
-    left &= ~separators[at].separated(group)
-  }
-
-  left
 }

@@ -1,10 +1,13 @@
 // Picks extra monitors that separate every look-alike pair that the priced list can.
 import parallel
+import ./bits { Plane, empty_plane, plane_words }
 import ./cheapest
-import ./offers { Offer, Price, Separator, unseparated }
-import ./pairs { Group, PairSet }
+import ./cover { Cover }
+import ./offers { Price, PricedList }
+import ./pairs { PairSet }
 
-// The search for the cheapest choice gives up after a second or two.
+// The search for the cheapest choice gives up after this much work. Changing it, or how work is
+// counted, changes some proposals.
 const default_max_work = 200_000_000
 
 // `offer` is a position in the priced list. `pair_count` includes pairs that other picks separate
@@ -16,82 +19,84 @@ pub data Proposal { picks: List<Pick>, total: Price, is_cheapest: Bool, left: Pa
 
 pub fn propose(
   lookalikes: PairSet,
-  offered: [Offer],
+  list: PricedList,
   max_work: Int = default_max_work,
+  max_table_bits: Int = cover.default_max_table_bits,
 ) -> Proposal {
-  separators = parallel.map(offered, offer => Separator(offer))
-  everything = List.filled_by(offered.size, at => Size(at))
-  separable = lookalikes.narrowed(group => ~unseparated(group, separators, everything))
-  first_try = without_spares(choose_by_value(separable, separators), separable, separators)
-  outcome = cheapest.improve(first_try, separable, separators, max_work)
-  chosen = without_spares(outcome.chosen, separable, separators)
+  // In this cover, an offer's column is its position in the priced list.
+  whole = Cover(lookalikes, list, max_table_bits)
+  separable = whole.separated_by_any(List.filled_by(list.names.size, at => Size(at)))
+  pair_counts = parallel.filled_by(list.names.size, at => whole.count_separated(at, separable))
+  first_try = without_spares(choose_by_value(whole, separable, pair_counts), whole)
+  outcome =
+    cheapest.improve(first_try, whole.pairs_at(separable), list.separators(), whole.costs, max_work)
+  chosen = if outcome.chosen == first_try {
+    first_try
+  } else {
+    without_spares(outcome.chosen, whole)
+  }
 
-  left = lookalikes.narrowed(group => unseparated(group, separators, chosen))
-  if left.count() + separable.count() != lookalikes.count() {
+  if whole.separated_by_any(chosen) != separable {
     panic("the chosen monitors miss a pair that the priced list can separate")
   }
 
   Proposal {
-    picks: parallel.map(chosen.sorted(), at => {
-      Pick { offer: at, pair_count: separators[at].count_separated(separable) }
-    }),
-    total: chosen.sum(at => offered[at].price),
+    picks: chosen.sorted().map(at => Pick { offer: at, pair_count: pair_counts[at] }),
+    total: chosen.sum(at => list.prices[at]),
     is_cheapest: outcome.is_cheapest,
-    left,
+    left: whole.pairs_at(bits.without(whole.everything, separable)),
   }
 }
 
-// Keeps choosing the monitor that separates the most remaining pairs for its price.
+// How many open pairs a column separated when `turn` monitors had been chosen.
+data Bid { column: Size, offer: Size, cost: Int, gain: Int, turn: Size }
+
+// Of two bids with the same gain for their cost, the earlier offer is the better.
+fn Bid.is_better(self, other: Bid) -> Bool {
+  (mine, theirs) = (i128(@gain) * other.cost, i128(other.gain) * @cost)
+  mine > theirs or (mine == theirs and @offer < other.offer)
+}
+
+// Keeps choosing the monitor that separates the most remaining pairs for its price. `gains` says
+// how many of the pairs each column separates.
 //
 // A monitor's gain can only fall as others are chosen, so an old count is an upper bound, and only
 // the one that's in the lead needs counting again.
-fn choose_by_value(pairs: PairSet, separators: [Separator]) -> List<Size> {
-  var gains = parallel.map(separators, separator => separator.count_separated(pairs))
-  var is_current = List.filled(separators.size, true)
-  var open = copy pairs, chosen = List<Size>()
-  while not open.is_empty() {
-    leader = best_value(gains, separators) else panic("every pair has a monitor that separates it")
-    if is_current[leader] {
-      chosen.push(leader)
-      open = separators[leader].leaves(open)
-      gains[leader] = 0
-      is_current.fill(false)
-    } else {
-      gains[leader] = separators[leader].count_separated(open)
-      is_current[leader] = true
+fn choose_by_value(cover: Cover, pairs: [Plane], gains: [Int]) -> List<Size> {
+  var bids = Heap<Bid>(), open = copy pairs, open_count = bits.count_all(pairs)
+  for column, gain in gains {
+    bid = Bid { column, offer: cover.offers[column], cost: cover.costs[column], gain, turn: 0 }
+    if gain > 0 { bids.push(bid, Bid.is_better) }
+  }
+
+  var chosen = List<Size>()
+  while open_count > 0 {
+    leader = bids.pop(Bid.is_better) else panic("every pair has a monitor that separates it")
+    if leader.turn < chosen.size {
+      gain = cover.count_separated(leader.column, open)
+      if gain > 0 {
+        bids.push(Bid { ..leader, gain, turn: chosen.size }, Bid.is_better)
+      }
+
+      continue
     }
+
+    chosen.push(leader.offer)
+    cover.remove_separated(leader.column, edit open)
+    open_count -= leader.gain
   }
 
   chosen
 }
 
-// Returns the first monitor with the most gain for its cost, or none if no monitor gains anything.
-fn best_value(gains: [Int], separators: [Separator]) -> Size? {
-  var best: Size? = none
-  for at, gain in gains {
-    if gain == 0 { continue }
-    if best is some(leader)
-        and i128(gain) * separators[leader].cost <= i128(gains[leader]) * separators[at].cost {
-      continue
-    }
-
-    best = at
-  }
-
-  best
-}
-
 // Drops each monitor whose pairs the others all separate, starting with the most expensive.
-fn without_spares(chosen: [Size], pairs: PairSet, separators: [Separator]) -> List<Size> {
+fn without_spares(chosen: [Size], whole: Cover) -> List<Size> {
   var kept = copy chosen
-  for at in chosen.sorted_by(at => -separators[at].cost) {
-    others = kept.filter(other => other != at)
-    is_spare = pairs.groups.all(group => {
-      unseparated(Group { ..group, seconds: separators[at].separated(group) }, separators, others)
-        == 0
-    })
-
-    if is_spare { kept = others }
+  var twice = parallel.filled_by(whole.everything.size, at => whole.tally(chosen, at).1)
+  for offer in chosen.sorted_by(at => -whole.costs[at]) {
+    if not whole.separates_only(offer, twice) { continue }
+    kept.retain(other => other != offer)
+    twice = parallel.filled_by(twice.size, at => whole.tally(kept, at).1)
   }
 
   kept

@@ -1,12 +1,20 @@
 import random
 import ./compare
 import ./design { Design }
+import ./faults { Spacecraft }
+import ./offers { Offer }
 import ./plain
+import ./plain_proposal
 import ./sheets
 
 type Percent = Int where 0 <= it <= 100
 type Work = Int where 0 <= it <= 5000
 type OfferCount = Int where 0 <= it <= 8
+
+fn propose_from(craft: Spacecraft, offered: [Offer], max_work: Int = default_max_work) -> Proposal {
+  lookalikes = compare.find_lookalikes(Design.of(craft))
+  propose(lookalikes, PricedList.of(offered, craft.faults.size), max_work)
+}
 
 fn Proposal.chosen(self) -> List<Size> { @picks.map(pick => pick.offer) }
 
@@ -14,9 +22,7 @@ fn Proposal.chosen(self) -> List<Size> { @picks.map(pick => pick.offer) }
 fn names_proposed(priced_list: Str, max_work: Int = 0) -> List<Text> {
   craft = sheets.read_spacecraft("fault,recovery\na,reset\nb,vent\nc,vent\nd,vent")
   offered = sheets.read_offers(priced_list, craft)
-  propose(compare.find_lookalikes(Design.of(craft)), offered, max_work)
-    .chosen()
-    .map(at => offered[at].name)
+  propose_from(craft, offered, max_work).chosen().map(at => offered[at].name)
 }
 
 test "a proposal separates all that can be, with nothing to spare" (
@@ -32,7 +38,7 @@ test "a proposal separates all that can be, with nothing to spare" (
   pairs = plain.lookalikes(craft)
   inseparable = plain.left_after(pairs, offered, List.filled_by(offer_count, at => Size(at)))
 
-  proposal = propose(compare.find_lookalikes(Design.of(craft)), offered, max_work)
+  proposal = propose_from(craft, offered, max_work)
   chosen = proposal.chosen()
   expect plain.left_after(pairs, offered, chosen) == inseparable
   expect proposal.left.list() == inseparable
@@ -69,11 +75,10 @@ test "a proposal is only called the cheapest if no subset of the list is cheaper
   craft = plain.invent_spacecraft(edit rng, 7, 1, 4, 30)
   offered = plain.invent_offers(edit rng, 8, 7, 85)
   least = plain.least_total(plain.lookalikes(craft), offered)
-  lookalikes = compare.find_lookalikes(Design.of(craft))
 
-  finished = propose(lookalikes, offered)
+  finished = propose_from(craft, offered)
   expect finished.is_cheapest and finished.total == least
-  hurried = propose(lookalikes, offered, max_work)
+  hurried = propose_from(craft, offered, max_work)
   expect hurried.total == least or (hurried.total > least and not hurried.is_cheapest)
 }
 
@@ -89,11 +94,35 @@ test "the search is exact when there are too many pairs to look at in one step" 
     var rng = random.new(u64(seed))
     craft = plain.invent_spacecraft(edit rng, 130, 6, 4, 100)
     offered = plain.invent_offers(edit rng, 10, 130, 100)
-    lookalikes = compare.find_lookalikes(Design.of(craft))
-    total = propose(lookalikes, offered).total
+    total = propose_from(craft, offered).total
     expect total == plain.least_total(plain.lookalikes(craft), offered)
-    if total < propose(lookalikes, offered, max_work: 0).total { improved_count += 1 }
+    if total < propose_from(craft, offered, max_work: 0).total { improved_count += 1 }
   }
 
   expect improved_count > 0
+}
+
+// The smaller limits on a table leave the pairs in their groups, for all the search or for part.
+fn expect_plain_proposal(craft: Spacecraft, offered: [Offer], max_work: Int) {
+  lookalikes = compare.find_lookalikes(Design.of(craft))
+  list = PricedList.of(offered, craft.faults.size)
+  expected = plain_proposal.propose(lookalikes, offered, max_work)
+  for max_table_bits in [0, 1 << 16, cover.default_max_table_bits] {
+    expect propose(lookalikes, list, max_work, max_table_bits) == expected
+  }
+}
+
+type Many = Int where 0 <= it <= 140
+
+test "the proposal is the plain version's, wherever the work runs out" (
+  seed: u64,
+  fault_count: Many,
+  offer_count: Many,
+  definite: Percent,
+  work_per_offer: Work,
+) {
+  var rng = random.new(seed)
+  craft = plain.invent_spacecraft(edit rng, fault_count, rng.below(8), 3, 90)
+  offered = plain.invent_offers(edit rng, offer_count, fault_count, definite)
+  expect_plain_proposal(craft, offered, work_per_offer * offer_count)
 }

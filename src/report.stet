@@ -2,7 +2,7 @@
 import ./design { Design }
 import ./faults { Spacecraft }
 import ./names { Names }
-import ./offers { Offer }
+import ./offers { PricedList }
 import ./pairs { PairSet }
 import ./propose { Proposal }
 import ./samples { Candidates }
@@ -25,13 +25,11 @@ pub fn pair_summary(craft: Spacecraft, lookalikes: PairSet) -> Text {
   "{fault_count}, {monitor_count}, {counted(lookalikes.count(), "look-alike pair")}\n"
 }
 
-pub fn proposal_text(lookalikes: PairSet, offered: [Offer], proposal: Proposal) -> Text {
+pub fn proposal_text(lookalikes: PairSet, list: PricedList, proposal: Proposal) -> Text {
   var text = ""
   for pick in proposal.picks {
-    offer = offered[pick.offer]
-    text.add(
-      "add {offer.name} for {offer.price}, which separates {counted(pick.pair_count, "pair")}\n"
-    )
+    (name, price) = (list.names[pick.offer], list.prices[pick.offer])
+    text.add("add {name} for {price}, which separates {counted(pick.pair_count, "pair")}\n")
   }
 
   if proposal.picks.is_empty() {

@@ -61,6 +61,25 @@ pub simd fn to_planes(rows: [u64], width: Size, edit planes: [Plane]) {
   }
 }
 
+// Undoes `to_planes`. The bits for columns that aren't there are clear.
+pub simd fn to_rows(planes: [Plane], width: Size, edit rows: [u64]) {
+  require width > 0, rows.size <= plane_bits * width, planes.size <= 64 * width
+
+  var square = [empty_plane; 64]
+  for word in 0..width {
+    for column in 0..64 {
+      square[column] = if 64 * word + column < planes.size {
+        planes[64 * word + column]
+      } else {
+        empty_plane
+      }
+    }
+
+    transpose(edit square)
+    for row in 0..rows.size / width { rows[row * width + word] = square[row % 64][row / 64] }
+  }
+}
+
 // Each lane of the 64 planes holds a square of 64 by 64 bits. This flips all eight squares about
 // their diagonals, by swapping ever smaller corners.
 inline fn transpose(edit square: [Plane]) {
@@ -116,4 +135,17 @@ pub fn without(planes: [Plane], removed: [Plane]) -> List<Plane> {
   }
 
   rest
+}
+
+// Returns the position of the set bit that has `rank` set bits below it.
+pub inline fn nth_set_bit(word: u64, rank: Int) -> Int {
+  require 0 <= rank < word.count_ones()
+
+  var at = 0
+  for round in 0..6 {
+    half = 32 >> round
+    at += if (word & first_bits(at + half)).count_ones() <= rank { half } else { 0 }
+  }
+
+  at
 }

@@ -11,6 +11,20 @@ test "a plane holds one column of the rows" {
       expect has_bit(plane, row) == (row < row_count and has_bit(rows.chunk(row, width), column))
     }
   }
+
+  var restored = List.filled(rows.size, u64(1))
+  to_rows(planes, width, edit restored)
+  expect restored == rows
+}
+
+test "the nth set bit has n set bits below it" (word: u64) {
+  var rank = 0
+  each_bit(word, bit => {
+    expect nth_set_bit(word, rank) == bit
+    rank += 1
+  })
+
+  expect rank == word.count_ones()
 }
 
 expect first_bits_of_plane(66) == [~u64(0), 3, 0, 0, 0, 0, 0, 0]

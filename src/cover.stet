@@ -3,10 +3,12 @@
 // Each pair has a *place*, in order, so a set of pairs is a list of planes, and an offer is applied
 // to hundreds of them by one instruction. A group's pairs always share a word. Each offer has a
 // *column*.
+import masks
 import parallel
 import ./bits { Plane, each_bit, empty_plane, plane_bits, plane_words }
 import ./offers { PricedList, Separator }
 import ./pairs { Group, PairSet }
+import ./signatures
 
 // A table of 32 MB. More pairs than that are left in their groups.
 pub const default_max_table_bits = 1 << 28
@@ -16,20 +18,30 @@ const max_pairs_per_group = 16
 
 data FaultPair { first: u32, second: u32 }
 
+// In the first two, an offer's column is its position in the priced list.
 type Layout =
-  | groups(List<Group>, Frozen<List<Separator>>)  // Each has a word, which is worked out as needed.
-  | pairs(List<FaultPair>)                        // One for each place. The answers are in a table.
+  // There's no table. Each group has a word, and what a column separates is worked out as needed.
+  | groups(List<Group>, Frozen<List<Separator>>)
+  // The pair at each place.
+  | pairs(List<FaultPair>)
+  // For each place, a row of the columns that separate it. There are only columns for the offers
+  // that are still of use, from the cheapest.
+  | needs(List<u64>)
 
 pub type Cover {
   pub readonly everything: List<Plane>,  // The places that have a pair.
   pub readonly offers: List<u32>,  // For each column, its offer's position in the priced list.
   pub readonly costs: List<Int>,  // For each column, its price in hundredths.
   list: read PricedList,
+  max_table_bits: Int,
   layout: Layout,
-  table: List<Plane>,  // For each plane of places in turn, what each column separates.
+  group_starts: List<Plane>,  // The first place of each group, unless each has a word.
+  table: List<Plane>,         // For each plane of places in turn, what each column separates.
 }
 
 pub fn Cover.new(pairs: PairSet, list: PricedList, max_table_bits: Int) -> Cover {
+  from list
+
   offers = List.filled_by(list.names.size, at => u32(at))
   costs = list.prices.map(price => price.units)
   pair_count = pairs.count()
@@ -41,7 +53,16 @@ pub fn Cover.new(pairs: PairSet, list: PricedList, max_table_bits: Int) -> Cover
     }
 
     layout = Layout.groups(pairs.groups, Frozen.of(list.separators()))
-    return Cover { everything, offers, costs, list, layout, table: [] }
+    return Cover {
+      everything,
+      offers,
+      costs,
+      list,
+      max_table_bits,
+      layout,
+      group_starts: [],
+      table: [],
+    }
   }
 
   var places = Places {}, placed = List<FaultPair>()
@@ -58,18 +79,32 @@ pub fn Cover.new(pairs: PairSet, list: PricedList, max_table_bits: Int) -> Cover
     fill_columns(edit columns, placed.chunk_up_to(start / columns.size, plane_bits), list)
   })
 
-  Cover { everything: places.used, offers, costs, list, layout: :pairs(placed), table }
+  Cover {
+    everything: places.used,
+    offers,
+    costs,
+    list,
+    max_table_bits,
+    layout: :pairs(placed),
+    group_starts: places.starts,
+    table,
+  }
 }
 
 // Hands out places to one group after another.
-type Places { used: List<Plane> = [], count: Size = 0 }
+type Places { used: List<Plane> = [], starts: List<Plane> = [], count: Size = 0 }
 
 // Returns the group's first place.
 inline fn Places.add_group(edit self, size: Int) -> Size {
   require 1 <= size <= 64
 
   start = if @count % 64 + size > 64 { @count.round_up(64) } else { @count }
-  if start % plane_bits == 0 { @used.push(empty_plane) }
+  if start % plane_bits == 0 {
+    @used.push(empty_plane)
+    @starts.push(empty_plane)
+  }
+
+  bits.set_bit(edit @starts[start / plane_bits], start % plane_bits)
   @used[start / plane_bits][start / 64 % plane_words] |= bits.first_bits(size) <<% (start % 64)
   @count = start + size
   start
@@ -86,6 +121,139 @@ simd fn fill_columns(edit columns: [Plane], placed: [FaultPair], list: PricedLis
   var planes = List.filled(64 * width, empty_plane)
   bits.to_planes(needs, width, edit planes)
   columns.copy_from(planes[..columns.size])
+}
+
+// Returns how much of the cover some pairs take up, in groups or in places.
+pub simd fn Cover.load(self, pairs: [Plane]) -> Int {
+  if @layout is :groups(_, _) { return pairs.sum(plane => plane.count(word => word != 0)) }
+  bits.count_all(pairs)
+}
+
+// Whether the pairs would fit in a far smaller cover.
+pub fn Cover.is_sparse(self, pairs: [Plane]) -> Bool {
+  room = pairs.size * if @layout is :groups(_, _) { plane_words } else { plane_bits }
+  pairs.size > 1 and 4 * @load(pairs) <= room
+}
+
+pub fn Cover.all_columns(self) -> List<u64> {
+  List.filled_by(@width(), word => bits.first_bits(@offers.size - 64 * word))
+}
+
+inline fn Cover.width(self) -> Size { signatures.row_width(@offers.size) }
+
+pub fn Cover.column_of(self, offer: u32) -> Size {
+  if not @is_by_cost() { return offer }
+  price = @list.prices[offer].units
+  from = @costs.partition_point(cost => cost < price)
+  from + (@offers[from..].find(offer) else panic("an offer that's of use has a column"))
+}
+
+pub inline fn Cover.is_by_cost(self) -> Bool { @layout is :needs(_) }
+
+// Returns a count of columns. All those after them cost `budget` or more.
+pub inline fn Cover.affordable_columns(self, budget: Int) -> Size {
+  if @is_by_cost() { @costs.partition_point(cost => cost < budget) } else { @costs.size }
+}
+
+// Returns a cover of just the open pairs, and the columns in it that are untried.
+pub fn Cover.narrowed(self, open: [Plane], untried: [u64]) -> (Cover, List<u64>) {
+  // A cover with needs takes longer to make, so it's kept to a part of the largest size.
+  if not @is_by_cost() and bits.count_all(open) > @max_table_bits / (32 * 64 * @width()) {
+    return (Cover(@pairs_at(open), @list, @max_table_bits), copy untried)
+  }
+
+  smaller = @with_needs(open, untried)
+  columns = smaller.all_columns()
+  (smaller, columns)
+}
+
+simd fn Cover.with_needs(self, open: [Plane], untried: [u64]) -> Cover {
+  // List the old place that each new one comes from. Unused ones repeat the one before.
+  var places = Places {}, sources = List<Size>()
+  for at, pairs in open {
+    leaders = @leaders(pairs, at)
+    for k in 0..plane_words {
+      var rest = pairs[k], later_leaders = leaders[k]
+      while rest != 0 {
+        later_leaders = masks.clear_first_set_bit(later_leaders)
+        group = rest & (later_leaders -% 1) & ~later_leaders
+        start = places.add_group(group.count_ones())
+        if start > sources.size { sources.grow_to(start, sources[sources.size - 1]) }
+        each_bit(group, bit => sources.push(plane_bits * at + 64 * k + bit))
+        rest &= ~group
+      }
+    }
+  }
+
+  // Turn their needs sideways, a word at a time, to make a table with the old columns.
+  old_count = 64 * untried.size
+  var old_table = List.filled(places.used.size * old_count, empty_plane)
+  var of_use = List.filled(untried.size, u64(0)), words = [u64(0); plane_bits]
+  for at in 0..places.used.size {
+    some_sources = sources.chunk_up_to(at, plane_bits)
+    for word, columns in untried {
+      @find_needs(some_sources, word, edit words)
+      for need in words[..some_sources.size] { of_use[word] |= need & columns }
+      bits.to_planes(
+        words[..some_sources.size],
+        1,
+        edit old_table.chunk(at * untried.size + word, 64),
+      )
+    }
+  }
+
+  var kept = List<Size>()
+  for word, columns in of_use { each_bit(columns, bit => kept.push(64 * word + bit)) }
+  if not @is_by_cost() { kept.sort_by_int(column => @costs[column]) }
+
+  width = signatures.row_width(kept.size)
+  var table = List<Plane>(), needs = List.filled(sources.size * width, u64(0))
+  table.reserve(places.used.size * kept.size)
+  for at in 0..places.used.size {
+    for column in kept { table.push(old_table[at * old_count + column]) }
+    bits.to_rows(table[at * kept.size..], width, edit needs.chunk_up_to(at, plane_bits * width))
+  }
+
+  Cover {
+    everything: places.used,
+    offers: kept.map(column => @offers[column]),
+    costs: kept.map(column => @costs[column]),
+    list: @list,
+    max_table_bits: @max_table_bits,
+    layout: :needs(needs),
+    group_starts: places.starts,
+    table,
+  }
+}
+
+// Returns the first of each group's pairs, among those in one plane of places.
+pub inline fn Cover.leaders(self, pairs: Plane, at: Size) -> Plane {
+  starts = if @layout is :groups(_, _) { [u64(1); plane_words] } else { @group_starts[at] }
+
+  // Taking one from a group clears its lowest set bit. Its last place is set, to end the borrow.
+  var leaders = empty_plane
+  for k in 0..plane_words {
+    leaders[k] = pairs[k] & ~((pairs[k] | (starts[k] >> 1)) -% starts[k])
+  }
+
+  leaders
+}
+
+// For each of the places, finds which of the 64 columns in one word separate its pair.
+pub inline fn Cover.find_needs(self, places: [Size], word: Size, edit needs: [u64]) {
+  require places.size <= needs.size
+
+  width = @width()
+  match @layout {
+    :needs(rows) => for at, place in places { needs[at] = rows[place * width + word] }
+    :pairs(placed) => for at, place in places {
+      needs[at] = @list.separating(placed[place].first, placed[place].second, word)
+    }
+    :groups(groups, _) => for at, place in places {
+      group = groups[place / 64]
+      needs[at] = @list.separating(group.first, 64 * Int(group.word) + place % 64, word)
+    }
+  }
 }
 
 // Returns the pairs that a column separates, among those in one plane of places.
@@ -160,6 +328,7 @@ pub fn Cover.pairs_at(self, places: [Plane]) -> PairSet {
     for k, word in plane {
       if word == 0 { continue }
       match @layout {
+        :needs(_) => panic("only the search narrows a cover this far, and it doesn't list pairs")
         :groups(all, _) => groups.push(Group { ..all[at * plane_words + k], seconds: word })
         :pairs(placed) => each_bit(word, bit => {
           add_pair(edit groups, placed[at * plane_bits + 64 * k + bit])

@@ -39,6 +39,13 @@ pub inline fn PricedList.find_need(self, first: Size, second: Size, edit need: [
   for k in 0..width { need[k] = (a[k] & b[width + k]) | (a[width + k] & b[k]) }
 }
 
+// Returns one word of those bits.
+pub inline fn PricedList.separating(self, first: Size, second: Size, word: Size) -> u64 {
+  width = @width()
+  (a, b) = (2 * width * first + word, 2 * width * second + word)
+  (@responses[a] & @responses[b + width]) | (@responses[a + width] & @responses[b])
+}
+
 // An offer with a bit for each fault, so that it can test a group of 64 pairs at once.
 pub type Separator { trips: List<u64> = [], quiet: List<u64> = [] }
 

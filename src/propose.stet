@@ -28,8 +28,7 @@ pub fn propose(
   separable = whole.separated_by_any(List.filled_by(list.names.size, at => Size(at)))
   pair_counts = parallel.filled_by(list.names.size, at => whole.count_separated(at, separable))
   first_try = without_spares(choose_by_value(whole, separable, pair_counts), whole)
-  outcome =
-    cheapest.improve(first_try, whole.pairs_at(separable), list.separators(), whole.costs, max_work)
+  outcome = cheapest.improve(first_try, whole, separable, max_work)
   chosen = if outcome.chosen == first_try {
     first_try
   } else {

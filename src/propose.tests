@@ -107,7 +107,7 @@ fn expect_plain_proposal(craft: Spacecraft, offered: [Offer], max_work: Int) {
   lookalikes = compare.find_lookalikes(Design.of(craft))
   list = PricedList.of(offered, craft.faults.size)
   expected = plain_proposal.propose(lookalikes, offered, max_work)
-  for max_table_bits in [0, 1 << 16, cover.default_max_table_bits] {
+  for max_table_bits in [0, 1 << 16, 1 << 19, cover.default_max_table_bits] {
     expect propose(lookalikes, list, max_work, max_table_bits) == expected
   }
 }
@@ -125,4 +125,26 @@ test "the proposal is the plain version's, wherever the work runs out" (
   craft = plain.invent_spacecraft(edit rng, fault_count, rng.below(8), 3, 90)
   offered = plain.invent_offers(edit rng, offer_count, fault_count, definite)
   expect_plain_proposal(craft, offered, work_per_offer * offer_count)
+}
+
+// One step more or fewer would show here, even if it led to no better choice.
+test "the search finishes on just the work that the plain version needs" {
+  set_time_limit(120s)
+  (fault_count, monitor_count, offer_count, definite) =
+    each((40, 1, 12, 90), (150, 3, 14, 70), (130, 7, 70, 25), (300, 7, 12, 100), (90, 0, 9, 100))
+  var rng = random.new(2)
+  craft = plain.invent_spacecraft(edit rng, fault_count, monitor_count, 4, 100)
+  offered = plain.invent_offers(edit rng, offer_count, fault_count, definite)
+  lookalikes = compare.find_lookalikes(Design.of(craft))
+  list = PricedList.of(offered, fault_count)
+
+  var too_little = 0, enough = 1 << 21
+  expect propose(lookalikes, list, enough).is_cheapest
+  while enough - too_little > 1 {
+    work = (too_little + enough) / 2
+    if propose(lookalikes, list, work).is_cheapest { enough = work } else { too_little = work }
+  }
+
+  expect_plain_proposal(craft, offered, too_little)
+  expect_plain_proposal(craft, offered, enough)
 }

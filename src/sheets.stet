@@ -88,6 +88,14 @@ table response_of(cell: Str) -> Response? {
   else => none
 }
 
+// Reads one line from below a header, and returns its labels and responses, or none if it's blank.
+pub fn read_line(line: Str, label_count: Size, monitors: [Text]) -> (List<Text>, List<Response>)? {
+  // This reader leaves a byte-order mark alone, as the other does after a file's start.
+  var sheet = Sheet { reader: csv.reader_with_blank_lines(line, ','), label_count, monitors }
+  if not sheet.next() { return none }
+  (List.filled_by(label_count, column => sheet.name(column, "row")), sheet.responses())
+}
+
 pub fn read_spacecraft(text: Str) -> Spacecraft {
   var sheet = Sheet.open(text, ["fault", "recovery"])
   var faults = List<Fault>(), names = Set<Text>()

@@ -12,6 +12,19 @@ pub data Design {
   signatures: Signatures,
 }
 
+// Returns one that has no faults yet.
+pub fn Design.new(monitors: [Text], expected_count: Size) -> Design {
+  var recovery_of = List<u32>()
+  recovery_of.reserve_exact(expected_count)
+  Design {
+    monitors,
+    names: NameSet(expected_count),
+    recoveries: NameSet(),
+    recovery_of,
+    signatures: Signatures(monitors.size, expected_count),
+  }
+}
+
 // The faults' names must all differ.
 pub fn Design.of(craft: Spacecraft) -> Design {
   var recoveries = NameSet()

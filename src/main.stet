@@ -1,13 +1,12 @@
-// The command line, the files and the exit codes. No other module uses a port.
+// The command line and the exit codes. Only this module, load.stet and pieces.stet use ports.
 import cli
 import io
 import system
 import ./compare
-import ./design { Design }
-import ./offers { PricedList }
+import ./load
 import ./propose
 import ./report
-import ./samples { Candidates, Samples }
+import ./samples { Candidates }
 import ./sheets
 
 // Finds a spacecraft's faults that could look alike but need different recoveries.
@@ -28,44 +27,38 @@ Options is cli.Cli { command as "COMMAND" }
 
 type BadFile { name: Text, mistake: sheets.Mistake }
 
-fn load<T: Owned>(file: cli.File, read: fn(Str) -> T fails sheets.Mistake) -> T {
-  text = io.read_text(file.path())
-  read(text) catch mistake { fail BadFile { name: file.text(), mistake } }
+fn named<T: Owned>(file: cli.File, read: fn(Path) -> T fails sheets.Mistake | io.Error) -> T {
+  read(file.path()) catch sheets.Mistake(mistake) { fail BadFile { name: file.text(), mistake } }
 }
 
 // Each command returns whether all is clear.
 fn list_pairs(faults_file: cli.File, listing: Listing) -> Bool {
-  craft = load(faults_file, sheets.read_spacecraft)
-  lookalikes = compare.find_lookalikes(Design.of(craft))
+  design = named(faults_file, path => load.read_design(path))
+  lookalikes = compare.find_lookalikes(design)
   io.with_stdout(add => {
-    if not listing.summary { report.pair_lines(craft, lookalikes, add) }
-    add(report.pair_summary(craft, lookalikes))
+    if not listing.summary { report.pair_lines(design, lookalikes, add) }
+    add(report.pair_summary(design, lookalikes))
   })
 
   lookalikes.is_empty()
 }
 
 fn propose_monitors(faults_file: cli.File, offers_file: cli.File, listing: Listing) -> Bool {
-  craft = load(faults_file, sheets.read_spacecraft)
-  offered =
-    load(offers_file, text => PricedList.of(sheets.read_offers(text, craft), craft.faults.size))
-  lookalikes = compare.find_lookalikes(Design.of(craft))
-  proposal = propose.propose(lookalikes, offered)
+  design = named(faults_file, path => load.read_design(path))
+  list = named(offers_file, path => load.read_priced_list(path, design))
+  lookalikes = compare.find_lookalikes(design)
+  proposal = propose.propose(lookalikes, list)
   io.with_stdout(add => {
-    add(report.proposal_text(lookalikes, offered, proposal))
-    if not listing.summary { report.pair_lines(craft, proposal.left, add) }
+    add(report.proposal_text(lookalikes, list, proposal))
+    if not listing.summary { report.pair_lines(design, proposal.left, add) }
   })
 
   proposal.left.is_empty()
 }
 
 fn diagnose_samples(faults_file: cli.File, alarms_file: cli.File) -> Bool {
-  craft = load(faults_file, sheets.read_spacecraft)
-  design = Design.of(craft)
-  alarms = load(alarms_file, text => {
-    Samples.of(craft.monitors.size, sheets.read_samples(text, craft))
-  })
-
+  design = named(faults_file, path => load.read_design(path))
+  alarms = named(alarms_file, path => load.read_samples(path, design))
   candidates = Candidates(design, alarms)
   var is_clear = false
   io.with_stdout(add => {

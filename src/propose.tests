@@ -21,7 +21,7 @@ fn Proposal.chosen(self) -> List<Size> { @picks.map(pick => pick.offer) }
 // The fault a has to be told apart from each of b, c and d. By default there's no search.
 fn names_proposed(priced_list: Str, max_work: Int = 0) -> List<Text> {
   craft = sheets.read_spacecraft("fault,recovery\na,reset\nb,vent\nc,vent\nd,vent")
-  offered = sheets.read_offers(priced_list, craft)
+  offered = sheets.read_offers(priced_list, [], craft.faults.map(fault => fault.name))
   propose_from(craft, offered, max_work).chosen().map(at => offered[at].name)
 }
 

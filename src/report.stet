@@ -1,6 +1,5 @@
-// The words that each command prints. A long report is passed to `add` a line at a time.
+// The words that each command prints. A long report is passed to `add` in pieces.
 import ./design { Design }
-import ./faults { Spacecraft }
 import ./names { Names }
 import ./offers { PricedList }
 import ./pairs { PairSet }
@@ -9,19 +8,32 @@ import ./samples { Candidates }
 
 const piece_bytes = 64 * 1024
 
-pub fn pair_lines<E>(craft: Spacecraft, pairs: PairSet, add: fn([u8]) fails E) {
-  labels = craft.faults.map(fault => "{fault.name} ({fault.recovery})")
-  var line = ""
+pub fn pair_lines<E>(design: Design, pairs: PairSet, add: fn([u8]) fails E) {
+  var text = List<u8>()
   pairs.for_each(pair => {
-    line.clear()
-    line.add("{labels[pair.first]} could look like {labels[pair.second]}\n")
-    add(line)
+    add_label(edit text, design, pair.first)
+    text.extend(" could look like ")
+    add_label(edit text, design, pair.second)
+    text.push('\n')
+    if text.size >= piece_bytes {
+      add(text)
+      text.clear()
+    }
   })
+
+  add(text)
 }
 
-pub fn pair_summary(craft: Spacecraft, lookalikes: PairSet) -> Text {
-  fault_count = counted(craft.faults.size, "fault")
-  monitor_count = counted(craft.monitors.size, "monitor")
+inline fn add_label(edit text: List<u8>, design: Design, fault: Size) {
+  text.extend(design.names.get(fault))
+  text.extend(" (")
+  text.extend(design.recoveries.get(design.recovery_of[fault]))
+  text.push(')')
+}
+
+pub fn pair_summary(design: Design, lookalikes: PairSet) -> Text {
+  fault_count = counted(design.fault_count(), "fault")
+  monitor_count = counted(design.monitors.size, "monitor")
   "{fault_count}, {monitor_count}, {counted(lookalikes.count(), "look-alike pair")}\n"
 }
 

@@ -24,6 +24,24 @@ pub inline fn Rows.trips(self, at: Size) -> [u64] { @responses.chunk(2 * at, @wi
 
 pub inline fn Rows.quiet(self, at: Size) -> [u64] { @responses.chunk(2 * at + 1, @width) }
 
+pub fn Rows.empty(shape: Shape) -> Rows {
+  width = signatures.row_width(shape.monitors.size)
+  Rows { names: Names(), recoveries: Names(), responses: [], width }
+}
+
+// Returns the rows with just these columns, in this order.
+pub fn Rows.reordered(self, columns: [Size]) -> Rows {
+  var responses = List.filled(@responses.size, u64(0))
+  var planes = List.filled(64 * @width, bits.empty_plane)
+  for start in 0..responses.size by bits.plane_bits * @width {
+    size = min(bits.plane_bits * @width, responses.size - start)
+    bits.to_planes(@responses[start..start + size], @width, edit planes)
+    bits.to_rows(columns.map(column => planes[column]), @width, edit responses[start..start + size])
+  }
+
+  Rows { ..self, responses }
+}
+
 // Every line must end with a line feed. Returns none if a line isn't blank or a whole, valid row.
 pub simd fn read_rows(padded: [u8], shape: Shape) -> Rows? {
   require padded.size >= padding

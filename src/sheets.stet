@@ -96,8 +96,13 @@ pub fn read_line(line: Str, label_count: Size, monitors: [Text]) -> (List<Text>,
   (List.filled_by(label_count, column => sheet.name(column, "row")), sheet.responses())
 }
 
+fn Sheet.open_faults(text: Str) -> Sheet { Sheet.open(text, ["fault", "recovery"]) }
+
+// Returns the monitors.
+pub fn read_faults_header(text: Str) -> List<Text> { Sheet.open_faults(text).monitors }
+
 pub fn read_spacecraft(text: Str) -> Spacecraft {
-  var sheet = Sheet.open(text, ["fault", "recovery"])
+  var sheet = Sheet.open_faults(text)
   var faults = List<Fault>(), names = Set<Text>()
   while sheet.next() {
     name = sheet.new_name(0, "fault", edit names)
@@ -109,19 +114,28 @@ pub fn read_spacecraft(text: Str) -> Spacecraft {
   Spacecraft { monitors: sheet.monitors, faults }
 }
 
-// The columns may be in any order, but there must be just one for each fitted monitor.
-pub fn read_samples(text: Str, craft: Spacecraft) -> List<Sample> {
-  var sheet = Sheet.open(text, ["sample"])
-  fitted = Set.of(craft.monitors)
-  if sheet.monitors.first_where(monitor => not fitted.has(monitor)) is some(unknown) {
-    fail sheet.mistake("the monitor {unknown} isn't in the list of faults")
+// Returns the column of each fitted monitor. They may be in any order, but each must have just one.
+fn Sheet.columns_of(self, fitted: [Text]) -> List<Size> {
+  fitted_set = Set.of(fitted)
+  if @monitors.first_where(monitor => not fitted_set.has(monitor)) is some(unknown) {
+    fail @mistake("the monitor {unknown} isn't in the list of faults")
   }
 
-  position_of = positions(sheet.monitors)
-  columns = craft.monitors.map(monitor => {
-    position_of.get(monitor) else fail sheet.mistake("the monitor {monitor} has no column")
+  position_of = positions(@monitors)
+  fitted.map(monitor => {
+    position_of.get(monitor) else fail @mistake("the monitor {monitor} has no column")
   })
+}
 
+// Returns the monitors in the sheet's order, and the column of each fitted one.
+pub fn read_samples_header(text: Str, fitted: [Text]) -> (List<Text>, List<Size>) {
+  sheet = Sheet.open(text, ["sample"])
+  (sheet.monitors, sheet.columns_of(fitted))
+}
+
+pub fn read_samples(text: Str, fitted: [Text]) -> List<Sample> {
+  var sheet = Sheet.open(text, ["sample"])
+  columns = sheet.columns_of(fitted)
   var samples = List<Sample>(), names = Set<Text>()
   while sheet.next() {
     name = sheet.new_name(0, "sample", edit names)
@@ -133,17 +147,29 @@ pub fn read_samples(text: Str, craft: Spacecraft) -> List<Sample> {
   samples
 }
 
-// There's a column for each offered monitor. The first row has the prices, and then there must be
-// just one row for each fault, in any order.
-pub fn read_offers(text: Str, craft: Spacecraft) -> List<Offer> {
-  var sheet = Sheet.open(text, ["fault"])
-  fitted = Set.of(craft.monitors)
-  if sheet.monitors.first_where(monitor => fitted.has(monitor)) is some(repeated) {
+fn Sheet.open_offers(text: Str, fitted: [Text]) -> Sheet {
+  sheet = Sheet.open(text, ["fault"])
+  fitted_set = Set.of(fitted)
+  if sheet.monitors.first_where(monitor => fitted_set.has(monitor)) is some(repeated) {
     fail sheet.mistake("the monitor {repeated} is already fitted")
   }
 
+  sheet
+}
+
+// Returns the offered monitors and their prices.
+pub fn read_offers_header(text: Str, fitted: [Text]) -> (List<Text>, List<Price>) {
+  var sheet = Sheet.open_offers(text, fitted)
   prices = sheet.next_prices()
-  rows = sheet.rows_by_fault(craft)
+  (sheet.monitors, prices)
+}
+
+// There's a column for each offered monitor. The first row has the prices, and then there must be
+// just one row for each fault, in any order.
+pub fn read_offers(text: Str, fitted: [Text], fault_names: [Text]) -> List<Offer> {
+  var sheet = Sheet.open_offers(text, fitted)
+  prices = sheet.next_prices()
+  rows = sheet.rows_by_fault(fault_names)
   List.filled_by(prices.size, at => Offer {
     name: sheet.monitors[at],
     price: prices[at],
@@ -171,17 +197,17 @@ fn Sheet.next_prices(edit self) -> List<Price> {
 }
 
 // Reads the rest of the rows, and returns them in the order of the spacecraft's faults.
-fn Sheet.rows_by_fault(edit self, craft: Spacecraft) -> List<List<Response>> {
-  position_of = positions(craft.faults.map(fault => fault.name))
-  var rows = List.filled(craft.faults.size, List<Response>()), names = Set<Text>()
+fn Sheet.rows_by_fault(edit self, fault_names: [Text]) -> List<List<Response>> {
+  position_of = positions(fault_names)
+  var rows = List.filled(fault_names.size, List<Response>()), names = Set<Text>()
   while @next() {
     name = @new_name(0, "fault", edit names)
     at = position_of.get(name) else fail @mistake("the fault {name} isn't in the list of faults")
     rows[at] = @responses()
   }
 
-  if craft.faults.first_where(fault => not names.has(fault.name)) is some(missing) {
-    fail @mistake("the fault {missing.name} has no row")
+  if fault_names.first_where(name => not names.has(name)) is some(missing) {
+    fail @mistake("the fault {missing} has no row")
   }
 
   rows

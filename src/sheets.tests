@@ -46,16 +46,15 @@ test "a mistake in the faults is refused with its line" {
   expect mistake_in_faults("{header}\"f,r,1") == "2: a quote isn't closed"
 }
 
-fn two_faults() -> Spacecraft {
-  read_spacecraft("fault,recovery,a,b,c\nf,r,1,0,0\ng,s,?,0,0")
-}
+const fitted: List<Text> = ["a", "b", "c"]
+const fault_names: List<Text> = ["f", "g"]
 
 fn mistake_in_samples(text: Str) -> Text {
-  mistake_in(() => { _ = read_samples(text, two_faults()) })
+  mistake_in(() => { _ = read_samples(text, fitted) })
 }
 
 test "a sample's readings are matched to monitors by name" {
-  expect read_samples("sample,c,a,b\nnoon,1,0,?", two_faults())
+  expect read_samples("sample,c,a,b\nnoon,1,0,?", fitted)
     == [Sample { name: "noon", readings: [:quiet, :either, :trips] }]
 }
 
@@ -69,15 +68,15 @@ test "a mistake in the samples is refused with its line" {
 }
 
 fn mistake_in_offers(text: Str) -> Text {
-  mistake_in(() => { _ = read_offers(text, two_faults()) })
+  mistake_in(() => { _ = read_offers(text, fitted, fault_names) })
 }
 
 test "an offer's responses are matched to faults by name" {
-  expect read_offers("fault,x,y\nprice,12.5,0\ng,1,?\nf,0,1", two_faults()) == [
+  expect read_offers("fault,x,y\nprice,12.5,0\ng,1,?\nf,0,1", fitted, fault_names) == [
     Offer { name: "x", price: 12.50, responses: [:quiet, :trips] },
     Offer { name: "y", price: 0, responses: [:trips, :either] },
   ]
-  expect read_offers("fault\nprice\nf\ng", two_faults()).is_empty()
+  expect read_offers("fault\nprice\nf\ng", fitted, fault_names).is_empty()
 }
 
 test "a mistake in the priced list is refused with its line" {

@@ -17,10 +17,16 @@ pub type Signatures {
 // Returns how many words hold a bit for each monitor, and one for a quad's spare places.
 pub fn row_width(monitor_count: Size) -> Size { monitor_count / 64 + 1 }
 
-pub fn Signatures.new(monitor_count: Size) -> Signatures { Signatures { monitor_count } }
+pub fn Signatures.new(monitor_count: Size, expected_count: Size) -> Signatures {
+  var signatures = Signatures { monitor_count }
+  signatures.quiet.reserve_exact(expected_count * row_width(monitor_count))
+  signatures.quads.reserve_exact(2 * expected_count)
+  signatures.quad_starts.reserve_exact(expected_count)
+  signatures
+}
 
 pub fn Signatures.of(monitor_count: Size, plain: [[Response]]) -> Signatures {
-  var signatures = Signatures(monitor_count)
+  var signatures = Signatures(monitor_count, plain.size)
   for responses in plain {
     (trips, quiet) = rows_of(responses)
     signatures.push(trips, quiet)
@@ -72,6 +78,14 @@ pub inline fn Signatures.push(edit self, trips: [u64], quiet: [u64]) {
 
   @quads.push(quad)
   @quad_starts.push(@quads.size)
+}
+
+pub fn Signatures.extend(edit self, more: Signatures) {
+  require more.monitor_count == @monitor_count
+
+  for start in more.quad_starts[1..] { @quad_starts.push(@quads.size + start) }
+  @quads.extend(more.quads)
+  @quiet.extend(more.quiet)
 }
 
 // Whether none of the signature's trips after its first quad is in the row of quiet monitors.

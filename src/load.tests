@@ -1,0 +1,139 @@
+import random
+import system { FakeDisk }
+import ./faults { Response }
+import ./plain
+
+with Fs, Disk, FileInfo, FileControl = FakeDisk.new()
+
+type Few = Int where 0 <= it <= 70
+type Rare = Int where 0 <= it <= 3
+type PieceBytes = Int where 1 <= it <= 2000
+
+// None of these changes what a sheet says, or needs the careful reader.
+fn written(edit rng: random.Rng, rows: [List<Text>]) -> Text {
+  var text = if rng.below(4) == 0 { "\u{feff}" } else { "" }
+  for at, row in rows {
+    if at > 0 {
+      text.add(["\n", "\n", "\r\n", "\n\n", "\n,,\r\n"][rng.below(5)])
+    }
+
+    text.add(match rng.below(8) {
+      0 => row.join(", ")
+      1 => row.map(cell => "\"{cell}\"").join(",")
+      else => row.join(",")
+    })
+  }
+
+  if rng.below(2) == 0 { text.add("\n") }
+  text
+}
+
+fn row_of(labels: List<Text>, responses: [Response]) -> List<Text> {
+  labels + responses.map(response => Text(response.symbol))
+}
+
+fn opened(text: [u8], piece_bytes: PieceBytes) -> Pieces {
+  Fs.files["sheet.csv"] = text
+  Pieces.open("sheet.csv", piece_bytes)
+}
+
+const slips: List<u8> = ['"', '\r', '\n', ',', '1', ' ', 0xff]
+
+// Loses, repeats or changes some bytes, or a whole line.
+fn spoiled(edit rng: random.Rng, text: Str, slip_count: Rare) -> List<u8> {
+  var bytes = copy text.bytes
+  for _ in 0..slip_count {
+    if bytes.is_empty() { break }
+    at = rng.below(bytes.size)
+    line = copy bytes[at..].split_inclusive('\n').get(1) else []
+    match rng.below(5) {
+      0 => bytes.truncate(at)
+      1 => bytes.remove(at)
+      2 => bytes.append(concat(["\n", line]))
+      3 => bytes.push('\r')
+      else => bytes[at] = slips[rng.below(slips.size)]
+    }
+  }
+
+  bytes
+}
+
+fn listed(design: Design) -> (List<Text>, List<Text>, List<Text>, List<u32>, Signatures) {
+  names = design.names.names.list()
+  (design.monitors, names, design.recoveries.names.list(), design.recovery_of, design.signatures)
+}
+
+test "scanned faults are those that the careful reader finds" (
+  seed: u64,
+  more_faults: Few,
+  monitor_count: Few,
+  slip_count: Rare,
+  piece_bytes: PieceBytes,
+) {
+  var rng = random.new(seed)
+  craft = plain.invent_spacecraft(edit rng, 1 + more_faults, monitor_count, 3, 70)
+  rows = craft.faults.map(fault => row_of([fault.name, fault.recovery], fault.signature))
+  text = written(edit rng, [row_of(["fault", "recovery"], []) + craft.monitors] + rows)
+  expect listed(scan_design(opened(text, piece_bytes))) == listed(Design.of(craft))
+
+  bytes = spoiled(edit rng, text, slip_count)
+  scanned = scan_design(opened(bytes, piece_bytes)) catch _ { return }
+  expect listed(scanned) == listed(Design.of(sheets.read_spacecraft(io.read_text("sheet.csv"))))
+}
+
+test "scanned samples are those that the careful reader finds" (
+  seed: u64,
+  more_samples: Few,
+  monitor_count: Few,
+  slip_count: Rare,
+  piece_bytes: PieceBytes,
+) {
+  var rng = random.new(seed)
+  design = Design.of(plain.invent_spacecraft(edit rng, 1, monitor_count, 1, 0))
+  var monitors = copy design.monitors
+  if rng.below(2) == 0 { rng.shuffle(edit monitors) }
+  rows = List.filled_by(1 + more_samples, at => {
+    row_of(["s{at}"], plain.invent_responses(edit rng, monitor_count, 90))
+  })
+
+  text = written(edit rng, [row_of(["sample"], []) + monitors] + rows)
+  bytes = spoiled(edit rng, text, slip_count)
+  scanned = scan_samples(opened(bytes, piece_bytes), design) catch _ {
+    expect slip_count > 0
+    return
+  }
+
+  careful = sheets.read_samples(io.read_text("sheet.csv"), design.monitors)
+  expect scanned.names.names.list() == careful.map(sample => sample.name)
+  expect scanned.readings == Samples.of(monitor_count, careful).readings
+}
+
+test "a scanned priced list is the one that the careful reader finds" (
+  seed: u64,
+  more_faults: Few,
+  offer_count: Few,
+  slip_count: Rare,
+  piece_bytes: PieceBytes,
+) {
+  var rng = random.new(seed)
+  design = Design.of(plain.invent_spacecraft(edit rng, 1 + more_faults, 2, 1, 0))
+  names = design.names.names.list()
+  var rows = names.map(name => row_of([name], plain.invent_responses(edit rng, offer_count, 80)))
+  if rng.below(2) == 0 { rng.shuffle(edit rows) }
+  header = row_of(["fault"], []) + List.filled_by(offer_count, at => "x{at}")
+  prices = row_of(["price"], []) + List.filled_by(offer_count, at => "{at}.5")
+
+  bytes = spoiled(edit rng, written(edit rng, [header, prices] + rows), slip_count)
+  scanned = scan_priced_list(opened(bytes, piece_bytes), design) catch _ {
+    expect slip_count > 0
+    return
+  }
+
+  careful = sheets.read_offers(io.read_text("sheet.csv"), design.monitors, names)
+  expect scanned == PricedList.of(careful, names.size)
+}
+
+test "a cell that runs over two lines is left to the careful reader" {
+  Fs.files["sheet.csv"] = "fault,recovery,m\n\"a\n\",x,1\nb,y,0".bytes
+  expect read_design("sheet.csv").names.names.list() == ["a", "b"]
+}

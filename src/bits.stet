@@ -35,6 +35,15 @@ pub inline fn each_bit<E>(word: u64, visit: fn(masks.Lane64) fails E) {
   }
 }
 
+// Does that for many words, without a branch for each that's empty.
+pub inline fn each_bit_of_sparse(words: [u64], visit: fn(Size)) {
+  for start in 0..words.size by 64 {
+    var used: u64 = 0
+    for at, word in words[start..].first_items(64) { used |= u64(word != 0) << at }
+    each_bit(used, at => each_bit(words[start + at], bit => visit(64 * (start + at) + bit)))
+  }
+}
+
 pub inline fn is_clear(plane: Plane) -> Bool {
   var bits: u64 = 0
   for k in 0..plane_words { bits |= plane[k] }

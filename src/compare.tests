@@ -11,11 +11,15 @@ test "the pairs match a plain comparison" (
   monitor_count: Few,
   more_recoveries: Few,
   definite: Percent,
+  larger_batches: Few,
 ) {
   var rng = random.new(seed)
   craft =
     plain.invent_spacecraft(edit rng, fault_count, monitor_count, 1 + more_recoveries, definite)
-  expect find_lookalikes(Design.of(craft)).list() == plain.lookalikes(craft)
+  listed = craft.faults.map(fault => fault.signature[..])
+  batched = Signatures.of(monitor_count, listed, 1 + larger_batches)
+  design = Design { ..Design.of(craft), signatures: batched }
+  expect find_lookalikes(design).list() == plain.lookalikes(craft)
 }
 
 test "the pairs match at the edges of words and blocks" {

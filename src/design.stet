@@ -21,7 +21,7 @@ pub fn Design.new(monitors: [Text], expected_count: Size) -> Design {
     names: NameSet(expected_count),
     recoveries: NameSet(),
     recovery_of,
-    signatures: Signatures(monitors.size, expected_count),
+    signatures: Signatures(monitors.size),
   }
 }
 

@@ -10,7 +10,7 @@ import ./pieces { Irregular, Pieces, default_piece_bytes }
 import ./samples { Samples }
 import ./scan { Rows, Shape }
 import ./sheets
-import ./signatures { Signatures }
+import ./signatures { Batch, Signatures }
 
 pub fn read_design(path: Path) -> Design {
   scan_design(Pieces.open(path, default_piece_bytes)) catch _ {
@@ -31,12 +31,15 @@ pub fn read_priced_list(path: Path, design: Design) -> PricedList {
   }
 }
 
-data Piece { names: Names, recoveries: Names, signatures: Signatures }
+// The piece's recoveries have numbers of their own.
+data Piece { names: Names, recoveries: NameSet, recovery_of: List<u32>, batch: Batch }
 
 fn Piece.of(take rows: Rows, monitor_count: Size) -> Piece {
-  var signatures = Signatures(monitor_count, rows.names.count())
-  for at in 0..rows.names.count() { signatures.push(rows.trips(at), rows.quiet(at)) }
-  Piece { signatures, names: take rows.names, recoveries: take rows.recoveries }
+  var batch = Batch(monitor_count, rows.names.count()), recoveries = NameSet()
+  for at in 0..rows.names.count() { batch.push(rows.trips(at), rows.quiet(at)) }
+  recovery_of =
+    List.filled_by(rows.recoveries.count(), at => recoveries.add(rows.recoveries.get(at)))
+  Piece { names: take rows.names, recoveries, recovery_of, batch }
 }
 
 fn scan_design(file: Pieces) -> Design {
@@ -49,24 +52,19 @@ fn scan_design(file: Pieces) -> Design {
       Design(shape.monitors, file.most_rows(shape)),
       rows => Piece.of(rows, shape.monitors.size),
       (edit design, take piece) => {
-        add_new_names(edit design.names, piece.names)
-        for at in 0..piece.recoveries.count() {
-          design.recovery_of.push(design.recoveries.add(piece.recoveries.get(at)))
-        }
+        if not design.names.add_new(piece.names) { fail Irregular {} }
+        numbers = List.filled_by(piece.recoveries.count(), at => {
+          design.recoveries.add(piece.recoveries.get(at))
+        })
 
-        design.signatures.extend(piece.signatures)
+        for recovery in piece.recovery_of { design.recovery_of.push(numbers[recovery]) }
+        design.signatures.add(take piece.batch)
       },
     )
 
     if design.fault_count() == 0 { fail Irregular {} }
     design
   })
-}
-
-fn add_new_names(edit names: NameSet, more: Names) {
-  expected_count = names.count() + more.count()
-  for at in 0..more.count() { _ = names.add(more.get(at)) }
-  if names.count() != expected_count { fail Irregular {} }
 }
 
 fn scan_samples(file: Pieces, design: Design) -> Samples {
@@ -79,11 +77,11 @@ fn scan_samples(file: Pieces, design: Design) -> Samples {
     samples = file.fold(
       head,
       shape,
-      Samples { names: NameSet(most_rows), readings: Signatures(columns.size, most_rows) },
+      Samples { names: NameSet(most_rows), readings: Signatures(columns.size) },
       rows => Piece.of(if is_in_order { rows } else { rows.reordered(columns) }, columns.size),
       (edit samples, take piece) => {
-        add_new_names(edit samples.names, piece.names)
-        samples.readings.extend(piece.signatures)
+        if not samples.names.add_new(piece.names) { fail Irregular {} }
+        samples.readings.add(take piece.batch)
       },
     )
 

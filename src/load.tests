@@ -58,9 +58,17 @@ fn spoiled(edit rng: random.Rng, text: Str, slip_count: Rare) -> List<u8> {
   bytes
 }
 
-fn listed(design: Design) -> (List<Text>, List<Text>, List<Text>, List<u32>, Signatures) {
+fn whole(signatures: Signatures) -> Batch { signatures.joined(0, signatures.count) }
+
+fn listed(design: Design) -> (List<Text>, List<Text>, List<Text>, List<u32>, Batch) {
   names = design.names.names.list()
-  (design.monitors, names, design.recoveries.names.list(), design.recovery_of, design.signatures)
+  (
+    design.monitors,
+    names,
+    design.recoveries.names.list(),
+    design.recovery_of,
+    whole(design.signatures),
+  )
 }
 
 test "scanned faults are those that the careful reader finds" (
@@ -105,7 +113,7 @@ test "scanned samples are those that the careful reader finds" (
 
   careful = sheets.read_samples(io.read_text("sheet.csv"), design.monitors)
   expect scanned.names.names.list() == careful.map(sample => sample.name)
-  expect scanned.readings == Samples.of(monitor_count, careful).readings
+  expect whole(scanned.readings) == whole(Samples.of(monitor_count, careful).readings)
 }
 
 test "a scanned priced list is the one that the careful reader finds" (

@@ -3,8 +3,10 @@ import cores
 import io
 import ./scan { Rows, Shape }
 
-// A piece stays in a core's cache from being read to being scanned.
-pub const default_piece_bytes = 128 * 1024
+pub const default_piece_bytes = 512 * 1024
+
+// A piece is read in parts, through one buffer that stays in the core's cache.
+const parts_per_piece = 8
 
 // Only the careful reader can say what this file holds, or what's wrong with it.
 pub data Irregular {}
@@ -60,7 +62,7 @@ fn Pieces.read_exactly(self, start: Size, edit bytes: [u8]) {
 }
 
 // No more rows than this can come after the head.
-pub fn Pieces.most_rows(self, shape: Shape) -> Size { @size / (2 * shape.monitors.size + 2) }
+pub fn Pieces.most_rows(self, shape: Shape) -> Size { shape.most_rows(@size) }
 
 // Scans the rows after `head`. `pack` is given each piece's rows, on any core, and `add` is given
 // what it returns, in the file's order.
@@ -72,7 +74,7 @@ pub inline fn Pieces.fold<S: Owned, R: Copy + Owned>(
   pack: concurrent fn(take Rows) -> R fails Irregular,
   add: concurrent fn(edit S, take R) fails Irregular,
 ) -> S {
-  step = max(@piece_bytes, 2 * shape.monitors.size)
+  step = max(@piece_bytes, parts_per_piece * 2 * shape.monitors.size)
   starts = List.filled_by(max(@size - head.size, 0).ceil_div(step), at => head.size + at * step)
   cores.fold(
     starts,
@@ -83,20 +85,27 @@ pub inline fn Pieces.fold<S: Owned, R: Copy + Owned>(
   )
 }
 
-// Returns the rows whose lines begin in this part of the file.
+// Returns the rows whose lines begin in this piece of the file.
 fn Pieces.rows_between(self, start: Size, end: Size, shape: Shape) -> Rows {
   require 0 < start < end <= @size
 
-  // A line begins after a line feed, so this starts a byte early. It also reads about a row more
-  // than it must, which is usually enough to finish the last line.
-  size = min(end + 2 * shape.monitors.size + 256, @size) - (start - 1)
-  var bytes = List<u8>()
-  bytes.reserve_exact(size + 1 + scan.padding)
-  bytes.grow_to(size, 0)
-  @read_exactly(start - 1, edit bytes)
+  var rows = Rows(shape, end - start), bytes = List<u8>()
+  step = max((end - start).ceil_div(parts_per_piece), @piece_bytes / parts_per_piece)
+  for from in start..end by step {
+    // A line begins after a line feed, so this starts a byte early. It also reads about a row more
+    // than it must, which is usually enough to finish the last line.
+    to = min(from + step, end)
+    size = min(to + 2 * shape.monitors.size + 128, @size) - (from - 1)
+    bytes.truncate(size)
+    bytes.reserve_exact(size + 1 + scan.padding - bytes.size)
+    bytes.grow_to(size, 0)
+    @read_exactly(from - 1, edit bytes)
 
-  first = (bytes[..end - start].find('\n') else return Rows.empty(shape)) + 1
-  last = @read_line(start - 1, end - start, edit bytes)
-  bytes.grow_to(last + scan.padding, 0)
-  scan.read_rows(bytes[first..last + scan.padding], shape) else fail Irregular {}
+    first = (bytes[..to - from].find('\n') else continue) + 1
+    last = @read_line(from - 1, to - from, edit bytes)
+    bytes.grow_to(last + scan.padding, 0)
+    if not rows.scan(bytes[first..last + scan.padding], shape) { fail Irregular {} }
+  }
+
+  rows
 }

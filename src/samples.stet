@@ -23,7 +23,7 @@ pub fn Candidates.new(design: Design, samples: Samples) -> Candidates {
   fits = compare.find_fits(design.signatures, samples.readings)
 
   // This is a counting sort. Filling a sample's places moves its start to the next one's.
-  var starts = List<Size>.filled(samples.readings.count() + 2, 0)
+  var starts = List<Size>.filled(samples.readings.count + 2, 0)
   fits.for_each(pair => { starts[pair.second + 2] += 1 })
   for at in 1..starts.size { starts[at] += starts[at - 1] }
   var faults = List.filled(starts[starts.size - 1], u32(0))

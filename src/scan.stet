@@ -16,6 +16,8 @@ const plain_name = ascii_set_where(c => c is ' '..='~' and c != ',' and c != '"'
 // The rows have a name, perhaps a recovery, and a cell for each monitor.
 pub data Shape { has_recoveries: Bool, monitors: List<Text> }
 
+pub fn Shape.most_rows(self, byte_count: Size) -> Size { byte_count / (2 * @monitors.size + 2) }
+
 // For each row in turn, `responses` has a row of bits for the monitors that trip, and then one for
 // those that stay quiet.
 pub data Rows { names: Names, recoveries: Names, responses: List<u64>, width: Size }
@@ -24,9 +26,12 @@ pub inline fn Rows.trips(self, at: Size) -> [u64] { @responses.chunk(2 * at, @wi
 
 pub inline fn Rows.quiet(self, at: Size) -> [u64] { @responses.chunk(2 * at + 1, @width) }
 
-pub fn Rows.empty(shape: Shape) -> Rows {
+// Makes room for the rows that this many bytes could hold.
+pub fn Rows.new(shape: Shape, byte_count: Size) -> Rows {
   width = signatures.row_width(shape.monitors.size)
-  Rows { names: Names(), recoveries: Names(), responses: [], width }
+  var rows = Rows { names: Names(), recoveries: Names(), responses: [], width }
+  rows.responses.reserve_exact((shape.most_rows(byte_count) + 2) * 2 * width)
+  rows
 }
 
 // Returns the rows with just these columns, in this order.
@@ -42,42 +47,43 @@ pub fn Rows.reordered(self, columns: [Size]) -> Rows {
   Rows { ..self, responses }
 }
 
-// Every line must end with a line feed. Returns none if a line isn't blank or a whole, valid row.
-pub simd fn read_rows(padded: [u8], shape: Shape) -> Rows? {
+// Adds the rows of some lines, each of which must end with a line feed. Returns false if a line
+// isn't blank or a whole, valid row.
+pub simd fn Rows.scan(edit self, padded: [u8], shape: Shape) -> Bool {
   require padded.size >= padding
 
   lines = padded[..padded.size - padding]
   cell_count = shape.monitors.size
-  width = signatures.row_width(cell_count)
-  most_rows = lines.size / (2 * cell_count + 2) + 1
-  var names = Names(), recoveries = Names(), responses = List.filled(most_rows * 2 * width, u64(0))
+  width = @width
+  @responses.grow_by((shape.most_rows(lines.size) + 1) * 2 * width, 0)
   var at: Size = 0
   while at < lines.size {
-    edit row = responses.chunk(names.count(), 2 * width)
+    edit row = @responses.chunk(@names.count(), 2 * width)
     if name_end(lines, at) is some(name_to)
         and labels_end(lines, name_to, shape) is some(cells)
         and line_end(lines, cells + 2 * cell_count) is some(next)
         and read_cells(padded[cells..], cell_count, edit row) {
-      names.push(lines[at..name_to])
-      if shape.has_recoveries { recoveries.push(lines[name_to + 1..cells]) }
+      @names.push(lines[at..name_to])
+      if shape.has_recoveries { @recoveries.push(lines[name_to + 1..cells]) }
       at = next
       continue
     }
 
-    line = lines[at..at + try lines[at..].find('\n') + 1]
+    line = lines[at..at + (lines[at..].find('\n') else return false) + 1]
     at += line.size
     label_count = 1 + Int(shape.has_recoveries)
-    careful = sheets.read_line(try line.utf8(), label_count, shape.monitors) catch _ { return none }
+    text = line.utf8() else return false
+    careful = sheets.read_line(text, label_count, shape.monitors) catch _ { return false }
     (labels, signature) = careful else continue
     (trips, quiet) = signatures.rows_of(signature)
     row[..width].copy_from(trips)
     row[width..].copy_from(quiet)
-    names.push(labels[0])
-    if shape.has_recoveries { recoveries.push(labels[1]) }
+    @names.push(labels[0])
+    if shape.has_recoveries { @recoveries.push(labels[1]) }
   }
 
-  responses.truncate(names.count() * 2 * width)
-  Rows { names, recoveries, responses, width }
+  @responses.truncate(@names.count() * 2 * width)
+  true
 }
 
 // Returns where a name that needs no unquoting, trimming or further check ends.

@@ -1,6 +1,8 @@
 fn scanned(lines: Str, monitors: List<Text>) -> (List<Text>, List<Text>, List<u64>)? {
   padded = concat([lines, ",1".repeat(padding / 2)])
-  rows = try read_rows(padded, Shape { has_recoveries: true, monitors })
+  shape = Shape { has_recoveries: true, monitors }
+  var rows = Rows(shape, 0)
+  if not rows.scan(padded, shape) { return none }
   (rows.names.list(), rows.recoveries.list(), rows.responses)
 }
 

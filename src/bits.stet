@@ -146,15 +146,16 @@ pub fn without(planes: [Plane], removed: [Plane]) -> List<Plane> {
   rest
 }
 
-// Returns the position of the set bit that has `rank` set bits below it.
-pub inline fn nth_set_bit(word: u64, rank: Int) -> Int {
-  require 0 <= rank < word.count_ones()
-
-  var at = 0
+// For each word, returns the position of the set bit that has `ranks[k]` set bits below it.
+pub inline fn nth_set_bits(words: Plane, ranks: Plane) -> Plane {
+  var found = empty_plane
   for round in 0..6 {
-    half = 32 >> round
-    at += if (word & first_bits(at + half)).count_ones() <= rank { half } else { 0 }
+    for k in 0..plane_words {
+      further = found[k] | (32 >> round)
+      below = words[k] & ~(~u64(0) <<% Int(further & 63))
+      found[k] = if u64(below.count_ones()) <= ranks[k] { further } else { found[k] }
+    }
   }
 
-  at
+  found
 }

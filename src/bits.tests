@@ -20,7 +20,7 @@ test "a plane holds one column of the rows" {
 test "the nth set bit has n set bits below it" (word: u64) {
   var rank = 0
   each_bit(word, bit => {
-    expect nth_set_bit(word, rank) == bit
+    expect nth_set_bits([word; plane_words], [u64(rank); plane_words]) == [u64(bit); plane_words]
     rank += 1
   })
 

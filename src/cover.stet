@@ -24,9 +24,9 @@ type Layout =
   | groups(List<Group>, Frozen<List<Separator>>)
   // The pair at each place.
   | pairs(List<FaultPair>)
-  // For each place, a row of the columns that separate it. There are only columns for the offers
-  // that are still of use, from the cheapest.
-  | needs(List<u64>)
+  // For each word of columns, those that separate each place. There are only columns for the
+  // offers that are still of use, from the cheapest.
+  | needs(List<List<u64>>)
 
 pub type Cover {
   pub readonly everything: List<Plane>,  // The places that have a pair.
@@ -207,11 +207,14 @@ simd fn Cover.with_needs(self, open: [Plane], untried: [u64]) -> Cover {
   if not @is_by_cost() { kept.sort_by_int(column => @costs[column]) }
 
   width = signatures.row_width(kept.size)
-  var table = List<Plane>(), needs = List.filled(sources.size * width, u64(0))
+  var table = List<Plane>(), needs = List.filled(width, List.filled(sources.size, u64(0)))
   table.reserve(places.used.size * kept.size)
   for at in 0..places.used.size {
     for column in kept { table.push(old_table[at * old_count + column]) }
-    bits.to_rows(table[at * kept.size..], width, edit needs.chunk_up_to(at, plane_bits * width))
+    for word in 0..width {
+      columns = table[at * kept.size..].chunk_up_to(word, 64)
+      bits.to_rows(columns, 1, edit needs[word].chunk_up_to(at, plane_bits))
+    }
   }
 
   Cover {
@@ -243,9 +246,11 @@ pub inline fn Cover.leaders(self, pairs: Plane, at: Size) -> Plane {
 pub inline fn Cover.find_needs(self, places: [Size], word: Size, edit needs: [u64]) {
   require places.size <= needs.size
 
-  width = @width()
   match @layout {
-    :needs(rows) => for at, place in places { needs[at] = rows[place * width + word] }
+    :needs(all) => {
+      words = all[word][..]
+      for at, place in places { needs[at] = words[place] }
+    }
     :pairs(placed) => for at, place in places {
       needs[at] = @list.separating(placed[place].first, placed[place].second, word)
     }

@@ -134,7 +134,10 @@ test "the search finishes on just the work that the plain version needs" {
     each((40, 1, 12, 90), (150, 3, 14, 70), (130, 7, 70, 25), (300, 7, 12, 100), (90, 0, 9, 100))
   var rng = random.new(2)
   craft = plain.invent_spacecraft(edit rng, fault_count, monitor_count, 4, 100)
+  unit = each(1, 10_000_000)  // Some of the larger prices need more than 32 bits.
   offered = plain.invent_offers(edit rng, offer_count, fault_count, definite)
+    .map(offer => { Offer { ..offer, price: offer.price * unit } })
+
   lookalikes = compare.find_lookalikes(Design.of(craft))
   list = PricedList.of(offered, fault_count)
 

@@ -1,101 +1,136 @@
 // Searches, by branch and bound, for a cheaper choice of monitors than one that's already known.
 //
-// Some monitor has to separate each pair. So the search takes a pair with few such monitors, and
-// tries each of them in turn. That can take exponential time, so it has a limit on its work.
-import ./bits { Plane, clear_bit, plane_words }
-import ./bound { Needs, sample_size }
+// That can take exponential time, so it has a limit on its work. The answer is what one core would
+// find by going through the parts in order. Other cores explore the next parts early, but a report
+// only counts once all those before it have, and it's thrown away if they found a better choice.
+import parallel
+import ./bits { Plane }
+import ./branches { Branches, Choice, Report, Terms }
 import ./cover { Cover }
 
-// Each step keeps its own copy of the open pairs. Charging more for that bounds the memory too.
-const work_per_copied_group = 8
+// About a tenth of a millisecond's work.
+const default_work_to_share = 2_000_000
 
-// Moving a pair to a smaller cover takes about as long as passing over this many words of pairs.
-const words_per_moved_pair = 4
+// More parts than this at once would mostly be ones that the work doesn't reach.
+const max_parts_at_once = 8
 
 // `is_cheapest` is false if the search ran out of work, and so may have missed a cheaper choice.
 pub data Outcome { chosen: List<Size>, is_cheapest: Bool }
 
-type OutOfWork {}
-
-type Search {
-  best: List<Size>,
-  best_cost: Int,
-  chosen: List<Size> = [],
-  offer_count: Size,
-  work_left: Int,
-  words_to_spare: Int,  // What may be spent on smaller covers. It grows as large ones are used.
-  needs: Needs = Needs(),
-}
-
 // The monitors in `known` must separate all of `pairs`. A unit of work is about one test of a
 // monitor against a pair in the plain version. It's counted and not timed, so that every machine
 // gives the same answer.
-pub fn improve(known: [Size], whole: Cover, pairs: [Plane], max_work: Int) -> Outcome {
-  var search = Search {
-    best: known,
-    best_cost: known.sum(at => whole.costs[at]),
-    offer_count: whole.offers.size,
-    work_left: max_work,
-    words_to_spare: whole.load(pairs) * words_per_moved_pair,
-  }
+pub fn improve(known: [Size], whole: Frozen<Cover>, pairs: [Plane], max_work: Int) -> Outcome {
+  agenda = Agenda(known, whole, pairs, max_work, default_work_to_share)
+  if agenda.parts.is_empty() { return agenda.outcome() }
+  parallel
+    .work_through(
+      agenda,
+      at_once: max_parts_at_once,
+      next: (edit plan) => plan.next_job(),
+      run: (take job) => (job.number, job.branches.explore(job.terms)),
+      finish: (edit plan, take done) => plan.finish(done.0, done.1),
+    )
+    .outcome()
+}
 
-  if search.best_cost > 0 {
-    search.explore(whole, pairs, whole.all_columns(), 0) catch OutOfWork(_) {
-      return Outcome { chosen: search.best, is_cheapest: false }
+type Progress = waiting | running(Size) | explored(Int, Choice?)
+
+// An explored part is followed by what's left of it, at a greater depth.
+type Part { branches: Branches, depth: Size, progress: Progress = :waiting }
+
+type Agenda {
+  best: Choice,
+  work_left: Int,  // It's negative once the search has run out.
+  work_to_share: Int,
+  parts: List<Part> = [],  // Those that don't count yet. The next in order is the last.
+  job_count: Size = 0,
+}
+
+data Job { number: Size, branches: Branches, terms: Terms }
+
+fn Agenda.new(
+  known: [Size],
+  whole: Frozen<Cover>,
+  pairs: [Plane],
+  max_work: Int,
+  work_to_share: Int,
+) -> Agenda {
+  best = Choice { offers: known.map(at => u32(at)), cost: known.sum(at => whole.costs[at]) }
+  var agenda = Agenda { best, work_left: max_work, work_to_share }
+  if agenda.best.cost == 0 { return agenda }
+
+  report = branches.explore_from_start(whole, pairs, agenda.terms(max_work))
+  agenda.insert(0, report.rest, 0)
+  agenda.count(report.work, report.better)
+  agenda
+}
+
+fn Agenda.terms(self, max_work: Int) -> Terms {
+  Terms { best_cost: @best.cost, max_work, work_to_share: @work_to_share }
+}
+
+fn Agenda.outcome(self) -> Outcome {
+  require @parts.is_empty()
+
+  Outcome { chosen: @best.offers.map(at => Size(at)), is_cheapest: @work_left >= 0 }
+}
+
+// Starts on the first part that's waiting, unless the work is known to run out before it.
+fn Agenda.next_job(edit self) -> Job? {
+  var work_left = @work_left
+  for at in reverse 0..@parts.size {
+    if @parts[at].progress is :explored(work, better) {
+      work_left -= work
+      if work_left < 0 or better is not none { return none }
     }
+
+    if @parts[at].progress is not :waiting { continue }
+    (first, rest) = @parts[at].branches.halves()
+    @job_count += 1
+    @parts[at] = Part { branches: first, depth: @parts[at].depth, progress: :running(@job_count) }
+    if rest is some(later) { @insert(at, [later], @parts[at].depth) }
+    return Job { number: @job_count, branches: first, terms: @terms(work_left) }
   }
 
-  Outcome { chosen: search.best, is_cheapest: true }
+  none
 }
 
-// `open` has the pairs that the chosen monitors leave, and `cost` is what those monitors cost,
-// which is less than the best. A column isn't `untried` if it's chosen now, or an earlier branch
-// has fully explored it.
-fn Search.explore(edit self, cover: Cover, open: [Plane], untried: [u64], cost: Int) {
-  group_count = @needs.count_groups(cover, open)
-  if group_count == 0 {
-    @best = @chosen
-    @best_cost = cost
-    return
-  }
+fn Agenda.finish(edit self, job_number: Size, report: Report) {
+  at = @parts.find_last_where(part => part.progress == :running(job_number)) else return
+  @parts[at].progress = :explored(report.work, report.better)
+  @insert(at, report.rest, @parts[at].depth + 1)
 
-  @spend(min(group_count, sample_size) * @offer_count)
-  @words_to_spare += open.size * plane_words
-  options = @needs.options(cover, untried, @best_cost - cost) else return
-
-  if cover.is_sparse(open) and cover.load(open) * words_per_moved_pair <= @words_to_spare {
-    @words_to_spare -= cover.load(open) * words_per_moved_pair
-    (smaller, still_untried) = cover.narrowed(open, untried)
-    columns = options.map(column => smaller.column_of(cover.offers[column]))
-    @try_each(columns, smaller, smaller.everything, group_count, still_untried, cost)
-  } else {
-    @try_each(options, cover, open, group_count, copy untried, cost)
+  while @parts.last()?.progress is some(:explored(work, better)) {
+    _ = @parts.pop()
+    @count(work, better)
   }
 }
 
-fn Search.try_each(
-  edit self,
-  columns: [Size],
-  cover: Cover,
-  open: [Plane],
-  group_count: Size,
-  take untried: List<u64>,
-  cost: Int,
-) {
-  var left = copy open
-  for column in columns {
-    @spend(group_count * work_per_copied_group)
-    if cost + cover.costs[column] >= @best_cost { continue }
-    clear_bit(edit untried, column)
-    left.copy_from(open)
-    cover.remove_separated(column, edit left)
-    @chosen.push(cover.offers[column])
-    @explore(cover, left, untried, cost + cover.costs[column])
-    _ = @chosen.pop()
-  }
+// Puts new parts straight after the one at `at`, in the search's order.
+fn Agenda.insert(edit self, at: Size, in_order: [Branches], depth: Size) {
+  @parts.replace_range(at, at, in_order.reversed().map(later => Part { branches: later, depth }))
 }
 
-fn Search.spend(edit self, work: Int) {
-  if work > @work_left { fail OutOfWork {} }
+// Counts a report, once all those before it have been counted.
+fn Agenda.count(edit self, work: Int, better: Choice?) {
   @work_left -= work
+  if @work_left < 0 {
+    @parts.clear()
+  } else if better is some(choice) {
+    @best = choice
+    @start_parts_again()
+  }
+}
+
+// What was done early used the old best cost. Each part waits again, without what was left of it.
+fn Agenda.start_parts_again(edit self) {
+  var kept = List<Part>()
+  for part in reverse @parts {
+    is_leftover = kept.last() is some(last) and part.depth > last.depth
+    if not is_leftover { kept.push(Part { ..part, progress: :waiting }) }
+  }
+
+  kept.reverse()
+  @parts = kept
 }

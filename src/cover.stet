@@ -32,16 +32,14 @@ pub type Cover {
   pub readonly everything: List<Plane>,  // The places that have a pair.
   pub readonly offers: List<u32>,  // For each column, its offer's position in the priced list.
   pub readonly costs: List<Int>,  // For each column, its price in hundredths.
-  list: read PricedList,
+  list: Frozen<PricedList>,
   max_table_bits: Int,
   layout: Layout,
   group_starts: List<Plane>,  // The first place of each group, unless each has a word.
   table: List<Plane>,         // For each plane of places in turn, what each column separates.
 }
 
-pub fn Cover.new(pairs: PairSet, list: PricedList, max_table_bits: Int) -> Cover {
-  from list
-
+pub fn Cover.new(pairs: PairSet, list: Frozen<PricedList>, max_table_bits: Int) -> Cover {
   offers = List.filled_by(list.names.size, at => u32(at))
   costs = list.prices.map(price => price.units)
   pair_count = pairs.count()
@@ -123,17 +121,20 @@ simd fn fill_columns(edit columns: [Plane], placed: [FaultPair], list: PricedLis
   columns.copy_from(planes[..columns.size])
 }
 
-// Returns how much of the cover some pairs take up, in groups or in places.
-pub simd fn Cover.load(self, pairs: [Plane]) -> Int {
-  if @layout is :groups(_, _) { return pairs.sum(plane => plane.count(word => word != 0)) }
-  bits.count_all(pairs)
+// Returns how many groups or places the pairs take up, if they'd fit in a far smaller cover.
+pub simd fn Cover.load_if_sparse(self, pairs: [Plane]) -> Int? {
+  if pairs.size <= 1 { return none }
+  (load, room) = if @layout is :groups(_, _) {
+    (pairs.sum(plane => plane.count(word => word != 0)), pairs.size * plane_words)
+  } else {
+    (bits.count_all(pairs), pairs.size * plane_bits)
+  }
+
+  if 4 * load <= room { load } else { none }
 }
 
-// Whether the pairs would fit in a far smaller cover.
-pub fn Cover.is_sparse(self, pairs: [Plane]) -> Bool {
-  room = pairs.size * if @layout is :groups(_, _) { plane_words } else { plane_bits }
-  pairs.size > 1 and 4 * @load(pairs) <= room
-}
+// This includes any that have no column.
+pub inline fn Cover.offer_count(self) -> Size { @list.names.size }
 
 pub fn Cover.all_columns(self) -> List<u64> {
   List.filled_by(@width(), word => bits.first_bits(@offers.size - 64 * word))

@@ -45,7 +45,7 @@ fn list_pairs(faults_file: cli.File, listing: Listing) -> Bool {
 
 fn propose_monitors(faults_file: cli.File, offers_file: cli.File, listing: Listing) -> Bool {
   design = named(faults_file, path => load.read_design(path))
-  list = named(offers_file, path => load.read_priced_list(path, design))
+  list = Frozen.of(named(offers_file, path => load.read_priced_list(path, design)))
   lookalikes = compare.find_lookalikes(design)
   proposal = propose.propose(lookalikes, list)
   io.with_stdout(add => {

@@ -1,5 +1,6 @@
 // The plain way to propose monitors, a group of pairs at a time. The fast one must give the same
 // proposal wherever the work runs out, so it has to take the same steps and count them the same.
+import ./cheapest { Outcome }
 import ./offers { Offer }
 import ./pairs { Group, PairSet }
 import ./propose { Pick, Proposal }
@@ -9,7 +10,7 @@ pub fn propose(lookalikes: PairSet, offered: [Offer], max_work: Int) -> Proposal
   everything = List.filled_by(offered.size, at => Size(at))
   separable = lookalikes.narrowed(group => ~unseparated(group, separators, everything))
   first_try = without_spares(choose_by_value(separable, separators), separable, separators)
-  outcome = improve(first_try, separable, separators, max_work)
+  (outcome, _) = improve(first_try, separable, separators, max_work)
   chosen = without_spares(outcome.chosen, separable, separators)
 
   left = lookalikes.narrowed(group => unseparated(group, separators, chosen))
@@ -83,14 +84,21 @@ fn without_spares(chosen: [Size], pairs: PairSet, separators: [Separator]) -> Li
   kept
 }
 
+// Returns the search's outcome, and the work that's left.
+pub fn improve_on(
+  known: [Size],
+  pairs: PairSet,
+  offered: [Offer],
+  max_work: Int,
+) -> (Outcome, Int) {
+  improve(known, pairs, offered.map(offer => Separator(offer)), max_work)
+}
+
 // How many of the open pairs are looked at in each step, to choose a branch and to bound the cost.
 const sample_size = 64
 
 // Each step keeps its own copy of the open pairs. Charging more for that bounds the memory too.
 const work_per_copied_group = 8
-
-// `is_cheapest` is false if the search ran out of work, and so may have missed a cheaper choice.
-data Outcome { chosen: List<Size>, is_cheapest: Bool }
 
 type OutOfWork {}
 
@@ -104,7 +112,12 @@ type Search {
 
 // The monitors in `known` must separate all of `pairs`. A unit of work is about one test of a
 // monitor against a pair. It's counted and not timed, so that every machine gives the same answer.
-fn improve(known: [Size], pairs: PairSet, separators: [Separator], max_work: Int) -> Outcome {
+fn improve(
+  known: [Size],
+  pairs: PairSet,
+  separators: [Separator],
+  max_work: Int,
+) -> (Outcome, Int) {
   var search = Search {
     best: known,
     best_cost: known.sum(at => separators[at].cost),
@@ -113,10 +126,10 @@ fn improve(known: [Size], pairs: PairSet, separators: [Separator], max_work: Int
   }
 
   search.explore(pairs, separators, 0) catch OutOfWork(_) {
-    return Outcome { chosen: search.best, is_cheapest: false }
+    return (Outcome { chosen: search.best, is_cheapest: false }, search.work_left)
   }
 
-  Outcome { chosen: search.best, is_cheapest: true }
+  (Outcome { chosen: search.best, is_cheapest: true }, search.work_left)
 }
 
 // `open` has the pairs that the chosen monitors leave, and `cost` is what those monitors cost.

@@ -19,12 +19,12 @@ pub data Proposal { picks: List<Pick>, total: Price, is_cheapest: Bool, left: Pa
 
 pub fn propose(
   lookalikes: PairSet,
-  list: PricedList,
+  list: Frozen<PricedList>,
   max_work: Int = default_max_work,
   max_table_bits: Int = cover.default_max_table_bits,
 ) -> Proposal {
   // In this cover, an offer's column is its position in the priced list.
-  whole = Cover(lookalikes, list, max_table_bits)
+  whole = Frozen.of(Cover(lookalikes, list, max_table_bits))
   separable = whole.separated_by_any(List.filled_by(list.names.size, at => Size(at)))
   pair_counts = parallel.filled_by(list.names.size, at => whole.count_separated(at, separable))
   first_try = without_spares(choose_by_value(whole, separable, pair_counts), whole)

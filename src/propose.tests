@@ -13,7 +13,7 @@ type OfferCount = Int where 0 <= it <= 8
 
 fn propose_from(craft: Spacecraft, offered: [Offer], max_work: Int = default_max_work) -> Proposal {
   lookalikes = compare.find_lookalikes(Design.of(craft))
-  propose(lookalikes, PricedList.of(offered, craft.faults.size), max_work)
+  propose(lookalikes, Frozen.of(PricedList.of(offered, craft.faults.size)), max_work)
 }
 
 fn Proposal.chosen(self) -> List<Size> { @picks.map(pick => pick.offer) }
@@ -105,7 +105,7 @@ test "the search is exact when there are too many pairs to look at in one step" 
 // The smaller limits on a table leave the pairs in their groups, for all the search or for part.
 fn expect_plain_proposal(craft: Spacecraft, offered: [Offer], max_work: Int) {
   lookalikes = compare.find_lookalikes(Design.of(craft))
-  list = PricedList.of(offered, craft.faults.size)
+  list = Frozen.of(PricedList.of(offered, craft.faults.size))
   expected = plain_proposal.propose(lookalikes, offered, max_work)
   for max_table_bits in [0, 1 << 16, 1 << 19, cover.default_max_table_bits] {
     expect propose(lookalikes, list, max_work, max_table_bits) == expected
@@ -139,7 +139,7 @@ test "the search finishes on just the work that the plain version needs" {
     .map(offer => { Offer { ..offer, price: offer.price * unit } })
 
   lookalikes = compare.find_lookalikes(Design.of(craft))
-  list = PricedList.of(offered, fault_count)
+  list = Frozen.of(PricedList.of(offered, fault_count))
 
   var too_little = 0, enough = 1 << 21
   expect propose(lookalikes, list, enough).is_cheapest

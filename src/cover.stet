@@ -16,12 +16,15 @@ pub const default_max_table_bits = 1 << 28
 // Groups that are fuller than this, on average, are quicker to test than to put in a table.
 const max_pairs_per_group = 16
 
+// Fewer planes of places than this aren't worth sharing among the cores.
+const planes_per_core = 2048
+
 data FaultPair { first: u32, second: u32 }
 
 // In the first two, an offer's column is its position in the priced list.
 type Layout =
   // There's no table. Each group has a word, and what a column separates is worked out as needed.
-  | groups(List<Group>, Frozen<List<Separator>>)
+  | groups(List<Group>, List<Separator>)
   // The pair at each place.
   | pairs(List<FaultPair>)
   // For each word of columns, those that separate each place. There are only columns for the
@@ -50,7 +53,7 @@ pub fn Cover.new(pairs: PairSet, list: Frozen<PricedList>, max_table_bits: Int) 
       everything[at / plane_words][at % plane_words] = group.seconds
     }
 
-    layout = Layout.groups(pairs.groups, Frozen.of(list.separators()))
+    layout = Layout.groups(pairs.groups, list.separators())
     return Cover {
       everything,
       offers,
@@ -148,6 +151,8 @@ pub fn Cover.column_of(self, offer: u32) -> Size {
   from = @costs.partition_point(cost => cost < price)
   from + (@offers[from..].find(offer) else panic("an offer that's of use has a column"))
 }
+
+pub fn Cover.has_table(self) -> Bool { @layout is not :groups(_, _) }
 
 pub inline fn Cover.is_by_cost(self) -> Bool { @layout is :needs(_) }
 
@@ -277,20 +282,48 @@ fn separated_in(groups: [Group], separator: Separator) -> Plane {
   plane
 }
 
-pub simd fn Cover.count_separated(self, column: Size, open: [Plane]) -> Int {
-  var counts = [0; plane_words]
-  for at, pairs in open {
-    separated = @separated(column, at)
-    for k in 0..plane_words { counts[k] += (pairs[k] & separated[k]).count_ones() }
+pub fn Cover.count_separated(self, column: Size, open: [Plane]) -> Int {
+  if open.size <= planes_per_core { return @count_from(0, column, open) }
+  parallel
+    .filled_by(open.size.ceil_div(planes_per_core), part => {
+      @count_from(part * planes_per_core, column, open.chunk_up_to(part, planes_per_core))
+    })
+    .sum()
+}
+
+simd fn Cover.count_from(self, start: Size, column: Size, open: [Plane]) -> Int {
+  var count = 0
+  if @layout is :groups(groups, separators) {
+    separator = separators[column]
+    for at, group in groups[start * plane_words..].first_items(open.size * plane_words) {
+      count += (open[at / plane_words][at % plane_words] & separator.separated(group)).count_ones()
+    }
+
+    return count
   }
 
-  counts.sum()
+  for at, pairs in open {
+    if bits.is_clear(pairs) { continue }
+    var separated = copy @table[(start + at) * @offers.size + column]
+    for k in 0..plane_words { separated[k] &= pairs[k] }
+    count += bits.count_in(separated)
+  }
+
+  count
 }
 
 // Removes the pairs that the column separates.
-pub simd fn Cover.remove_separated(self, column: Size, edit open: [Plane]) {
+pub fn Cover.remove_separated(self, column: Size, edit open: [Plane]) {
+  if open.size <= planes_per_core { return @remove_from(0, column, edit open) }
+  open.parallel_chunks(
+    planes_per_core,
+    (start, edit part) => @remove_from(start, column, edit part),
+  )
+}
+
+simd fn Cover.remove_from(self, start: Size, column: Size, edit open: [Plane]) {
   for at in 0..open.size {
-    separated = @separated(column, at)
+    separated = @separated(column, start + at)
     for k in 0..plane_words { open[at][k] &= ~separated[k] }
   }
 }

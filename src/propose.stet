@@ -83,6 +83,16 @@ fn choose_by_value(cover: Cover, pairs: [Plane], gains: [Int]) -> List<Size> {
     chosen.push(leader.offer)
     cover.remove_separated(leader.column, edit open)
     open_count -= leader.gain
+
+    // Without a table, a count takes far longer than moving the pairs that are left.
+    if not cover.has_table() and open_count > 0 and cover.load_if_sparse(open) is not none {
+      (smaller, _) = cover.narrowed(open, cover.all_columns())
+      new_gains = parallel.filled_by(smaller.offers.size, column => {
+        smaller.count_separated(column, smaller.everything)
+      })
+
+      return chosen + choose_by_value(smaller, smaller.everything, new_gains)
+    }
   }
 
   chosen

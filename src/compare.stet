@@ -17,26 +17,30 @@ const crowd = 12
 
 // Returns every pair that needs different recoveries and that no monitor tells apart.
 pub fn find_lookalikes(design: Design) -> PairSet {
-  compare(design.signatures, design.signatures, design.recovery_of)
+  parts = parallel.filled_by(block_count(design.signatures), block => lookalikes_in(block, design))
+  PairSet { parts }
+}
+
+pub fn block_count(faults: Signatures) -> Size { faults.count.ceil_div(plane_bits) }
+
+// Returns those of the pairs whose first fault is in one block.
+pub fn lookalikes_in(block: Size, design: Design) -> List<Group> {
+  Block(design.signatures, block * plane_bits, design.recovery_of).pairs_with(design.signatures)
 }
 
 // Returns every fault and sample that no monitor tells apart, as the first and second of a pair.
 pub fn find_fits(faults: Signatures, samples: Signatures) -> PairSet {
-  compare(faults, samples, none)
+  require faults.monitor_count == samples.monitor_count
+
+  parts = parallel.filled_by(block_count(faults), block => {
+    Block(faults, block * plane_bits, none).pairs_with(samples)
+  })
+
+  PairSet { parts }
 }
 
 // If there are `recoveries`, the probes are the faults themselves. A fault is then only paired with
 // later ones that need another recovery.
-fn compare(faults: Signatures, probes: Signatures, recoveries: [u32]?) -> PairSet {
-  require faults.monitor_count == probes.monitor_count
-
-  parts = parallel.filled_by(faults.count.ceil_div(plane_bits), number => {
-    Block(faults, number * plane_bits, recoveries).pairs_with(probes)
-  })
-
-  PairSet { groups: parts.flatten() }
-}
-
 type Block {
   start: Size,
   faults: Batch,

@@ -42,18 +42,21 @@ pub type Cover {
   table: List<Plane>,         // For each plane of places in turn, what each column separates.
 }
 
-pub fn Cover.new(pairs: PairSet, list: Frozen<PricedList>, max_table_bits: Int) -> Cover {
+pub fn Cover.new(take pairs: PairSet, list: Frozen<PricedList>, max_table_bits: Int) -> Cover {
   offers = List.filled_by(list.names.size, at => u32(at))
   costs = list.prices.map(price => price.units)
   pair_count = pairs.count()
   if pair_count > max_table_bits / (64 * list.width())
-      or pair_count > max_pairs_per_group * pairs.groups.size {
-    var everything = List.filled(pairs.groups.size.ceil_div(plane_words), empty_plane)
-    for at, group in pairs.groups {
+      or pair_count > max_pairs_per_group * pairs.group_count() {
+    var groups = List<Group>()
+    groups.reserve_exact(pairs.group_count())
+    for part in take pairs.parts { groups.append(part) }
+    var everything = List.filled(groups.size.ceil_div(plane_words), empty_plane)
+    for at, group in groups {
       everything[at / plane_words][at % plane_words] = group.seconds
     }
 
-    layout = Layout.groups(pairs.groups, list.separators())
+    layout = Layout.groups(groups, list.separators())
     return Cover {
       everything,
       offers,
@@ -68,11 +71,14 @@ pub fn Cover.new(pairs: PairSet, list: Frozen<PricedList>, max_table_bits: Int) 
 
   var places = Places {}, placed = List<FaultPair>()
   placed.reserve(pair_count + pair_count / 8)
-  for group in pairs.groups {
-    placed.grow_to(places.add_group(group.seconds.count_ones()), FaultPair { first: 0, second: 0 })
-    each_bit(group.seconds, bit => {
-      placed.push(FaultPair { first: group.first, second: 64 * group.word + u32(bit) })
-    })
+  for part in take pairs.parts {
+    for group in part {
+      start = places.add_group(group.seconds.count_ones())
+      if start > placed.size { placed.grow_to(start, FaultPair { first: 0, second: 0 }) }
+      each_bit(group.seconds, bit => {
+        placed.push(FaultPair { first: group.first, second: 64 * group.word + u32(bit) })
+      })
+    }
   }
 
   var table = List.filled(places.used.size * offers.size, empty_plane)
@@ -292,8 +298,8 @@ pub fn Cover.count_separated(self, column: Size, open: [Plane]) -> Int {
 }
 
 simd fn Cover.count_from(self, start: Size, column: Size, open: [Plane]) -> Int {
-  var count = 0
   if @layout is :groups(groups, separators) {
+    var count = 0
     separator = separators[column]
     for at, group in groups[start * plane_words..].first_items(open.size * plane_words) {
       count += (open[at / plane_words][at % plane_words] & separator.separated(group)).count_ones()
@@ -302,14 +308,13 @@ simd fn Cover.count_from(self, start: Size, column: Size, open: [Plane]) -> Int 
     return count
   }
 
+  var counts = [0; plane_words]
   for at, pairs in open {
-    if bits.is_clear(pairs) { continue }
-    var separated = copy @table[(start + at) * @offers.size + column]
-    for k in 0..plane_words { separated[k] &= pairs[k] }
-    count += bits.count_in(separated)
+    separated = @table[(start + at) * @offers.size + column]
+    for k in 0..plane_words { counts[k] += (pairs[k] & separated[k]).count_ones() }
   }
 
-  count
+  counts.sum()
 }
 
 // Removes the pairs that the column separates.
@@ -376,7 +381,7 @@ pub fn Cover.pairs_at(self, places: [Plane]) -> PairSet {
     }
   }
 
-  PairSet { groups }
+  PairSet { parts: [groups] }
 }
 
 fn add_pair(edit groups: List<Group>, pair: FaultPair) {

@@ -1,13 +1,19 @@
 // The command line and the exit codes. Only this module, load.stet and pieces.stet use ports.
 import cli
+import cores
 import io
 import system
 import ./compare
+import ./design { Design }
 import ./load
+import ./pairs { Group }
 import ./propose
-import ./report
+import ./report { PairLines }
 import ./samples { Candidates }
 import ./sheets
+import ./signatures { Signatures }
+
+const names_per_piece = 1000
 
 // Finds a spacecraft's faults that could look alike but need different recoveries.
 //
@@ -31,29 +37,64 @@ fn named<T: Owned>(file: cli.File, read: fn(Path) -> T fails sheets.Mistake | io
   read(file.path()) catch sheets.Mistake(mistake) { fail BadFile { name: file.text(), mistake } }
 }
 
-// Each command returns whether all is clear.
+// Each command returns whether all is clear. It prints inside `io.with_stdout`, which fails if any
+// output was lost.
 fn list_pairs(faults_file: cli.File, listing: Listing) -> Bool {
   design = named(faults_file, path => load.read_design(path))
-  lookalikes = compare.find_lookalikes(design)
+  lines = PairLines(design)
+  blocks = List.filled_by(compare.block_count(design.signatures), block => Size(block))
+  var pair_count = 0
   io.with_stdout(add => {
-    if not listing.summary { report.pair_lines(design, lookalikes, add) }
-    add(report.pair_summary(design, lookalikes))
+    // One block's pairs are printed while later blocks are compared.
+    pair_count = cores.fold(
+      blocks,
+      :in_order,
+      0,
+      block => {
+        groups = compare.lookalikes_in(block, design)
+        first_piece = if listing.summary { none } else { lines.piece(design, groups) }
+        (groups, first_piece)
+      },
+      (edit count, take found) => {
+        (groups, first_piece) = found
+        count += pairs.count_in(groups)
+        (text, done) = first_piece else return
+        Stdout.write(text)
+        print_pairs(design, lines, groups[done..])
+      },
+    )
+
+    add(report.pair_summary(design, pair_count))
   })
 
-  lookalikes.is_empty()
+  pair_count == 0
+}
+
+fn print_pairs(design: Design, lines: PairLines, groups: [Group]) {
+  var done: Size = 0
+  while done < groups.size {
+    (text, count) = lines.piece(design, groups[done..])
+    Stdout.write(text)
+    done += count
+  }
 }
 
 fn propose_monitors(faults_file: cli.File, offers_file: cli.File, listing: Listing) -> Bool {
-  design = named(faults_file, path => load.read_design(path))
-  list = Frozen.of(named(offers_file, path => load.read_priced_list(path, design)))
+  var design = named(faults_file, path => load.read_design(path))
   lookalikes = compare.find_lookalikes(design)
+  pair_count = lookalikes.count()
+  design.signatures = Signatures(0)  // The priced list can have their memory.
+
+  list = Frozen.of(named(offers_file, path => load.read_priced_list(path, design)))
   proposal = propose.propose(lookalikes, list)
   io.with_stdout(add => {
-    add(report.proposal_text(lookalikes, list, proposal))
-    if not listing.summary { report.pair_lines(design, proposal.left, add) }
+    add(report.proposal_text(pair_count, list, proposal))
+    if listing.summary { return }
+    lines = PairLines(design)
+    for groups in proposal.left.parts { print_pairs(design, lines, groups) }
   })
 
-  proposal.left.is_empty()
+  proposal.left.count() == 0
 }
 
 fn diagnose_samples(faults_file: cli.File, alarms_file: cli.File) -> Bool {
@@ -61,8 +102,17 @@ fn diagnose_samples(faults_file: cli.File, alarms_file: cli.File) -> Bool {
   alarms = named(alarms_file, path => load.read_samples(path, design))
   candidates = Candidates(design, alarms)
   var is_clear = false
-  io.with_stdout(add => {
-    is_clear = report.diagnosis_lines(design, alarms.names.names, candidates, add)
+  io.with_stdout(_ => {
+    is_clear = cores.fold(
+      candidates.runs(names_per_piece),
+      :in_order,
+      true,
+      ((from, to)) => report.diagnosis_lines(design, alarms.names.names, candidates, from, to),
+      (edit all_clear, take piece) => {
+        Stdout.write(piece.0)
+        all_clear = all_clear and piece.1
+      },
+    )
   })
 
   is_clear

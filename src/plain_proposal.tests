@@ -5,7 +5,8 @@ import ./offers { Offer }
 import ./pairs { Group, PairSet }
 import ./propose { Pick, Proposal }
 
-pub fn propose(lookalikes: PairSet, offered: [Offer], max_work: Int) -> Proposal {
+pub fn propose(found: PairSet, offered: [Offer], max_work: Int) -> Proposal {
+  lookalikes = Groups.of(found)
   separators = offered.map(offer => Separator(offer))
   everything = List.filled_by(offered.size, at => Size(at))
   separable = lookalikes.narrowed(group => ~unseparated(group, separators, everything))
@@ -24,7 +25,7 @@ pub fn propose(lookalikes: PairSet, offered: [Offer], max_work: Int) -> Proposal
     }),
     total: chosen.sum(at => offered[at].price),
     is_cheapest: outcome.is_cheapest,
-    left,
+    left: PairSet { parts: [left.groups] },
   }
 }
 
@@ -32,7 +33,7 @@ pub fn propose(lookalikes: PairSet, offered: [Offer], max_work: Int) -> Proposal
 //
 // A monitor's gain can only fall as others are chosen, so an old count is an upper bound, and only
 // the one that's in the lead needs counting again.
-fn choose_by_value(pairs: PairSet, separators: [Separator]) -> List<Size> {
+fn choose_by_value(pairs: Groups, separators: [Separator]) -> List<Size> {
   var gains = separators.map(separator => separator.count_separated(pairs))
   var is_current = List.filled(separators.size, true)
   var open = copy pairs, chosen = List<Size>()
@@ -69,7 +70,7 @@ fn best_value(gains: [Int], separators: [Separator]) -> Size? {
 }
 
 // Drops each monitor whose pairs the others all separate, starting with the most expensive.
-fn without_spares(chosen: [Size], pairs: PairSet, separators: [Separator]) -> List<Size> {
+fn without_spares(chosen: [Size], pairs: Groups, separators: [Separator]) -> List<Size> {
   var kept = copy chosen
   for at in chosen.sorted_by(at => -separators[at].cost) {
     others = kept.filter(other => other != at)
@@ -91,7 +92,7 @@ pub fn improve_on(
   offered: [Offer],
   max_work: Int,
 ) -> (Outcome, Int) {
-  improve(known, pairs, offered.map(offer => Separator(offer)), max_work)
+  improve(known, Groups.of(pairs), offered.map(offer => Separator(offer)), max_work)
 }
 
 // How many of the open pairs are looked at in each step, to choose a branch and to bound the cost.
@@ -112,12 +113,7 @@ type Search {
 
 // The monitors in `known` must separate all of `pairs`. A unit of work is about one test of a
 // monitor against a pair. It's counted and not timed, so that every machine gives the same answer.
-fn improve(
-  known: [Size],
-  pairs: PairSet,
-  separators: [Separator],
-  max_work: Int,
-) -> (Outcome, Int) {
+fn improve(known: [Size], pairs: Groups, separators: [Separator], max_work: Int) -> (Outcome, Int) {
   var search = Search {
     best: known,
     best_cost: known.sum(at => separators[at].cost),
@@ -133,7 +129,7 @@ fn improve(
 }
 
 // `open` has the pairs that the chosen monitors leave, and `cost` is what those monitors cost.
-fn Search.explore(edit self, open: PairSet, separators: [Separator], cost: Int) {
+fn Search.explore(edit self, open: Groups, separators: [Separator], cost: Int) {
   if cost >= @best_cost { return }
   if open.is_empty() {
     @best = @chosen
@@ -162,7 +158,7 @@ fn Search.spend(edit self, work: Int) {
 }
 
 // For each of some open pairs, lists the untried monitors that separate it. The shortest is first.
-fn Search.sample_needs(self, open: PairSet, separators: [Separator]) -> List<List<Size>> {
+fn Search.sample_needs(self, open: Groups, separators: [Separator]) -> List<List<Size>> {
   count = min(open.groups.size, sample_size)
   var needs = List.filled_by(count, step => {
     group = open.groups[step * open.groups.size / count]
@@ -219,13 +215,13 @@ fn Separator.separated(self, group: Group) -> u64 {
   0
 }
 
-fn Separator.count_separated(self, pairs: PairSet) -> Int {
+fn Separator.count_separated(self, pairs: Groups) -> Int {
   var count = 0
   for group in pairs.groups { count += @separated(group).count_ones() }
   count
 }
 
-fn Separator.leaves(self, pairs: PairSet) -> PairSet { pairs.narrowed(group => ~@separated(group)) }
+fn Separator.leaves(self, pairs: Groups) -> Groups { pairs.narrowed(group => ~@separated(group)) }
 
 // Returns the bits of the group's pairs that none of the chosen monitors tells apart.
 fn unseparated(group: Group, separators: [Separator], chosen: [Size]) -> u64 {
@@ -236,4 +232,23 @@ fn unseparated(group: Group, separators: [Separator], chosen: [Size]) -> u64 {
   }
 
   left
+}
+
+type Groups { groups: List<Group> }
+
+fn Groups.of(pairs: PairSet) -> Groups { Groups { groups: pairs.parts.flatten() } }
+
+fn Groups.is_empty(self) -> Bool { @groups.is_empty() }
+
+fn Groups.count(self) -> Int { @groups.sum(group => group.seconds.count_ones()) }
+
+// Returns a subset. `keep` gives the bits of each group that stay.
+fn Groups.narrowed(self, keep: fn(Group) -> u64) -> Groups {
+  var groups = List<Group>()
+  for group in @groups {
+    seconds = group.seconds & keep(group)
+    if seconds != 0 { groups.push(Group { ..group, seconds }) }
+  }
+
+  Groups { groups }
 }

@@ -18,7 +18,7 @@ pub data Pick { offer: Size, pair_count: Int }
 pub data Proposal { picks: List<Pick>, total: Price, is_cheapest: Bool, left: PairSet }
 
 pub fn propose(
-  lookalikes: PairSet,
+  take lookalikes: PairSet,
   list: Frozen<PricedList>,
   max_work: Int = default_max_work,
   max_table_bits: Int = cover.default_max_table_bits,

@@ -1,43 +1,60 @@
-// The words that each command prints. A long report is passed to `add` in pieces.
+// The words that each command prints. A long report is made in pieces.
+import ./bits
 import ./design { Design }
 import ./names { Names }
 import ./offers { PricedList }
-import ./pairs { PairSet }
+import ./pairs { Group }
 import ./propose { Proposal }
 import ./samples { Candidates }
 
-const piece_bytes = 64 * 1024
+const max_piece_bytes = 256 * 1024
 
-pub fn pair_lines<E>(design: Design, pairs: PairSet, add: fn([u8]) fails E) {
-  var text = List<u8>()
-  pairs.for_each(pair => {
-    add_label(edit text, design, pair.first)
-    text.extend(" could look like ")
-    add_label(edit text, design, pair.second)
-    text.push('\n')
-    if text.size >= piece_bytes {
-      add(text)
-      text.clear()
+// `endings` has the end of a pair's line for each recovery.
+pub type PairLines { endings: Names }
+
+pub fn PairLines.new(design: Design) -> PairLines {
+  var endings = Names()
+  for recovery in 0..design.recoveries.count() {
+    endings.push(concat([" (", design.recoveries.get(recovery), ")\n"]))
+  }
+
+  PairLines { endings }
+}
+
+// Returns the lines for as many of the groups as make one piece, and how many that is.
+pub fn PairLines.piece(self, design: Design, groups: [Group]) -> (List<u8>, Size) {
+  var text = List<u8>(), beginning = List<u8>(), done: Size = 0
+  text.reserve(min(128 * groups.size, max_piece_bytes))
+  while done < groups.size and text.size < max_piece_bytes {
+    group = groups[done]
+    if done == 0 or group.first != groups[done - 1].first {
+      beginning.clear()
+      beginning.extend(design.names.get(group.first))
+      beginning.extend(@endings.get(design.recovery_of[group.first]))
+      _ = beginning.pop()
+      beginning.extend(" could look like ")
     }
-  })
 
-  add(text)
+    bits.each_bit(group.seconds, bit => {
+      second = 64 * Int(group.word) + bit
+      text.extend(beginning)
+      text.extend(design.names.get(second))
+      text.extend(@endings.get(design.recovery_of[second]))
+    })
+
+    done += 1
+  }
+
+  (text, done)
 }
 
-inline fn add_label(edit text: List<u8>, design: Design, fault: Size) {
-  text.extend(design.names.get(fault))
-  text.extend(" (")
-  text.extend(design.recoveries.get(design.recovery_of[fault]))
-  text.push(')')
-}
-
-pub fn pair_summary(design: Design, lookalikes: PairSet) -> Text {
+pub fn pair_summary(design: Design, pair_count: Int) -> Text {
   fault_count = counted(design.fault_count(), "fault")
   monitor_count = counted(design.monitors.size, "monitor")
-  "{fault_count}, {monitor_count}, {counted(lookalikes.count(), "look-alike pair")}\n"
+  "{fault_count}, {monitor_count}, {counted(pair_count, "look-alike pair")}\n"
 }
 
-pub fn proposal_text(lookalikes: PairSet, list: PricedList, proposal: Proposal) -> Text {
+pub fn proposal_text(pair_count: Int, list: PricedList, proposal: Proposal) -> Text {
   var text = ""
   for pick in proposal.picks {
     (name, price) = (list.names[pick.offer], list.prices[pick.offer])
@@ -57,21 +74,22 @@ pub fn proposal_text(lookalikes: PairSet, list: PricedList, proposal: Proposal) 
   }
 
   left = proposal.left.count()
-  text.add("{counted(lookalikes.count(), "look-alike pair")} before, {left.with_commas()} after")
+  text.add("{counted(pair_count, "look-alike pair")} before, {left.with_commas()} after")
   text.add(if left == 0 { "\n" } else { ", which nothing on the list separates\n" })
   text
 }
 
-// Gives each sample's advice, and then its candidates, with a line for each recovery that they
-// need. Returns whether every sample gets a recovery.
-pub fn diagnosis_lines<E>(
+// Gives the advice for the samples from `from` up to `to`, each followed by its candidates, with a
+// line for each recovery that they need. Also returns whether all those samples get a recovery.
+pub fn diagnosis_lines(
   design: Design,
   sample_names: Names,
   found: Candidates,
-  add: fn([u8]) fails E,
-) -> Bool {
+  from: Size,
+  to: Size,
+) -> (List<u8>, Bool) {
   var text = List<u8>(), is_clear = true, sorter = RecoverySorter(design)
-  for sample in 0..sample_names.count() {
+  for sample in from..to {
     candidates = found.for_sample(sample)
     advice = samples.advise(design.recovery_of, candidates)
     text.extend(sample_names.get(sample))
@@ -91,14 +109,9 @@ pub fn diagnosis_lines<E>(
     }
 
     if advice is not :recommend(_) { is_clear = false }
-    if text.size >= piece_bytes {
-      add(text)
-      text.clear()
-    }
   }
 
-  add(text)
-  is_clear
+  (text, is_clear)
 }
 
 // Adds a line for each run of candidates that need one recovery.

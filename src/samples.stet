@@ -40,6 +40,20 @@ pub fn Candidates.for_sample(self, sample: Size) -> [u32] {
   @faults[@starts[sample]..@starts[sample + 1]]
 }
 
+// Cuts the samples into runs that have about `count` samples and candidates in all.
+pub fn Candidates.runs(self, count: Size) -> List<(Size, Size)> {
+  var runs = List<(Size, Size)>(), from: Size = 0
+  sample_count = @starts.size - 2
+  for to in 1..=sample_count {
+    if to == sample_count or @starts[to] - @starts[from] + to - from >= count {
+      runs.push((from, to))
+      from = to
+    }
+  }
+
+  runs
+}
+
 // A recovery is given by its number.
 pub type Advice = recommend(u32) | candidates_disagree | no_candidates
 

@@ -13,6 +13,7 @@ fn expect_plain_diagnoses(craft: Spacecraft, all_readings: [List<Response>]) {
   })
 
   found = Candidates(design, Samples.of(craft.monitors.size, listed))
+  expect found.runs(5).flat_map(((from, to)) => copy listed[from..to]) == listed
   for at, readings in all_readings {
     candidates = found.for_sample(at)
     advice: diagnose.Advice = match advise(design.recovery_of, candidates) {

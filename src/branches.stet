@@ -10,8 +10,8 @@ import ./cover { Cover }
 // Each step keeps its own copy of the open pairs. Charging more for that bounds the memory too.
 const work_per_copied_group = 8
 
-// Moving a pair to a smaller cover takes about as long as passing over this many words of pairs.
-const words_per_moved_pair = 32
+// Making a smaller cover takes about as long as passing over this many words of pairs.
+fn words_to_narrow(load: Int) -> Int { 48 * load + 3000 }
 
 pub data Choice { offers: List<u32>, cost: Int }
 
@@ -92,10 +92,10 @@ fn Explorer.step(edit self, cover: Frozen<Cover>, edit open: [Plane], untried: [
   @words_to_spare += open.size * plane_words
   options = @needs.options(cover, untried, @terms.best_cost - cost) else return
 
-  if group_count * words_per_moved_pair <= @words_to_spare
+  if words_to_narrow(group_count) <= @words_to_spare
       and cover.load_if_sparse(open) is some(load)
-      and load * words_per_moved_pair <= @words_to_spare {
-    @words_to_spare -= load * words_per_moved_pair
+      and words_to_narrow(load) <= @words_to_spare {
+    @words_to_spare -= words_to_narrow(load)
     (smaller, still_untried) = cover.narrowed(open, untried)
     columns = options.map(column => smaller.column_of(cover.offers[column]))
     var everything = copy smaller.everything

@@ -39,7 +39,7 @@ pub type Cover {
   max_table_bits: Int,
   layout: Layout,
   group_starts: List<Plane>,  // The first place of each group, unless each has a word.
-  table: List<Plane>,         // For each plane of places in turn, what each column separates.
+  table: List<List<Plane>>,   // For each plane of places, what each column separates.
 }
 
 pub fn Cover.new(take pairs: PairSet, list: Frozen<PricedList>, max_table_bits: Int) -> Cover {
@@ -81,9 +81,8 @@ pub fn Cover.new(take pairs: PairSet, list: Frozen<PricedList>, max_table_bits: 
     }
   }
 
-  var table = List.filled(places.used.size * offers.size, empty_plane)
-  table.parallel_chunks(max(offers.size, 1), (start, edit columns) => {
-    fill_columns(edit columns, placed.chunk_up_to(start / columns.size, plane_bits), list)
+  table = parallel.filled_by(places.used.size, at => {
+    columns_for(placed.chunk_up_to(at, plane_bits), list)
   })
 
   Cover {
@@ -118,7 +117,7 @@ inline fn Places.add_group(edit self, size: Int) -> Size {
 }
 
 // An unused place holds a fault and itself, which nothing separates.
-simd fn fill_columns(edit columns: [Plane], placed: [FaultPair], list: PricedList) {
+simd fn columns_for(placed: [FaultPair], list: PricedList) -> List<Plane> {
   width = list.width()
   var needs = List.filled(placed.size * width, u64(0))
   for at, pair in placed {
@@ -127,7 +126,8 @@ simd fn fill_columns(edit columns: [Plane], placed: [FaultPair], list: PricedLis
 
   var planes = List.filled(64 * width, empty_plane)
   bits.to_planes(needs, width, edit planes)
-  columns.copy_from(planes[..columns.size])
+  planes.truncate(list.names.size)
+  planes
 }
 
 // Returns how many groups or places the pairs take up, if they'd fit in a far smaller cover.
@@ -198,36 +198,33 @@ simd fn Cover.with_needs(self, open: [Plane], untried: [u64]) -> Cover {
   }
 
   // Turn their needs sideways, a word at a time, to make a table with the old columns.
-  old_count = 64 * untried.size
-  var old_table = List.filled(places.used.size * old_count, empty_plane)
   var of_use = List.filled(untried.size, u64(0)), words = [u64(0); plane_bits]
-  for at in 0..places.used.size {
+  old_table = List.filled_by(places.used.size, at => {
     some_sources = sources.chunk_up_to(at, plane_bits)
+    var planes = List.filled(64 * untried.size, empty_plane)
     for word, columns in untried {
       @find_needs(some_sources, word, edit words)
       for need in words[..some_sources.size] { of_use[word] |= need & columns }
-      bits.to_planes(
-        words[..some_sources.size],
-        1,
-        edit old_table.chunk(at * untried.size + word, 64),
-      )
+      bits.to_planes(words[..some_sources.size], 1, edit planes.chunk(word, 64))
     }
-  }
+
+    planes
+  })
 
   var kept = List<Size>()
   for word, columns in of_use { each_bit(columns, bit => kept.push(64 * word + bit)) }
   if not @is_by_cost() { kept.sort_by_int(column => @costs[column]) }
 
-  width = signatures.row_width(kept.size)
-  var table = List<Plane>(), needs = List.filled(width, List.filled(sources.size, u64(0)))
-  table.reserve(places.used.size * kept.size)
-  for at in 0..places.used.size {
-    for column in kept { table.push(old_table[at * old_count + column]) }
-    for word in 0..width {
-      columns = table[at * kept.size..].chunk_up_to(word, 64)
-      bits.to_rows(columns, 1, edit needs[word].chunk_up_to(at, plane_bits))
+  var table = List<List<Plane>>()
+  for planes in take old_table { table.push(kept.map(column => planes[column])) }
+  needs = List.filled_by(signatures.row_width(kept.size), word => {
+    var rows = List.filled(sources.size, u64(0))
+    for at, planes in table {
+      bits.to_rows(planes.chunk_up_to(word, 64), 1, edit rows.chunk_up_to(at, plane_bits))
     }
-  }
+
+    rows
+  })
 
   Cover {
     everything: places.used,
@@ -279,7 +276,7 @@ pub inline fn Cover.separated(self, column: Size, at: Size) -> Plane {
     return separated_in(groups.chunk_up_to(at, plane_words), separators[column])
   }
 
-  @table[at * @offers.size + column]
+  @table[at][column]
 }
 
 fn separated_in(groups: [Group], separator: Separator) -> Plane {
@@ -310,7 +307,7 @@ simd fn Cover.count_from(self, start: Size, column: Size, open: [Plane]) -> Int 
 
   var counts = [0; plane_words]
   for at, pairs in open {
-    separated = @table[(start + at) * @offers.size + column]
+    separated = @table[start + at][column]
     for k in 0..plane_words { counts[k] += (pairs[k] & separated[k]).count_ones() }
   }
 

@@ -57,7 +57,9 @@ pub simd fn Needs.options(edit self, cover: Cover, untried: [u64], budget: Int) 
   step_mask = u32(bits.first_bits(step_bits))
   smallest = least(keys) & step_mask
   costs = cover.costs[..affordable]
-  might_fit = if u32.of(budget) is some(small_budget) {
+  might_fit = if cover.highest_cost < budget / count {
+    true  // No need pays more than that.
+  } else if u32.of(budget) is some(small_budget) {
     might_fit_in_lanes(@bands, keys, step_mask, costs, small_budget, edit @unpaid)
   } else {
     might_fit_one_by_one(@bands, keys, step_mask, costs, budget)

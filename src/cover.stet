@@ -35,6 +35,7 @@ pub type Cover {
   pub readonly everything: List<Plane>,  // The places that have a pair.
   pub readonly offers: List<u32>,  // For each column, its offer's position in the priced list.
   pub readonly costs: List<Int>,  // For each column, its price in hundredths.
+  pub readonly highest_cost: Int,
   list: Frozen<PricedList>,
   max_table_bits: Int,
   layout: Layout,
@@ -45,6 +46,7 @@ pub type Cover {
 pub fn Cover.new(take pairs: PairSet, list: Frozen<PricedList>, max_table_bits: Int) -> Cover {
   offers = List.filled_by(list.names.size, at => u32(at))
   costs = list.prices.map(price => price.units)
+  highest_cost = costs.max() else 0
   pair_count = pairs.count()
   if pair_count > max_table_bits / (64 * list.width())
       or pair_count > max_pairs_per_group * pairs.group_count() {
@@ -61,6 +63,7 @@ pub fn Cover.new(take pairs: PairSet, list: Frozen<PricedList>, max_table_bits: 
       everything,
       offers,
       costs,
+      highest_cost,
       list,
       max_table_bits,
       layout,
@@ -89,6 +92,7 @@ pub fn Cover.new(take pairs: PairSet, list: Frozen<PricedList>, max_table_bits: 
     everything: places.used,
     offers,
     costs,
+    highest_cost,
     list,
     max_table_bits,
     layout: :pairs(placed),
@@ -230,6 +234,7 @@ simd fn Cover.with_needs(self, open: [Plane], untried: [u64]) -> Cover {
     everything: places.used,
     offers: kept.map(column => @offers[column]),
     costs: kept.map(column => @costs[column]),
+    highest_cost: @highest_cost,
     list: @list,
     max_table_bits: @max_table_bits,
     layout: :needs(needs),

@@ -1,0 +1,45 @@
+#!/usr/bin/env python3
+"""Runs the built program, $PROGRAM, on two revisions of the design review in bench/invent.py.
+
+The other tests run on one core, so this is what tries real threads. The digests are of what the
+program printed before it was tuned, when it compared, diagnosed and searched in the plain ways.
+It writes its files in the current folder.
+"""
+import hashlib
+import os
+import subprocess
+import sys
+from pathlib import Path
+
+sys.dont_write_bytecode = True
+sys.path.append(str(Path(__file__).resolve().parent.parent / "bench"))
+import invent
+
+EXPECTED = {
+    (3, "pairs faults.csv"): (1, "fd000671e1c76e04"),
+    (3, "propose faults.csv local.csv"): (1, "46ce2fcde68de66b"),
+    (3, "propose faults.csv wide.csv"): (0, "5e494d30ea3a0939"),
+    (3, "diagnose faults.csv alarms.csv"): (0, "efcf134d5eeead28"),
+    (4, "pairs faults.csv"): (1, "b544981fb048048a"),
+    (4, "propose faults.csv local.csv"): (1, "87d6a94894f3c6de"),
+    (4, "propose faults.csv wide.csv"): (0, "a8391eea67238f64"),
+    (4, "diagnose faults.csv alarms.csv"): (0, "ca7291c57f094819"),
+}
+
+
+def run(folder, command, settings, stdin=None):
+    arguments = [os.path.abspath(os.environ["PROGRAM"]), *command.split()]
+    done = subprocess.run(arguments, cwd=folder, env=os.environ | settings, input=stdin, capture_output=True)
+    assert done.stderr == b"", done.stderr
+    return done.returncode, hashlib.sha256(done.stdout).hexdigest()[:16]
+
+
+for revision in sorted({revision for revision, _ in EXPECTED}):
+    invent.write_revision(Path(str(revision)), revision)
+
+for (revision, command), expected in EXPECTED.items():
+    for settings in [{"STET_CORES": "1"}, {"STET_CORES": "2"}, {}, {}, {}]:
+        assert run(str(revision), command, settings) == expected, (revision, command, settings)
+
+piped = run("3", "pairs /dev/stdin", {}, Path("3/faults.csv").read_bytes())
+assert piped == EXPECTED[3, "pairs faults.csv"], "a pipe is read differently"

@@ -2,6 +2,7 @@
 import ./compare
 import ./design { Design }
 import ./diagnose { Sample }
+import ./faults { are_distinguishable }
 import ./names { NameSet }
 import ./signatures { Signatures }
 
@@ -20,6 +21,14 @@ pub fn Samples.of(monitor_count: Size, plain: [Sample]) -> Samples {
 pub type Candidates { faults: List<u32>, starts: List<Size> }
 
 pub fn Candidates.new(design: Design, samples: Samples) -> Candidates {
+  // A fault is a candidate just when no reading contradicts it.
+  tested claim every sample in 0..samples.readings.count {
+    every fault in 0..design.signatures.count {
+      result.for_sample(sample).has(u32(fault))
+        == not are_distinguishable(design.signatures.plain(fault), samples.readings.plain(sample))
+    }
+  }
+
   fits = compare.find_fits(design.signatures, samples.readings)
 
   // This is a counting sort. Filling a sample's places moves its start to the next one's.

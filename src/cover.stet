@@ -137,13 +137,13 @@ simd fn columns_for(placed: [FaultPair], list: PricedList) -> List<Plane> {
 // Returns how many groups or places the pairs take up, if they'd fit in a far smaller cover.
 pub simd fn Cover.load_if_sparse(self, pairs: [Plane]) -> Int? {
   if pairs.size <= 1 { return none }
-  (load, room) = if @layout is :groups(_, _) {
-    (pairs.sum(plane => plane.count(word => word != 0)), pairs.size * plane_words)
+  (load, max_load) = if @layout is :groups(_, _) {
+    (pairs.sum(plane => plane.count(word => word != 0)), pairs.size * plane_words / 2)
   } else {
-    (bits.count_all(pairs), pairs.size * plane_bits)
+    (bits.count_all(pairs), pairs.size * plane_bits / 4)
   }
 
-  if 4 * load <= room { load } else { none }
+  if load <= max_load { load } else { none }
 }
 
 // This includes any that have no column.

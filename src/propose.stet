@@ -47,8 +47,8 @@ pub fn propose(
   }
 }
 
-// How many open pairs a column separated when `turn` monitors had been chosen.
-data Bid { column: Size, offer: Size, cost: Int, gain: Int, turn: Size }
+// `gain` is how many open pairs the column separated, if it was counted on `turn`, or else a bound.
+data Bid { column: Size, offer: Size, cost: Int, gain: Int, turn: Size? = none }
 
 // Of two bids with the same gain for their cost, the earlier offer is the better.
 fn Bid.is_better(self, other: Bid) -> Bool {
@@ -56,23 +56,24 @@ fn Bid.is_better(self, other: Bid) -> Bool {
   mine > theirs or (mine == theirs and @offer < other.offer)
 }
 
-// Keeps choosing the monitor that separates the most remaining pairs for its price. `gains` says
-// how many of the pairs each column separates.
+// Keeps choosing the monitor that separates the most remaining pairs for its price. No offer
+// separates more of the pairs than `gains` says.
 //
 // A monitor's gain can only fall as others are chosen, so an old count is an upper bound, and only
 // the one that's in the lead needs counting again.
-fn choose_by_value(cover: Cover, pairs: [Plane], gains: [Int]) -> List<Size> {
+fn choose_by_value(cover: Cover, pairs: [Plane], take gains: List<Int>) -> List<Size> {
   var bids = Heap<Bid>(), open = copy pairs, open_count = bits.count_all(pairs)
-  for column, gain in gains {
-    bid = Bid { column, offer: cover.offers[column], cost: cover.costs[column], gain, turn: 0 }
-    if gain > 0 { bids.push(bid, Bid.is_better) }
+  for column, offer in cover.offers {
+    bid = Bid { column, offer, cost: cover.costs[column], gain: gains[offer] }
+    if bid.gain > 0 { bids.push(bid, Bid.is_better) }
   }
 
   var chosen = List<Size>()
   while open_count > 0 {
     leader = bids.pop(Bid.is_better) else panic("every pair has a monitor that separates it")
-    if leader.turn < chosen.size {
+    if leader.turn != chosen.size {
       gain = cover.count_separated(leader.column, open)
+      gains[leader.offer] = gain
       if gain > 0 {
         bids.push(Bid { ..leader, gain, turn: chosen.size }, Bid.is_better)
       }
@@ -83,15 +84,12 @@ fn choose_by_value(cover: Cover, pairs: [Plane], gains: [Int]) -> List<Size> {
     chosen.push(leader.offer)
     cover.remove_separated(leader.column, edit open)
     open_count -= leader.gain
+    gains[leader.offer] = 0
 
-    // Without a table, a count takes far longer than moving the pairs that are left.
+    // Without a table, counting takes far longer than moving the pairs that are left.
     if not cover.has_table() and open_count > 0 and cover.load_if_sparse(open) is not none {
       (smaller, _) = cover.narrowed(open, cover.all_columns())
-      new_gains = parallel.filled_by(smaller.offers.size, column => {
-        smaller.count_separated(column, smaller.everything)
-      })
-
-      return chosen + choose_by_value(smaller, smaller.everything, new_gains)
+      return chosen + choose_by_value(smaller, smaller.everything, gains)
     }
   }
 

@@ -23,4 +23,4 @@
 - Only the first mistake is reported, and then nothing is printed on standard output.
 - Pairs and candidates are listed in the order of the faults, with candidates grouped by recovery, and proposed monitors in the order of the priced list.
 - A pair that two proposed monitors separate is counted for both.
-- The same files always give the same proposal, on any machine.
+- The same files always give the same proposal, on any machine and with any number of cores.

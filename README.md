@@ -42,19 +42,37 @@ All three are CSV with a column for each monitor. A cell is `1` if the monitor t
 | [Alarms](example/alarms.csv) | `sample,` and the fitted monitors, in any order | One for each sample. `?` is a missing reading. |
 
 ## How far to trust it
-**Proved,** for any signatures:
-- In the plain comparison, two faults are distinguishable just when a monitor definitely trips for one and definitely stays quiet for the other. Such faults can never raise the same alarms, and any other two can.
+The commands run fast versions of plain code. The plain comparison and the plain diagnosis are proved, and the fast versions are only tested against them.
+
+**Proved of the plain versions,** for any signatures:
+- Two faults are distinguishable just when a monitor definitely trips for one and definitely stays quiet for the other. Such faults can never raise the same alarms, and any other two can.
 - A diagnosis's candidates are just the faults that no reading contradicts. It recommends a recovery just when there are candidates and all of them need it.
 - If one listed fault raised the alarms as its signature says, it stays a candidate and no other recovery is recommended, whichever readings are missing.
 
-**Checked on every run of `propose`:** the proposed monitors separate as many pairs as the whole priced list would.
+**Proved of the code that `diagnose` runs:** given the candidates that it found, and a number for each fault's recovery, it recommends a recovery just when there are candidates and all of them have that number. Finding the candidates and numbering the recoveries are only tested.
+
+**Checked on every run of `propose`:** in its table of which offers separate which pairs, the proposed monitors separate every pair that the whole priced list would. Making that table is only tested.
 
 **Only tested:**
-- The SIMD search finds exactly the pairs that a plain comparison does. That's tried on generated spacecraft, and by test/large.py on the built program with 5,000 faults.
+- The SIMD comparison finds exactly the pairs, and the candidates, that the plain versions do. That's tried on generated spacecraft, and by test/large.py on the built program with 5,000 faults.
 - A proposal has no spare monitor, and one that's called the cheapest costs no more than any other subset that does as well.
-- Reading the files, and printing the reports.
+- A proposal is the one that the plain search in src/plain_proposal.tests makes, wherever the work runs out and however the cores take turns. test/review.py tries real threads, with 20,000 faults.
+- Reading the files, which includes that the SIMD reader agrees with the careful one, and printing the reports.
 
 ## Speed
-One vector instruction compares a fault with hundreds of others on one monitor (see src/compare.stet). On four cores, with 10,000 faults and 300 monitors, `pairs` takes under 0.1 s, and `diagnose` takes 0.2 s for 1,000 samples. `propose` takes under 2 s with 200 offers, nearly all of it spent looking for a cheaper choice. That search usually finishes for a few dozen offers. When it doesn't, the report says that a cheaper choice may exist.
+These times are for one revision of a large design, on four cores with AVX-512 and with the files in the system's cache. It has 20,000 faults, 600 monitors (25 MB) and some 52,000 look-alike pairs. With only AVX2, `propose` takes about a fifth longer.
 
-Time and memory grow with the number of look-alike pairs. With 47 million of them and 1,000 offers, `propose` took 13 s and 500 MB.
+| Command | Time | Memory |
+|-|-|-|
+| `pairs`, with the pairs listed | 7 ms | 10 MB |
+| `propose`, with 300 offers that each watch one subsystem | 12 ms | 12 MB |
+| `propose`, with 300 offers that overlap widely | 12 ms | 11 MB |
+| `diagnose`, with 5,000 samples | 7 ms | 9 MB |
+
+To time it yourself, run `bench/invent.py /tmp/review` and then `bench/review.py /tmp/review 20 out/lookalike`. That prints totals for five revisions.
+
+- **Reading** is done in pieces on all cores, 64 cells at a time (src/scan.stet). A row is slower if it has quotes, spaces around a cell or a name that isn't ASCII. A pipe, or a file with a mistake or a cell that runs over two lines, is read whole on one core, which takes about 0.15 s for 25 MB.
+- **Comparing** applies one monitor to 512 faults with each vector instruction (src/compare.stet).
+- **The search** for a cheaper proposal has a fixed limit on its work (src/cheapest.stet). It usually finishes for a few dozen offers. When it doesn't, the report says that a cheaper choice may exist.
+
+Time grows with the number of look-alike pairs, and so does the memory of `propose`. With 24 million of them and 200 offers, `propose` took 1.2 s and 380 MB.

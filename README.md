@@ -71,7 +71,7 @@ These times are for one revision of a large design, on four cores with AVX-512 a
 
 To time it yourself, run `bench/invent.py /tmp/review` and then `bench/review.py /tmp/review 20 out/lookalike`. That prints totals for five revisions.
 
-- **Reading** is done in pieces on all cores, 64 cells at a time (src/scan.stet). A row is slower if it has quotes, spaces around a cell or a name that isn't ASCII. A pipe, or a file with a mistake or a cell that runs over two lines, is read whole on one core, which takes about 0.15 s for 25 MB.
+- **Reading** is done in pieces on all cores, 64 cells at a time (src/scan.stet). A row is slower if it has quotes, spaces around a cell or a name that isn't ASCII. A pipe, or a file with a mistake or a cell that runs over two lines, is read whole on one core, which takes about 0.2 s for 25 MB.
 - **Comparing** applies one monitor to 512 faults with each vector instruction (src/compare.stet).
 - **The search** for a cheaper proposal has a fixed limit on its work (src/cheapest.stet). It usually finishes for a few dozen offers. When it doesn't, the report says that a cheaper choice may exist.
 

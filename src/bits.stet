@@ -9,22 +9,64 @@ pub type Plane = [u64; plane_words]
 
 pub const empty_plane: Plane = [0; plane_words]
 
+// Whether a row of words has this bit. It has none past its ends.
+pub spec fn is_set(words: [u64], at: Int) -> Bool {
+  0 <= at < 64 * words.size and has_bit(words[at / 64], at % 64)
+}
+
+// One of the rows of `width` words, or nothing if there's no such row.
+pub spec fn row_at(words: [u64], at: Int, width: Int) -> [u64] {
+  opaque
+  start = at * width
+  if 0 <= start <= start + width <= words.size { words[start..start + width] } else { [] }
+}
+
+pub proof fn row_is_whole(words: [u64], at: Int, width: Int, row_count: Int) {
+  require 0 <= at < row_count, width >= 0, row_count * width <= words.size
+  claim 0 <= at * width and at * width + width <= words.size
+  claim row_at(words, at, width) == words[at * width..at * width + width]
+
+  unfold row_at(words, at, width)
+}
+
 // Returns a word whose first `count` bits are set. It may have none, or all.
 pub inline fn first_bits(count: Int) -> u64 {
+  claim every bit in 0..64 { has_bit(result, bit) == (bit < count) }
+
   if count <= 0 { 0 } else if count >= 64 { ~u64(0) } else { (u64(1) << count) - 1 }
 }
 
 pub inline fn first_bits_of_plane(count: Int) -> Plane {
+  claim every at in 0..plane_bits { is_set(result, at) == (at < count) }
+
   var plane = empty_plane
   for k in 0..plane_words { plane[k] = first_bits(count - 64 * k) }
   plane
 }
 
-pub inline fn has_bit(words: [u64], at: Size) -> Bool { (words[at / 64] >> (at % 64)) & 1 == 1 }
+pub inline fn get_bit(words: [u64], at: Size) -> Bool {
+  claim result == is_set(words, at)
 
-pub inline fn set_bit(edit words: [u64], at: Size) { words[at / 64] |= u64(1) << (at % 64) }
+  (words[at / 64] >> (at % 64)) & 1 == 1
+}
+
+pub inline fn set_bit(edit words: [u64], at: Size) {
+  claim every other in 0..64 * words.size {
+    is_set(words, other) == (other == at or is_set(old words, other))
+  }
+
+  words[at / 64] |= u64(1) << (at % 64)
+}
 
 pub inline fn clear_bit(edit words: [u64], at: Size) { words[at / 64] &= ~(u64(1) << (at % 64)) }
+
+pub inline fn remove_all(edit plane: Plane, removed: Plane) {
+  claim every at in 0..plane_bits {
+    is_set(plane, at) == (is_set(old plane, at) and not is_set(removed, at))
+  }
+
+  for k in 0..plane_words { plane[k] &= ~removed[k] }
+}
 
 // Visits the positions of the word's set bits, from the lowest.
 pub inline fn each_bit<E>(word: u64, visit: fn(masks.Lane64) fails E) {
@@ -45,6 +87,10 @@ pub inline fn each_bit_of_sparse(words: [u64], visit: fn(Size)) {
 }
 
 pub inline fn is_clear(plane: Plane) -> Bool {
+  claim if result {
+    every at in 0..plane_bits { not is_set(plane, at) }
+  }
+
   var bits: u64 = 0
   for k in 0..plane_words { bits |= plane[k] }
   bits == 0
@@ -60,14 +106,46 @@ pub inline fn count_in(plane: Plane) -> Int {
 // row r, and the bits for rows that aren't there are clear.
 pub simd fn to_planes(rows: [u64], width: Size, edit planes: [Plane]) {
   require width > 0, rows.size <= plane_bits * width, planes.size == 64 * width
+  claim every column in 0..planes.size {
+    every row in 0..rows.size / width {
+      is_set(planes[column], row) == is_set(row_at(rows, row, width), column)
+    }
+  }
 
   row_count = rows.size / width
   if row_count < plane_bits { planes.fill(empty_plane) }
   for word in 0..width {
-    edit square = planes.chunk(word, 64)
-    for row in 0..row_count { square[row % 64][row / 64] = rows[row * width + word] }
-    transpose(edit square)
+    invariant every column in 0..64 * word {
+      every row in 0..row_count {
+        is_set(planes[column], row) == is_set(row_at(rows, row, width), column)
+      }
+    }
+
+    turn_word(rows, row_count, width, word, edit planes.chunk(word, 64))
   }
+}
+
+// Does that for the 64 columns in one word of the rows.
+inline fn turn_word(rows: [u64], row_count: Size, width: Size, word: Size, edit square: [Plane]) {
+  require square.size == 64, row_count <= plane_bits
+  proved require word < width, row_count * width <= rows.size
+  claim every bit in 0..64 {
+    every row in 0..row_count {
+      is_set(square[bit], row) == is_set(row_at(rows, row, width), 64 * word + bit)
+    }
+  }
+
+  for row in 0..row_count {
+    invariant every done in 0..row {
+      row_at(rows, done, width).size == width
+        and square[done % 64][done / 64] == row_at(rows, done, width)[word]
+    }
+
+    proof row_is_whole(rows, row, width, row_count)
+    square[row % 64][row / 64] = rows[row * width + word]
+  }
+
+  transpose(edit square)
 }
 
 // Undoes `to_planes`. The bits for columns that aren't there are clear.
@@ -93,44 +171,218 @@ pub simd fn to_rows(planes: [Plane], width: Size, edit rows: [u64]) {
 // their diagonals, by swapping ever smaller corners.
 inline fn transpose(edit square: [Plane]) {
   require square.size == 64
-
-  for start in 0..8 {
-    swap_corners(edit square, start, 8, [0xffff_ffff, 0xffff_0000_ffff, 0x00ff_00ff_00ff_00ff])
+  claim every k in 0..plane_words {
+    every row in 0..64 {
+      every bit in 0..64 {
+        has_bit(square[row][k], bit) == has_bit((old square)[bit][k], row)
+      }
+    }
   }
 
+  spec before = square
   for start in 0..8 {
-    swap_corners(edit square, 8 * start, 1, [
-      0x0f0f_0f0f_0f0f_0f0f, 0x3333_3333_3333_3333, 0x5555_5555_5555_5555,
-    ])
+    invariant every k in 0..plane_words {
+      every row in 0..64 {
+        every bit in 0..64 {
+          has_bit(square[row][k], bit)
+            == if row % 8 < start {
+              has_bit(before[bit / 8 * 8 + row % 8][k], row / 8 * 8 + bit % 8)
+            } else {
+              has_bit(before[row][k], bit)
+            }
+        }
+      }
+    }
+
+    flip_bytes(edit square, start)
+  }
+
+  spec halfway = square
+  for eighth in 0..8 {
+    invariant every k in 0..plane_words {
+      every row in 0..64 {
+        every bit in 0..64 {
+          has_bit(square[row][k], bit)
+            == if row / 8 < eighth {
+              has_bit(halfway[row / 8 * 8 + bit % 8][k], bit / 8 * 8 + row % 8)
+            } else {
+              has_bit(halfway[row][k], bit)
+            }
+        }
+      }
+    }
+
+    flip_bits(edit square, eighth)
   }
 }
 
-// Does three rounds of swaps on eight planes that are `stride` apart, while they're in registers.
-inline fn swap_corners(edit square: [Plane], start: Size, stride: Size, low_halves: [u64; 3]) {
-  require 1 <= stride <= 8, start + 7 * stride < square.size
+// Takes every eighth plane from `start`, and flips the square of 8 by 8 bytes in each lane.
+inline fn flip_bytes(edit square: [Plane], start: Size) {
+  require square.size == 64, start < 8
+  claim every k in 0..plane_words {
+    every row in 0..64 {
+      every bit in 0..64 {
+        has_bit(square[row][k], bit)
+          == if row % 8 == start {
+            has_bit((old square)[bit / 8 * 8 + start][k], row / 8 * 8 + bit % 8)
+          } else {
+            has_bit((old square)[row][k], bit)
+          }
+      }
+    }
+  }
 
   var rows = [empty_plane; 8]
-  for i in 0..8 { rows[i] = square[start + i * stride] }
-  for i in 0..4 { swap_bits(edit rows, i, i + 4, 4 * stride, low_halves[0]) }
-  for i in 0..4 {
-    swap_bits(edit rows, i + (i & 2), i + (i & 2) + 2, 2 * stride, low_halves[1])
+  for i in 0..8 {
+    invariant every j in 0..i { rows[j] == square[8 * j + start] }
+
+    rows[i] = square[8 * i + start]
   }
 
-  for i in 0..4 {
-    swap_bits(edit rows, 2 * i, 2 * i + 1, stride, low_halves[2])
-  }
+  swap_corners(edit rows, 8)
+  for i in 0..8 {
+    invariant every row in 0..64 {
+      square[row]
+        == if row % 8 == start and row / 8 < i { rows[row / 8] } else { (old square)[row] }
+    }
 
-  for i in 0..8 { square[start + i * stride] = rows[i] }
+    square[8 * i + start] = rows[i]
+  }
 }
 
-inline fn swap_bits(edit rows: [Plane; 8], upper: Size, lower: Size, shift: Size, low_half: u64) {
-  require upper < 8, lower < 8, shift <= 32
+// Takes eight planes in a row, and flips each of their squares of 8 by 8 bits.
+inline fn flip_bits(edit square: [Plane], eighth: Size) {
+  require square.size == 64, eighth < 8
+  claim every k in 0..plane_words {
+    every row in 0..64 {
+      every bit in 0..64 {
+        has_bit(square[row][k], bit)
+          == if row / 8 == eighth {
+            has_bit((old square)[8 * eighth + bit % 8][k], bit / 8 * 8 + row % 8)
+          } else {
+            has_bit((old square)[row][k], bit)
+          }
+      }
+    }
+  }
+
+  var rows = [empty_plane; 8]
+  for i in 0..8 {
+    invariant every j in 0..i { rows[j] == square[8 * eighth + j] }
+
+    rows[i] = square[8 * eighth + i]
+  }
+
+  swap_corners(edit rows, 1)
+  for i in 0..8 {
+    invariant every row in 0..64 {
+      square[row]
+        == if row / 8 == eighth and row % 8 < i { rows[row % 8] } else { (old square)[row] }
+    }
+
+    square[8 * eighth + i] = rows[i]
+  }
+}
+
+// Does three rounds of swaps on eight planes, while they're in registers. That flips squares of
+// 8 by 8 cells, where a cell is a byte or a bit.
+inline fn swap_corners(edit rows: [Plane; 8], cell: Size) {
+  require cell == 1 or cell == 8
+  claim every k in 0..plane_words {
+    every i in 0..8 {
+      every bit in 0..64 {
+        has_bit(rows[i][k], bit)
+          == if cell == 8 {
+            has_bit((old rows)[bit / 8][k], 8 * i + bit % 8)
+          } else {
+            has_bit((old rows)[bit % 8][k], bit / 8 * 8 + i)
+          }
+      }
+    }
+  }
 
   for k in 0..plane_words {
-    difference = ((rows[upper][k] >> shift) ^ rows[lower][k]) & low_half
-    rows[lower][k] ^= difference
-    rows[upper][k] ^= difference <<% shift
+    invariant every lane in k..plane_words {
+      every i in 0..8 { rows[i][lane] == (old rows)[i][lane] }
+    }
+
+    invariant every lane in 0..k {
+      every i in 0..8 {
+        every bit in 0..64 {
+          has_bit(rows[i][lane], bit)
+            == if cell == 8 {
+              has_bit((old rows)[bit / 8][lane], 8 * i + bit % 8)
+            } else {
+              has_bit((old rows)[bit % 8][lane], bit / 8 * 8 + i)
+            }
+        }
+      }
+    }
+
+    var words = [u64(0); 8]
+    for i in 0..8 {
+      invariant every j in 0..i { words[j] == rows[j][k] }
+
+      words[i] = rows[i][k]
+    }
+
+    flipped = if cell == 8 { with_bytes_flipped(words) } else { with_bits_flipped(words) }
+    spec before = rows
+    for i in 0..8 {
+      invariant every j in 0..8 {
+        every lane in 0..plane_words {
+          rows[j][lane] == if lane == k and j < i { flipped[j] } else { before[j][lane] }
+        }
+      }
+
+      rows[i][k] = flipped[i]
+    }
   }
+}
+
+inline fn with_bytes_flipped(words: [u64; 8]) -> [u64; 8] {
+  claim every i in 0..8 {
+    every bit in 0..64 {
+      has_bit(result[i], bit) == has_bit(words[bit / 8], 8 * i + bit % 8)
+    }
+  } by bits
+
+  after_swaps(words, 8, [0xffff_ffff, 0xffff_0000_ffff, 0x00ff_00ff_00ff_00ff])
+}
+
+inline fn with_bits_flipped(words: [u64; 8]) -> [u64; 8] {
+  claim every i in 0..8 {
+    every bit in 0..64 {
+      has_bit(result[i], bit) == has_bit(words[bit % 8], bit / 8 * 8 + i)
+    }
+  } by bits
+
+  after_swaps(words, 1, [0x0f0f_0f0f_0f0f_0f0f, 0x3333_3333_3333_3333, 0x5555_5555_5555_5555])
+}
+
+inline fn after_swaps(words: [u64; 8], cell: Size, low_halves: [u64; 3]) -> [u64; 8] {
+  require cell <= 8
+
+  (a0, a4) = swapped(words[0], words[4], 4 * cell, low_halves[0])
+  (a1, a5) = swapped(words[1], words[5], 4 * cell, low_halves[0])
+  (a2, a6) = swapped(words[2], words[6], 4 * cell, low_halves[0])
+  (a3, a7) = swapped(words[3], words[7], 4 * cell, low_halves[0])
+  (b0, b2) = swapped(a0, a2, 2 * cell, low_halves[1])
+  (b1, b3) = swapped(a1, a3, 2 * cell, low_halves[1])
+  (b4, b6) = swapped(a4, a6, 2 * cell, low_halves[1])
+  (b5, b7) = swapped(a5, a7, 2 * cell, low_halves[1])
+  (c0, c1) = swapped(b0, b1, cell, low_halves[2])
+  (c2, c3) = swapped(b2, b3, cell, low_halves[2])
+  (c4, c5) = swapped(b4, b5, cell, low_halves[2])
+  (c6, c7) = swapped(b6, b7, cell, low_halves[2])
+  [c0, c1, c2, c3, c4, c5, c6, c7]
+}
+
+inline fn swapped(upper: u64, lower: u64, shift: Size, low_half: u64) -> (u64, u64) {
+  require shift <= 32
+
+  difference = ((upper >> shift) ^ lower) & low_half
+  (upper ^ (difference <<% shift), lower ^ difference)
 }
 
 pub simd fn count_all(planes: [Plane]) -> Int { planes.sum(plane => count_in(plane)) }

@@ -8,7 +8,7 @@ test "a plane holds one column of the rows" {
   to_planes(rows, width, edit planes)
   for column, plane in planes {
     for row in 0..plane_bits {
-      expect has_bit(plane, row) == (row < row_count and has_bit(rows.chunk(row, width), column))
+      expect get_bit(plane, row) == (row < row_count and get_bit(rows.chunk(row, width), column))
     }
   }
 

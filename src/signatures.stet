@@ -1,6 +1,6 @@
 // Many signatures, packed for comparing. The monitors that stay quiet are bits, and those that trip
 // are listed, since a fault usually trips only a few.
-import ./bits { has_bit, set_bit }
+import ./bits { get_bit, set_bit }
 import ./faults { Response }
 
 // Four monitors that trip. Spare places hold the number after the last monitor's, which is never
@@ -98,10 +98,10 @@ pub inline fn Batch.trips_any(self, at: Size, quiet: [u64]) -> Bool {
 }
 
 inline fn is_any_quiet(quad: Quad, quiet: [u64]) -> Bool {
-  has_bit(quiet, quad[0])
-    | has_bit(quiet, quad[1])
-    | has_bit(quiet, quad[2])
-    | has_bit(quiet, quad[3])
+  get_bit(quiet, quad[0])
+    | get_bit(quiet, quad[1])
+    | get_bit(quiet, quad[2])
+    | get_bit(quiet, quad[3])
 }
 
 // Each batch stays where the core that read it put it, since joining them would take longer than
@@ -162,7 +162,7 @@ pub fn Signatures.plain(self, at: Size) -> List<Response> {
   one = @joined(at, at + 1)
   quads = [one.outlines[0].first_trips] + copy one.later_trips(0)
   List.filled_by(@monitor_count, monitor => {
-    if has_bit(one.quiet, monitor) { return Response.quiet }
+    if get_bit(one.quiet, monitor) { return Response.quiet }
     if quads.any(quad => quad.has(u32(monitor))) { Response.trips } else { Response.either }
   })
 }

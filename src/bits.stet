@@ -29,6 +29,23 @@ pub proof fn row_is_whole(words: [u64], at: Int, width: Int, row_count: Int) {
   unfold row_at(words, at, width)
 }
 
+// Adding a row leaves the others as they were.
+pub proof fn row_is_added(words: [u64], row: [u64], row_count: Int) {
+  require row_count >= 0, words.size == row_count * row.size
+  claim row_at(words + row, row_count, row.size) == row
+  claim every at in 0..row_count {
+    row_at(words + row, at, row.size) == row_at(words, at, row.size)
+  }
+
+  row_is_whole(words + row, row_count, row.size, row_count + 1)
+  prove every at in 0..row_count {
+    row_at(words + row, at, row.size) == row_at(words, at, row.size)
+  } by {
+    row_is_whole(words, at, row.size, row_count)
+    row_is_whole(words + row, at, row.size, row_count)
+  }
+}
+
 // Returns a word whose first `count` bits are set. It may have none, or all.
 pub inline fn first_bits(count: Int) -> u64 {
   claim every bit in 0..64 { has_bit(result, bit) == (bit < count) }
@@ -71,19 +88,46 @@ pub inline fn remove_all(edit plane: Plane, removed: Plane) {
 // Visits the positions of the word's set bits, from the lowest.
 pub inline fn each_bit<E>(word: u64, visit: fn(masks.Lane64) fails E) {
   var rest = word
-  while rest != 0 {
-    visit(masks.first_set_bit(rest))
-    rest = masks.clear_first_set_bit(rest)
-  }
+  while rest != 0 { visit(take_first_bit(edit rest)) }
 }
 
-// Does that for many words, without a branch for each that's empty.
-pub inline fn each_bit_of_sparse(words: [u64], visit: fn(Size)) {
-  for start in 0..words.size by 64 {
-    var used: u64 = 0
-    for at, word in words[start..].first_items(64) { used |= u64(word != 0) << at }
-    each_bit(used, at => each_bit(words[start + at], bit => visit(64 * (start + at) + bit)))
+// Clears the word's lowest set bit, and returns its position. A loop that has an invariant uses
+// this in place of `each_bit`, so that it can name the bits that are left.
+pub inline fn take_first_bit(edit word: u64) -> masks.Lane64 {
+  require word != 0
+  claim has_bit(old word, result)
+  claim every bit in 0..result { not has_bit(old word, bit) }
+  claim every bit in 0..64 {
+    has_bit(word, bit) == (has_bit(old word, bit) and bit != result)
   }
+
+  first = masks.first_set_bit(word)
+  word = masks.clear_first_set_bit(word)
+  first
+}
+
+// Returns which of the 64 words from `start` have any bits, without a branch for each.
+pub inline fn used_words(words: [u64], start: Size) -> u64 {
+  claim every at in 0..64 {
+    has_bit(result, at) == (start + at < words.size and words[start + at] != 0)
+  }
+
+  var used: u64 = 0
+  for at, word in words[start..].first_items(64) {
+    invariant every bit in 0..64 { has_bit(used, bit) == (bit < at and words[start + bit] != 0) }
+
+    used = with_bit_if(used, at, word != 0)
+  }
+
+  used
+}
+
+pub inline fn with_bit_if(word: u64, at: masks.Lane64, is_wanted: Bool) -> u64 {
+  claim every bit in 0..64 {
+    has_bit(result, bit) == (has_bit(word, bit) or (is_wanted and bit == at))
+  }
+
+  word | (u64(is_wanted) << at)
 }
 
 pub inline fn is_clear(plane: Plane) -> Bool {

@@ -216,9 +216,10 @@ simd fn Block.check_suspects(self, edit work: Work, run: Run) {
 // The probes' rows are seldom in the cache. With no branch between them, they're fetched together.
 inline fn Block.check_likely(self, edit work: Work, run: Run, count: Size) {
   for at in 0..count {
-    work.is_apart[at] = @faults.trips_any(
+    work.is_apart[at] = @faults.trips_against(
       work.likely[at] % plane_bits,
-      run.batch.quiet_row(run.from + work.likely[at] / plane_bits),
+      run.batch,
+      run.from + work.likely[at] / plane_bits,
     )
   }
 

@@ -20,12 +20,33 @@ pub fn Response.opposes(self, other: Response) -> Bool {
   (self is :trips and other is :quiet) or (self is :quiet and other is :trips)
 }
 
+pub spec fn trips_at(signature: [Response], monitor: Int) -> Bool {
+  0 <= monitor < signature.size and signature[monitor] is :trips
+}
+
+pub spec fn is_quiet_at(signature: [Response], monitor: Int) -> Bool {
+  0 <= monitor < signature.size and signature[monitor] is :quiet
+}
+
+// Some monitor definitely trips for `a`, and definitely stays quiet for `b`.
+pub spec fn trips_against(a: [Response], b: [Response]) -> Bool {
+  opaque
+  any monitor in 0..a.size { trips_at(a, monitor) and is_quiet_at(b, monitor) }
+}
+
+// What the claims on the fast code mean by distinguishable.
+pub spec fn are_apart(a: [Response], b: [Response]) -> Bool {
+  trips_against(a, b) or trips_against(b, a)
+}
+
 pub fn are_distinguishable(a: [Response], b: [Response]) -> Bool {
   require a.size == b.size
   claim result == any monitor in 0..a.size {
     (a[monitor] is :trips and b[monitor] is :quiet)
       or (a[monitor] is :quiet and b[monitor] is :trips)
   }
+
+  claim result == are_apart(a, b)
 
   for monitor, response in a {
     if response.opposes(b[monitor]) { return true }

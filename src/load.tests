@@ -2,6 +2,7 @@ import random
 import system { FakeDisk }
 import ./faults { Response }
 import ./plain
+import ./signatures { Outline, Quad }
 
 with Fs, Disk, FileInfo, FileControl = FakeDisk.new()
 
@@ -58,9 +59,15 @@ fn spoiled(edit rng: random.Rng, text: Str, slip_count: Rare) -> List<u8> {
   bytes
 }
 
-fn whole(signatures: Signatures) -> Batch { signatures.joined(0, signatures.count) }
+// All that a batch stores.
+type Packed = (Size, List<Outline>, List<u64>, List<Quad>, List<Size>)
 
-fn listed(design: Design) -> (List<Text>, List<Text>, List<Text>, List<u32>, Batch) {
+fn whole(signatures: Signatures) -> Packed {
+  batch = signatures.joined(0, signatures.count)
+  (batch.monitor_count, batch.outlines, batch.quiet, batch.later_quads, batch.later_starts)
+}
+
+fn listed(design: Design) -> (List<Text>, List<Text>, List<Text>, List<u32>, Packed) {
   names = design.names.names.list()
   (
     design.monitors,

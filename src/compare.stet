@@ -25,7 +25,8 @@ pub fn block_count(faults: Signatures) -> Size { faults.count.ceil_div(plane_bit
 
 // Returns those of the pairs whose first fault is in one block.
 pub fn lookalikes_in(block: Size, design: Design) -> List<Group> {
-  Block(design.signatures, block * plane_bits, design.recovery_of).pairs_with(design.signatures)
+  Block(design.signatures, block * plane_bits, design.catalog.recoveries.numbers)
+    .pairs_with(design.signatures)
 }
 
 // Returns every fault and sample that no monitor tells apart, as the first and second of a pair.

@@ -1,41 +1,40 @@
 // A spacecraft, packed so that thousands of faults take little memory and are quick to compare.
 import ./faults { Spacecraft }
 import ./names { NameSet }
+import ./recoveries { Recoveries }
 import ./signatures { Signatures }
 
-// `names`, `recovery_of` and `signatures` each have an item for each fault.
-pub data Design {
-  monitors: List<Text>,
-  names: NameSet,
-  recoveries: NameSet,
-  recovery_of: List<u32>,  // Numbers in `recoveries`.
-  signatures: Signatures,
-}
+// What things are called, which is all that a report needs.
+pub data Catalog { monitors: List<Text>, names: NameSet, recoveries: Recoveries }
+  where recoveries.numbers.size == names.count()
 
-// Returns one that has no faults yet.
-pub fn Design.new(monitors: [Text], expected_count: Size) -> Design {
-  var recovery_of = List<u32>()
-  recovery_of.reserve_exact(expected_count)
-  Design {
-    monitors,
-    names: NameSet(expected_count),
-    recoveries: NameSet(),
-    recovery_of,
-    signatures: Signatures(monitors.size),
-  }
-}
+// Each fault has a name, a recovery and a signature, which has a response for each monitor.
+pub data Design { catalog: Catalog, signatures: Signatures }
+  where signatures.count == catalog.names.count()
+    and signatures.monitor_count == catalog.monitors.size
 
 // The faults' names must all differ.
 pub fn Design.of(craft: Spacecraft) -> Design {
-  var recoveries = NameSet()
-  recovery_of = craft.faults.map(fault => recoveries.add(fault.recovery))
+  // Packing changes no fault's signature or recovery.
+  claim result.signatures.count == craft.faults.size
+  claim every at, fault in craft.faults {
+    result.signatures.responses[at] == fault.signature
+      and result.catalog.recoveries.needed[at] == fault.recovery.bytes
+  }
+
+  var recoveries = Recoveries(craft.faults.size)
+  for at, fault in craft.faults {
+    invariant recoveries.needed.size == at
+    invariant every done in 0..at { recoveries.needed[done] == craft.faults[done].recovery.bytes }
+
+    recoveries.push(fault.recovery)
+  }
+
+  names = NameSet.of(craft.faults.map(fault => fault.name))
   Design {
-    monitors: craft.monitors,
-    names: NameSet.of(craft.faults.map(fault => fault.name)),
-    recoveries,
-    recovery_of,
+    catalog: Catalog { monitors: craft.monitors, names, recoveries },
     signatures: Signatures.of(craft.monitors.size, craft.faults.map(fault => fault.signature[..])),
   }
 }
 
-pub inline fn Design.fault_count(self) -> Size { @recovery_of.size }
+pub inline fn Catalog.fault_count(self) -> Size { @names.count() }

@@ -3,10 +3,11 @@
 // Each is scanned in pieces first. If anything at all goes wrong with that, the file is read again
 // by sheets.stet, which gives the answer or says where the first mistake is.
 import io
-import ./design { Design }
+import ./design { Catalog, Design }
 import ./names { NameSet, Names }
 import ./offers { PricedList }
 import ./pieces { Irregular, Pieces, default_piece_bytes }
+import ./recoveries { Recoveries }
 import ./samples { Samples }
 import ./scan { Rows, Shape }
 import ./sheets
@@ -18,93 +19,98 @@ pub fn read_design(path: Path) -> Design {
   }
 }
 
-pub fn read_samples(path: Path, design: Design) -> Samples {
-  scan_samples(Pieces.open(path, default_piece_bytes), design) catch _ {
-    Samples.of(design.monitors.size, sheets.read_samples(io.read_text(path), design.monitors))
+pub fn read_samples(path: Path, catalog: Catalog) -> Samples {
+  scan_samples(Pieces.open(path, default_piece_bytes), catalog) catch _ {
+    Samples.of(catalog.monitors.size, sheets.read_samples(io.read_text(path), catalog.monitors))
   }
 }
 
-pub fn read_priced_list(path: Path, design: Design) -> PricedList {
-  scan_priced_list(Pieces.open(path, default_piece_bytes), design) catch _ {
-    offered = sheets.read_offers(io.read_text(path), design.monitors, design.names.names.list())
-    PricedList.of(offered, design.fault_count())
+pub fn read_priced_list(path: Path, catalog: Catalog) -> PricedList {
+  scan_priced_list(Pieces.open(path, default_piece_bytes), catalog) catch _ {
+    offered = sheets.read_offers(io.read_text(path), catalog.monitors, catalog.names.names.list())
+    PricedList.of(offered, catalog.fault_count())
   }
 }
 
-// The piece's recoveries have numbers of their own.
-data Piece { names: Names, recoveries: NameSet, recovery_of: List<u32>, batch: Batch }
+// A piece's recoveries have numbers of their own. Samples have none.
+data Piece { names: Names, recoveries: Recoveries, batch: Batch }
 
 fn Piece.of(take rows: Rows, monitor_count: Size) -> Piece {
-  var batch = Batch(monitor_count, rows.names.count()), recoveries = NameSet()
+  var batch = Batch(monitor_count, rows.names.count())
   for at in 0..rows.names.count() { batch.push(rows.trips(at), rows.quiet(at)) }
-  recovery_of =
-    List.filled_by(rows.recoveries.count(), at => recoveries.add(rows.recoveries.get(at)))
-  Piece { names: take rows.names, recoveries, recovery_of, batch }
+  recoveries = Recoveries.of(rows.recoveries)
+  Piece { names: take rows.names, recoveries, batch }
+}
+
+// The pieces so far.
+data Joined { names: NameSet, recoveries: Recoveries, signatures: Signatures }
+
+fn Joined.new(shape: Shape, most_rows: Size) -> Joined {
+  Joined {
+    names: NameSet(most_rows),
+    recoveries: Recoveries(if shape.has_recoveries { most_rows } else { 0 }),
+    signatures: Signatures(shape.monitors.size),
+  }
+}
+
+fn Joined.add(edit self, take piece: Piece) {
+  if not @names.add_new(piece.names) { fail Irregular {} }
+  @recoveries.extend(piece.recoveries)
+  @signatures.add(take piece.batch)
 }
 
 fn scan_design(file: Pieces) -> Design {
   file.if_unchanged(() => {
     head = file.head(1)
     shape = Shape { has_recoveries: true, monitors: sheets.read_faults_header(head) }
-    design = file.fold(
+    joined = file.fold(
       head,
       shape,
-      Design(shape.monitors, file.most_rows(shape)),
+      Joined(shape, file.most_rows(shape)),
       rows => Piece.of(rows, shape.monitors.size),
-      (edit design, take piece) => {
-        if not design.names.add_new(piece.names) { fail Irregular {} }
-        numbers = List.filled_by(piece.recoveries.count(), at => {
-          design.recoveries.add(piece.recoveries.get(at))
-        })
-
-        for recovery in piece.recovery_of { design.recovery_of.push(numbers[recovery]) }
-        design.signatures.add(take piece.batch)
-      },
+      (edit so_far, take piece) => so_far.add(piece),
     )
 
-    if design.fault_count() == 0 { fail Irregular {} }
-    design
+    Joined { names, recoveries, signatures } = take joined
+    if names.count() == 0 { fail Irregular {} }
+    Design { catalog: Catalog { monitors: shape.monitors, names, recoveries }, signatures }
   })
 }
 
-fn scan_samples(file: Pieces, design: Design) -> Samples {
+fn scan_samples(file: Pieces, catalog: Catalog) -> Samples {
   file.if_unchanged(() => {
     head = file.head(1)
-    (monitors, columns) = sheets.read_samples_header(head, design.monitors)
+    (monitors, columns) = sheets.read_samples_header(head, catalog.monitors)
     is_in_order = columns.is_sorted()
     shape = Shape { has_recoveries: false, monitors }
-    most_rows = file.most_rows(shape)
-    samples = file.fold(
+    joined = file.fold(
       head,
       shape,
-      Samples { names: NameSet(most_rows), readings: Signatures(columns.size) },
+      Joined(shape, file.most_rows(shape)),
       rows => Piece.of(if is_in_order { rows } else { rows.reordered(columns) }, columns.size),
-      (edit samples, take piece) => {
-        if not samples.names.add_new(piece.names) { fail Irregular {} }
-        samples.readings.add(take piece.batch)
-      },
+      (edit so_far, take piece) => so_far.add(piece),
     )
 
-    if samples.names.count() == 0 { fail Irregular {} }
-    samples
+    if joined.names.count() == 0 { fail Irregular {} }
+    Samples { names: take joined.names, readings: take joined.signatures }
   })
 }
 
 data Responses { words: List<u64>, has_row: List<Bool> }
 
-fn scan_priced_list(file: Pieces, design: Design) -> PricedList {
+fn scan_priced_list(file: Pieces, catalog: Catalog) -> PricedList {
   file.if_unchanged(() => {
     head = file.head(2)
-    (names, prices) = sheets.read_offers_header(head, design.monitors)
+    (names, prices) = sheets.read_offers_header(head, catalog.monitors)
     size = 2 * signatures.row_width(names.size)
     responses = file.fold(
       head,
       Shape { has_recoveries: false, monitors: names },
       Responses {
-        words: List.filled(design.fault_count() * size, 0),
-        has_row: List.filled(design.fault_count(), false),
+        words: List.filled(catalog.fault_count() * size, 0),
+        has_row: List.filled(catalog.fault_count(), false),
       },
-      rows => (positions_of(rows.names, design.names), rows.responses),
+      rows => (positions_of(rows.names, catalog.names), rows.responses),
       (edit responses, take piece) => {
         for at, fault in piece.0 {
           if replace(edit responses.has_row[fault], true) { fail Irregular {} }

@@ -68,12 +68,12 @@ fn whole(signatures: Signatures) -> Packed {
 }
 
 fn listed(design: Design) -> (List<Text>, List<Text>, List<Text>, List<u32>, Packed) {
-  names = design.names.names.list()
+  catalog = design.catalog
   (
-    design.monitors,
-    names,
-    design.recoveries.names.list(),
-    design.recovery_of,
+    catalog.monitors,
+    catalog.names.names.list(),
+    catalog.recoveries.known.names.list(),
+    catalog.recoveries.numbers,
     whole(design.signatures),
   )
 }
@@ -104,8 +104,8 @@ test "scanned samples are those that the careful reader finds" (
   piece_bytes: PieceBytes,
 ) {
   var rng = random.new(seed)
-  design = Design.of(plain.invent_spacecraft(edit rng, 1, monitor_count, 1, 0))
-  var monitors = copy design.monitors
+  catalog = Design.of(plain.invent_spacecraft(edit rng, 1, monitor_count, 1, 0)).catalog
+  var monitors = copy catalog.monitors
   if rng.below(2) == 0 { rng.shuffle(edit monitors) }
   rows = List.filled_by(1 + more_samples, at => {
     row_of(["s{at}"], plain.invent_responses(edit rng, monitor_count, 90))
@@ -113,12 +113,12 @@ test "scanned samples are those that the careful reader finds" (
 
   text = written(edit rng, [row_of(["sample"], []) + monitors] + rows)
   bytes = spoiled(edit rng, text, slip_count)
-  scanned = scan_samples(opened(bytes, piece_bytes), design) catch _ {
+  scanned = scan_samples(opened(bytes, piece_bytes), catalog) catch _ {
     expect slip_count > 0
     return
   }
 
-  careful = sheets.read_samples(io.read_text("sheet.csv"), design.monitors)
+  careful = sheets.read_samples(io.read_text("sheet.csv"), catalog.monitors)
   expect scanned.names.names.list() == careful.map(sample => sample.name)
   expect whole(scanned.readings) == whole(Samples.of(monitor_count, careful).readings)
 }
@@ -131,24 +131,24 @@ test "a scanned priced list is the one that the careful reader finds" (
   piece_bytes: PieceBytes,
 ) {
   var rng = random.new(seed)
-  design = Design.of(plain.invent_spacecraft(edit rng, 1 + more_faults, 2, 1, 0))
-  names = design.names.names.list()
+  catalog = Design.of(plain.invent_spacecraft(edit rng, 1 + more_faults, 2, 1, 0)).catalog
+  names = catalog.names.names.list()
   var rows = names.map(name => row_of([name], plain.invent_responses(edit rng, offer_count, 80)))
   if rng.below(2) == 0 { rng.shuffle(edit rows) }
   header = row_of(["fault"], []) + List.filled_by(offer_count, at => "x{at}")
   prices = row_of(["price"], []) + List.filled_by(offer_count, at => "{at}.5")
 
   bytes = spoiled(edit rng, written(edit rng, [header, prices] + rows), slip_count)
-  scanned = scan_priced_list(opened(bytes, piece_bytes), design) catch _ {
+  scanned = scan_priced_list(opened(bytes, piece_bytes), catalog) catch _ {
     expect slip_count > 0
     return
   }
 
-  careful = sheets.read_offers(io.read_text("sheet.csv"), design.monitors, names)
+  careful = sheets.read_offers(io.read_text("sheet.csv"), catalog.monitors, names)
   expect scanned == PricedList.of(careful, names.size)
 }
 
 test "a cell that runs over two lines is left to the careful reader" {
   Fs.files["sheet.csv"] = "fault,recovery,m\n\"a\n\",x,1\nb,y,0".bytes
-  expect read_design("sheet.csv").names.names.list() == ["a", "b"]
+  expect read_design("sheet.csv").catalog.names.names.list() == ["a", "b"]
 }

@@ -4,9 +4,9 @@ import cores
 import io
 import system
 import ./compare
-import ./design { Design }
+import ./design { Catalog }
 import ./load
-import ./pairs { Group }
+import ./pairs { Group, PairSet }
 import ./propose
 import ./report { PairLines }
 import ./samples { Candidates }
@@ -41,7 +41,8 @@ fn named<T: Owned>(file: cli.File, read: fn(Path) -> T fails sheets.Mistake | io
 // output was lost.
 fn list_pairs(faults_file: cli.File, listing: Listing) -> Bool {
   design = named(faults_file, path => load.read_design(path))
-  lines = PairLines(design)
+  catalog = design.catalog
+  lines = PairLines(catalog)
   blocks = List.filled_by(compare.block_count(design.signatures), block => Size(block))
   var pair_count = 0
   io.with_stdout(add => {
@@ -52,7 +53,7 @@ fn list_pairs(faults_file: cli.File, listing: Listing) -> Bool {
       0,
       block => {
         groups = compare.lookalikes_in(block, design)
-        first_piece = if listing.summary { none } else { lines.piece(design, groups) }
+        first_piece = if listing.summary { none } else { lines.piece(catalog, groups) }
         (groups, first_piece)
       },
       (edit count, take found) => {
@@ -60,38 +61,42 @@ fn list_pairs(faults_file: cli.File, listing: Listing) -> Bool {
         count += pairs.count_in(groups)
         (text, done) = first_piece else return
         Stdout.write(text)
-        print_pairs(design, lines, groups[done..])
+        print_pairs(catalog, lines, groups[done..])
       },
     )
 
-    add(report.pair_summary(design, pair_count))
+    add(report.pair_summary(catalog, pair_count))
   })
 
   pair_count == 0
 }
 
-fn print_pairs(design: Design, lines: PairLines, groups: [Group]) {
+fn print_pairs(catalog: Catalog, lines: PairLines, groups: [Group]) {
   var done: Size = 0
   while done < groups.size {
-    (text, count) = lines.piece(design, groups[done..])
+    (text, count) = lines.piece(catalog, groups[done..])
     Stdout.write(text)
     done += count
   }
 }
 
-fn propose_monitors(faults_file: cli.File, offers_file: cli.File, listing: Listing) -> Bool {
-  var design = named(faults_file, path => load.read_design(path))
+// This drops the signatures, so that the priced list can have their memory.
+fn read_lookalikes(faults_file: cli.File) -> (Catalog, PairSet) {
+  design = named(faults_file, path => load.read_design(path))
   lookalikes = compare.find_lookalikes(design)
-  pair_count = lookalikes.count()
-  design.signatures = Signatures(0)  // The priced list can have their memory.
+  (take design.catalog, lookalikes)
+}
 
-  list = Frozen.of(named(offers_file, path => load.read_priced_list(path, design)))
+fn propose_monitors(faults_file: cli.File, offers_file: cli.File, listing: Listing) -> Bool {
+  (catalog, lookalikes) = read_lookalikes(faults_file)
+  pair_count = lookalikes.count()
+  list = Frozen.of(named(offers_file, path => load.read_priced_list(path, catalog)))
   proposal = propose.propose(lookalikes, list)
   io.with_stdout(add => {
     add(report.proposal_text(pair_count, list, proposal))
     if listing.summary { return }
-    lines = PairLines(design)
-    for groups in proposal.left.parts { print_pairs(design, lines, groups) }
+    lines = PairLines(catalog)
+    for groups in proposal.left.parts { print_pairs(catalog, lines, groups) }
   })
 
   proposal.left.count() == 0
@@ -99,7 +104,8 @@ fn propose_monitors(faults_file: cli.File, offers_file: cli.File, listing: Listi
 
 fn diagnose_samples(faults_file: cli.File, alarms_file: cli.File) -> Bool {
   design = named(faults_file, path => load.read_design(path))
-  alarms = named(alarms_file, path => load.read_samples(path, design))
+  catalog = design.catalog
+  alarms = named(alarms_file, path => load.read_samples(path, catalog))
   candidates = Candidates(design, alarms)
   var is_clear = false
   io.with_stdout(_ => {
@@ -107,7 +113,7 @@ fn diagnose_samples(faults_file: cli.File, alarms_file: cli.File) -> Bool {
       candidates.runs(names_per_piece),
       :in_order,
       true,
-      ((from, to)) => report.diagnosis_lines(design, alarms.names.names, candidates, from, to),
+      ((from, to)) => report.diagnosis_lines(catalog, alarms.names.names, candidates, from, to),
       (edit all_clear, take piece) => {
         Stdout.write(piece.0)
         all_clear = all_clear and piece.1

@@ -1,6 +1,6 @@
 // The words that each command prints. A long report is made in pieces.
 import ./bits
-import ./design { Design }
+import ./design { Catalog }
 import ./names { Names }
 import ./offers { PricedList }
 import ./pairs { Group }
@@ -12,25 +12,25 @@ const max_piece_bytes = 256 * 1024
 // `endings` has the end of a pair's line for each recovery.
 pub type PairLines { endings: Names }
 
-pub fn PairLines.new(design: Design) -> PairLines {
+pub fn PairLines.new(catalog: Catalog) -> PairLines {
   var endings = Names()
-  for recovery in 0..design.recoveries.count() {
-    endings.push(concat([" (", design.recoveries.get(recovery), ")\n"]))
+  for recovery in 0..catalog.recoveries.known.count() {
+    endings.push(concat([" (", catalog.recoveries.known.get(recovery), ")\n"]))
   }
 
   PairLines { endings }
 }
 
 // Returns the lines for as many of the groups as make one piece, and how many that is.
-pub fn PairLines.piece(self, design: Design, groups: [Group]) -> (List<u8>, Size) {
+pub fn PairLines.piece(self, catalog: Catalog, groups: [Group]) -> (List<u8>, Size) {
   var text = List<u8>(), beginning = List<u8>(), done: Size = 0
   text.reserve(min(128 * groups.size, max_piece_bytes))
   while done < groups.size and text.size < max_piece_bytes {
     group = groups[done]
     if done == 0 or group.first != groups[done - 1].first {
       beginning.clear()
-      beginning.extend(design.names.get(group.first))
-      beginning.extend(@endings.get(design.recovery_of[group.first]))
+      beginning.extend(catalog.names.get(group.first))
+      beginning.extend(@endings.get(catalog.recoveries.numbers[group.first]))
       _ = beginning.pop()
       beginning.extend(" could look like ")
     }
@@ -38,8 +38,8 @@ pub fn PairLines.piece(self, design: Design, groups: [Group]) -> (List<u8>, Size
     bits.each_bit(group.seconds, bit => {
       second = 64 * Int(group.word) + bit
       text.extend(beginning)
-      text.extend(design.names.get(second))
-      text.extend(@endings.get(design.recovery_of[second]))
+      text.extend(catalog.names.get(second))
+      text.extend(@endings.get(catalog.recoveries.numbers[second]))
     })
 
     done += 1
@@ -48,9 +48,9 @@ pub fn PairLines.piece(self, design: Design, groups: [Group]) -> (List<u8>, Size
   (text, done)
 }
 
-pub fn pair_summary(design: Design, pair_count: Int) -> Text {
-  fault_count = counted(design.fault_count(), "fault")
-  monitor_count = counted(design.monitors.size, "monitor")
+pub fn pair_summary(catalog: Catalog, pair_count: Int) -> Text {
+  fault_count = counted(catalog.fault_count(), "fault")
+  monitor_count = counted(catalog.monitors.size, "monitor")
   "{fault_count}, {monitor_count}, {counted(pair_count, "look-alike pair")}\n"
 }
 
@@ -82,28 +82,28 @@ pub fn proposal_text(pair_count: Int, list: PricedList, proposal: Proposal) -> T
 // Gives the advice for the samples from `from` up to `to`, each followed by its candidates, with a
 // line for each recovery that they need. Also returns whether all those samples get a recovery.
 pub fn diagnosis_lines(
-  design: Design,
+  catalog: Catalog,
   sample_names: Names,
   found: Candidates,
   from: Size,
   to: Size,
 ) -> (List<u8>, Bool) {
-  var text = List<u8>(), is_clear = true, sorter = RecoverySorter(design)
+  var text = List<u8>(), is_clear = true, sorter = RecoverySorter(catalog)
   for sample in from..to {
     candidates = found.for_sample(sample)
-    advice = samples.advise(design.recovery_of, candidates)
+    advice = samples.advise(catalog.recoveries, candidates)
     text.extend(sample_names.get(sample))
     match advice {
       :recommend(recovery) => {
         text.extend(": recommend ")
-        text.extend(design.recoveries.get(recovery))
+        text.extend(recovery)
         text.push('\n')
-        add_candidates(edit text, design, candidates)
+        add_candidates(edit text, catalog, candidates)
       }
       :candidates_disagree => {
         text.extend(": no recommendation, since the candidates disagree\n")
-        sorter.sort(design.recovery_of, candidates)
-        add_candidates(edit text, design, sorter.sorted)
+        sorter.sort(catalog.recoveries.numbers, candidates)
+        add_candidates(edit text, catalog, sorter.sorted)
       }
       :no_candidates => text.extend(": no recommendation, since no listed fault fits\n")
     }
@@ -115,16 +115,17 @@ pub fn diagnosis_lines(
 }
 
 // Adds a line for each run of candidates that need one recovery.
-fn add_candidates(edit text: List<u8>, design: Design, candidates: [u32]) {
+fn add_candidates(edit text: List<u8>, catalog: Catalog, candidates: [u32]) {
   var is_new_line = true
   for at, fault in candidates {
     if is_new_line { text.extend("  could be ") } else { text.extend(", ") }
-    text.extend(design.names.get(fault))
-    recovery = design.recovery_of[fault]
-    is_new_line = at + 1 == candidates.size or design.recovery_of[candidates[at + 1]] != recovery
+    text.extend(catalog.names.get(fault))
+    recovery = catalog.recoveries.numbers[fault]
+    is_new_line =
+      at + 1 == candidates.size or catalog.recoveries.numbers[candidates[at + 1]] != recovery
     if is_new_line {
       text.extend(" (")
-      text.extend(design.recoveries.get(recovery))
+      text.extend(catalog.recoveries.known.get(recovery))
       text.extend(")\n")
     }
   }
@@ -137,8 +138,8 @@ type RecoverySorter {
   places: List<Size>,  // For each recovery. It's 0 between sorts.
 }
 
-fn RecoverySorter.new(design: Design) -> RecoverySorter {
-  RecoverySorter { places: List.filled(design.recoveries.count(), 0) }
+fn RecoverySorter.new(catalog: Catalog) -> RecoverySorter {
+  RecoverySorter { places: List.filled(catalog.recoveries.known.count(), 0) }
 }
 
 fn RecoverySorter.sort(edit self, recovery_of: [u32], faults: [u32]) {

@@ -4,10 +4,11 @@ import ./design { Design }
 import ./diagnose { Sample }
 import ./faults { are_distinguishable }
 import ./names { NameSet }
+import ./recoveries { Recoveries, numbers_match_names }
 import ./signatures { Signatures }
 
 // The readings are in the order of the spacecraft's monitors.
-pub data Samples { names: NameSet, readings: Signatures }
+pub data Samples { names: NameSet, readings: Signatures } where readings.count == names.count()
 
 // The samples' names must all differ.
 pub fn Samples.of(monitor_count: Size, plain: [Sample]) -> Samples {
@@ -63,24 +64,25 @@ pub fn Candidates.runs(self, count: Size) -> List<(Size, Size)> {
   runs
 }
 
-// A recovery is given by its number.
-pub type Advice = recommend(u32) | candidates_disagree | no_candidates
+pub type Advice = recommend([u8]) | candidates_disagree | no_candidates
 
-pub fn advise(recovery_of: [u32], candidates: [u32]) -> Advice {
-  require every at in candidates { at < recovery_of.size }
+pub fn advise(recoveries: Recoveries, candidates: [u32]) -> Advice {
+  from recoveries
+  require every at in candidates { at < recoveries.numbers.size }
 
   // A recovery is recommended just when there are candidates and every one of them needs it.
   claim match result {
     :recommend(recovery) => candidates.size > 0
-      and every at in candidates { recovery_of[at] == recovery }
+      and every at in candidates { recoveries.needed[at] == recovery }
     :candidates_disagree => any a in candidates {
-      any b in candidates { recovery_of[a] != recovery_of[b] }
+      any b in candidates { recoveries.needed[a] != recoveries.needed[b] }
     }
     :no_candidates => candidates.size == 0
   }
 
+  proof numbers_match_names(recoveries)
   first = candidates.first() else return :no_candidates
-  recovery = recovery_of[first]
-  if candidates.any(at => recovery_of[at] != recovery) { return :candidates_disagree }
-  :recommend(recovery)
+  numbers = recoveries.numbers
+  if candidates.any(at => numbers[at] != numbers[first]) { return :candidates_disagree }
+  :recommend(recoveries.name_for(first))
 }

@@ -16,8 +16,8 @@ fn expect_plain_diagnoses(craft: Spacecraft, all_readings: [List<Response>]) {
   expect found.runs(5).flat_map(((from, to)) => copy listed[from..to]) == listed
   for at, readings in all_readings {
     candidates = found.for_sample(at)
-    advice: diagnose.Advice = match advise(design.recovery_of, candidates) {
-      :recommend(recovery) => :recommend(design.recoveries.get(recovery).utf8_lossy())
+    advice: diagnose.Advice = match advise(design.catalog.recoveries, candidates) {
+      :recommend(recovery) => :recommend(recovery.utf8_lossy())
       :candidates_disagree => :candidates_disagree
       :no_candidates => :no_candidates
     }

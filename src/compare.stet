@@ -128,7 +128,7 @@ simd fn Block.pairs_with(self, probes: Signatures) -> List<Group> {
     batch_start = batch_end
   }
 
-  @in_order(groups)
+  pairs.sorted(groups, @start, plane_bits)
 }
 
 // Applies each probe's trips.
@@ -295,20 +295,4 @@ inline fn Work.move_pairs(edit self, edit groups: List<Group>, start: Size, word
       groups.push(Group { first: u32(start + 64 * k + bit), word: u32(word), seconds })
     })
   }
-}
-
-// Sorts the groups by their first fault. Each fault's groups keep their order.
-fn Block.in_order(self, groups: [Group]) -> List<Group> {
-  var places = [0; plane_bits + 1]
-  for group in groups { places[group.first - @start + 1] += 1 }
-  for fault in 0..plane_bits { places[fault + 1] += places[fault] }
-
-  var sorted = copy groups
-  for group in groups {
-    edit place = places[group.first - @start]
-    sorted[place] = group
-    place += 1
-  }
-
-  sorted
 }

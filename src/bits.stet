@@ -75,6 +75,16 @@ pub inline fn set_bit(edit words: [u64], at: Size) {
   words[at / 64] |= u64(1) << (at % 64)
 }
 
+// This has no branch.
+pub inline fn set_bit_when(is_wanted: Bool, edit words: [u64], at: Size) {
+  claim at < 64 * words.size
+  claim every other in 0..64 * words.size {
+    is_set(words, other) == ((is_wanted and other == at) or is_set(old words, other))
+  }
+
+  words[at / 64] = with_bit_if(words[at / 64], at % 64, is_wanted)
+}
+
 pub inline fn clear_bit(edit words: [u64], at: Size) { words[at / 64] &= ~(u64(1) << (at % 64)) }
 
 pub inline fn remove_all(edit plane: Plane, removed: Plane) {
@@ -83,6 +93,14 @@ pub inline fn remove_all(edit plane: Plane, removed: Plane) {
   }
 
   for k in 0..plane_words { plane[k] &= ~removed[k] }
+}
+
+pub inline fn keep_only(edit plane: Plane, kept: Plane) {
+  claim every at in 0..plane_bits {
+    is_set(plane, at) == (is_set(old plane, at) and is_set(kept, at))
+  }
+
+  for k in 0..plane_words { plane[k] &= kept[k] }
 }
 
 // Visits the positions of the word's set bits, from the lowest.

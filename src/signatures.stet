@@ -26,7 +26,9 @@ pub type Batch {
   claim @outlines.size == @responses.size and @later_starts.size == @responses.size + 1
   claim @quiet.size == @responses.size * row_width(@monitor_count)
   claim @later_starts[@responses.size] == @later_quads.size
-  claim every start in @later_starts { start <= @later_quads.size }
+  claim every later in 0..@later_starts.size {
+    every earlier in 0..later { @later_starts[earlier] <= @later_starts[later] }
+  }
 
   // Each signature has a response for each monitor, and is packed without loss.
   claim every signature in @responses { signature.size == @monitor_count }

@@ -148,6 +148,14 @@ pub inline fn with_bit_if(word: u64, at: masks.Lane64, is_wanted: Bool) -> u64 {
   word | (u64(is_wanted) << at)
 }
 
+// Returns the bits of eight bytes, from the first.
+pub inline fn word_of(bytes: [u8]) -> u64 {
+  require bytes.size == 8
+  claim every bit in 0..64 { has_bit(result, bit) == has_bit(bytes[bit / 8], bit % 8) }
+
+  bytes.load_le64(0)
+}
+
 pub inline fn is_clear(plane: Plane) -> Bool {
   claim if result {
     every at in 0..plane_bits { not is_set(plane, at) }

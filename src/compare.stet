@@ -109,6 +109,12 @@ spec fn Block.is_compared(self, fault: Int, number: Int) -> Bool {
 }
 
 spec fn Block.is_suspect(self, run: Run, probe: Int, fault: Int) -> Bool {
+  opaque
+
+  claim if result {
+    0 <= probe < run.count and 0 <= fault < @faults.responses.size
+  }
+
   0 <= probe < run.count
     and @is_compared(fault, run.first_number + probe)
     and not trips_against(run.signature(probe), @signature(fault))
@@ -164,27 +170,23 @@ inline fn Suspects.set(edit self, probe: Size, left: Plane) {
 // each stage leaves masks or a list for the next, and seldom branches.
 type Work {
   suspects: Suspects = Suspects {},
-  words: [u64; plane_bits] = [0; plane_bits],  // Those words, and where they are in `left`.
-  places: [u16; plane_bits] = [0; plane_bits],
-  likely: [u16; 2 * plane_bits] = [0; 2 * plane_bits],  // Each is a probe times 512, plus a fault.
+  queue: Queue = Queue {},
+  likely: [u16; 2 * plane_bits] = [0; 2 * plane_bits],
   is_apart: [Bool; 2 * plane_bits] = [false; 2 * plane_bits],
-  paired: Plane = empty_plane,  // The faults that have a pair in this word of probes.
-  seconds: [u64; plane_bits] = [0; plane_bits],  // For each fault, its probes in this word.
 }
 
 simd fn Block.pairs_with(self, probes: Signatures) -> List<Group> {
-  var work = Work {}, groups = List<Group>(), batch_start: Size = 0
+  var work = Work {}, found = Found {}, groups = List<Group>(), batch_start: Size = 0
   var number = if @recoveries is none { 0 } else { @start }
   for batch in probes.batches {
     batch_end = batch_start + batch.count()
     while number < batch_end {
       count = min(batch_end - number, 64 - number % 64)
       run = Run { batch, from: number - batch_start, count, first_number: number }
-      @find_suspects(edit work.suspects, run)
-      @check_suspects(edit work, run)
+      @compare_run(edit work, edit found, run)
       number += count
       if number % 64 == 0 or number == probes.count {
-        work.move_pairs(edit groups, @start, run.first_number / 64)
+        found.move_pairs(edit groups, @start, run.first_number / 64)
       }
     }
 
@@ -194,12 +196,28 @@ simd fn Block.pairs_with(self, probes: Signatures) -> List<Group> {
   pairs.sorted(groups, @start, plane_bits)
 }
 
+// Adds just the run's pairs to those found.
+inline fn Block.compare_run(self, edit work: Work, edit found: Found, run: Run) {
+  require run.batch.monitor_count == @faults.monitor_count
+  claim every fault in 0..plane_bits {
+    every bit in 0..64 {
+      found.has(fault, bit)
+        == ((old found).has(fault, bit) or @is_pair(run, bit - run.first_number % 64, fault))
+    }
+  }
+
+  @find_suspects(edit work.suspects, run)
+  @check_suspects(edit work, edit found, run)
+}
+
 // Applies each probe's trips.
 simd fn Block.find_suspects(self, edit suspects: Suspects, run: Run) {
   require run.batch.monitor_count == @faults.monitor_count
   claim every probe in 0..64 {
     every fault in 0..plane_bits { suspects.has(probe, fault) == @is_suspect(run, probe, fault) }
   }
+
+  claim every probe in 0..run.count { suspects.is_current(probe) }
 
   @apply_first_trips(edit suspects, run)
   if @recoveries is not none and run.first_number < @start + plane_bits {
@@ -219,8 +237,9 @@ simd fn Block.find_suspects(self, edit suspects: Suspects, run: Run) {
   }
 
   while longer != 0 {
+    invariant every probe in 0..run.count { suspects.is_current(probe) }
     invariant every probe in 0..64 {
-      if has_bit(longer, probe) { probe < run.count and suspects.is_current(probe) }
+      if has_bit(longer, probe) { probe < run.count }
     }
 
     invariant every probe in 0..64 {
@@ -386,108 +405,526 @@ inline fn Block.rule_out(self, edit left: Plane, quad: Quad) {
   bits.remove_all(edit left, @quiet[quad[3]])
 }
 
-// Pairs each probe with those of its suspects that trip none of its quiet monitors.
-simd fn Block.check_suspects(self, edit work: Work, run: Run) {
-  var (word_count, crowded) = work.list_words()
-  if crowded != 0 {
-    each_bit(crowded, probe => @settle(edit work, run, probe))
-    word_count = work.list_words().0
+spec fn differ(recoveries: [u32]?, first: Int, second: Int) -> Bool {
+  numbers = recoveries else return true
+  0 <= first < numbers.size and 0 <= second < numbers.size and numbers[first] != numbers[second]
+}
+
+spec fn Block.is_pair(self, run: Run, probe: Int, fault: Int) -> Bool {
+  opaque
+
+  claim if result {
+    @is_suspect(run, probe, fault) and 0 <= probe < run.count and 0 <= fault < plane_bits
   }
 
-  // Each round takes one suspect from every word, and most are cleared by their folded trips.
-  outlines = run.batch.outlines[run.from..run.from + run.count]
+  @is_suspect(run, probe, fault)
+    and not trips_against(@signature(fault), run.signature(probe))
+    and differ(@recoveries, @start + fault, run.first_number + probe)
+}
+
+// Nothing that was found is lost, and only the run's pairs are added.
+spec fn Block.only_adds_pairs(self, run: Run, before: Found, after: Found) -> Bool {
+  every fault in 0..plane_bits {
+    every bit in 0..64 {
+      after.has(fault, bit) == before.has(fault, bit)
+        or (after.has(fault, bit) and @is_pair(run, bit - run.first_number % 64, fault))
+    }
+  }
+}
+
+// It's a pair that has yet to be found.
+spec fn Block.is_owed(self, run: Run, found: Found, probe: Int, fault: Int) -> Bool {
+  @is_pair(run, probe, fault) and not found.has(fault, run.first_number % 64 + probe)
+}
+
+// Pairs each probe with those of its suspects that trip none of its quiet monitors.
+simd fn Block.check_suspects(self, edit work: Work, edit found: Found, run: Run) {
+  require run.batch.monitor_count == @faults.monitor_count
+  proved require every probe in 0..run.count { work.suspects.is_current(probe) }
+  proved require every probe in 0..64 {
+    every fault in 0..plane_bits {
+      work.suspects.has(probe, fault) == @is_suspect(run, probe, fault)
+    }
+  }
+
+  claim @only_adds_pairs(run, old found, found)
+  claim every probe in 0..64 {
+    every fault in 0..plane_bits { not @is_owed(run, found, probe, fault) }
+  }
+
+  var (word_count, crowded) = work.queue.fill(work.suspects)
+  if crowded != 0 {
+    @settle_crowded(edit work.suspects, edit found, run, crowded)
+    word_count = work.queue.fill(work.suspects).0
+  }
+
   var likely_count: Size = 0
   while word_count > 0 {
-    var kept: Size = 0
-    for at in 0..word_count {
-      (word, place) = (work.words[at], work.places[at])
-      suspect = 64 * Int(place) + masks.first_set_bit(word)
-      work.likely[likely_count] = u16(suspect)
-      likely_count += Int(@trips.might_fit(suspect % plane_bits, outlines[place / 8].may_trip))
-
-      rest = masks.clear_first_set_bit(word)
-      (work.words[kept], work.places[kept]) = (rest, place)
-      kept += Int(rest != 0)
+    invariant @only_adds_pairs(run, old found, found) and (word_count > 0 or likely_count == 0)
+    invariant every probe in 0..64 {
+      every fault in 0..plane_bits {
+        if work.queue.has(word_count, probe, fault)
+            or is_likely(work.likely, likely_count, probe, fault) {
+          @is_suspect(run, probe, fault)
+        } else {
+          not @is_owed(run, found, probe, fault)
+        }
+      }
     }
 
-    word_count = kept
+    (word_count, likely_count) =
+      @sift(run, edit work.queue, word_count, edit work.likely, likely_count)
     if word_count == 0 or likely_count > plane_bits {
-      @check_likely(edit work, run, replace(edit likely_count, 0))
+      @check_likely(run, work.likely, likely_count, edit work.is_apart, edit found)
+      likely_count = 0
     }
   }
 }
 
-// The probes' rows are seldom in the cache. With no branch between them, they're fetched together.
-inline fn Block.check_likely(self, edit work: Work, run: Run, count: Size) {
-  for at in 0..count {
-    work.is_apart[at] = @faults.trips_against(
-      work.likely[at] % plane_bits,
-      run.batch,
-      run.from + work.likely[at] / plane_bits,
-    )
-  }
+// The words of a run's planes that have suspects. A word's place is its probe times 8, plus its
+// position in the plane.
+type Queue {
+  words: [u64; plane_bits] = [0; plane_bits],
+  places: [u16; plane_bits] = [0; plane_bits],
+}
 
-  for at in 0..count {
-    (probe, fault) = (Int(work.likely[at]) / plane_bits, Int(work.likely[at]) % plane_bits)
-    is_pair = (not work.is_apart[at]) & @may_pair(fault, run, probe)
-    work.add_pair(fault, run.first_number + probe, is_pair)
+spec fn is_in_word(word: u64, place: Int, probe: Int, fault: Int) -> Bool {
+  opaque
+  place == 8 * probe + fault / 64 and has_bit(word, fault % 64)
+}
+
+spec fn Queue.has(self, count: Int, probe: Int, fault: Int) -> Bool {
+  opaque
+  any at in 0..plane_bits {
+    at < count and is_in_word(@words[at], @places[at], probe, fault)
   }
 }
 
-inline fn Block.may_pair(self, fault: Size, run: Run, probe: Size) -> Bool {
-  recovery_of = @recoveries else return true
-  recovery_of[@start + fault] != recovery_of[run.first_number + probe]
+inline fn Queue.put(edit self, at: Size, word: u64, place: u16) {
+  claim every other in at + 1..plane_bits {
+    @words[other] == (old @words)[other] and @places[other] == (old @places)[other]
+  }
+
+  claim every probe in 0..64 {
+    every fault in 0..plane_bits { @has(at, probe, fault) == (old self).has(at, probe, fault) }
+  }
+
+  claim every probe in 0..64 {
+    every fault in 0..plane_bits {
+      @has(at + 1, probe, fault)
+        == ((old self).has(at, probe, fault) or is_in_word(word, place, probe, fault))
+    }
+  }
+
+  (@words[at], @places[at]) = (word, place)
 }
 
 // Lists the words that have suspects. Returns how many there are, and the probes that have a crowd.
-inline fn Work.list_words(edit self) -> (Size, u64) {
+inline fn Queue.fill(edit self, suspects: Suspects) -> (Size, u64) {
+  claim every probe in 0..64 {
+    every fault in 0..plane_bits { @has(result.0, probe, fault) == suspects.has(probe, fault) }
+  }
+
   var count: Size = 0, crowded: u64 = 0
   for eighth in 0..8 {
-    each_bit(@suspects.used.load_le64(8 * eighth), bit => {
-      place = 64 * eighth + bit
-      word = @suspects.left[place / 8][place % 8]
-      (@words[count], @places[count]) = (word, u16(place))
+    invariant every probe in 0..64 {
+      every fault in 0..plane_bits {
+        @has(count, probe, fault) == (suspects.has(probe, fault) and probe < 8 * eighth)
+      }
+    }
+
+    var rest = suspects.used_places(eighth)
+    while rest != 0 {
+      invariant every bit in 0..64 {
+        if has_bit(rest, bit) { suspects.is_used(64 * eighth + bit) }
+      }
+
+      invariant every probe in 0..64 {
+        every fault in 0..plane_bits {
+          @has(count, probe, fault)
+            == (suspects.has(probe, fault)
+              and probe < 8 * eighth + 8
+              and not has_bit(rest, 8 * probe + fault / 64 - 64 * eighth))
+        }
+      }
+
+      place = 64 * eighth + take_first_bit(edit rest)
+      word = suspects.word_at(place)
+      @put(count, word, u16(place))
       crowded |= u64(word.count_ones() >= crowd) << (place / 8)
       count += 1
-    })
+    }
   }
 
   (count, crowded)
 }
 
-// If the probe has many suspects, applies its quiet monitors by planes, and pairs those that are
-// left.
-inline fn Block.settle(self, edit work: Work, run: Run, probe: Size) {
-  var left = copy work.suspects.left[probe]
-  if bits.count_in(left) <= @max_suspects { return }
-  work.suspects.used[probe] = 0
+spec fn Suspects.is_used(self, place: Int) -> Bool {
+  opaque
+  0 <= place < plane_bits and has_bit(@used[place / 8], place % 8)
+}
 
-  @trips.rule_out(edit left, run.batch, run.from + probe)
-  if is_clear(left) { return }
-  for k in 0..plane_words {
-    if left[k].count_ones() >= crowd and @recoveries is some(recovery_of) {
-      recovery = recovery_of[run.first_number + probe]
-      if recovery_of.slice(@start + 64 * k, @start + 64 * k + 64) is some(theirs) {
-        left[k] &= masks.bitmask_x64(bit => theirs[bit] != recovery)
-      }
+// Returns which words of eight probes' planes have suspects.
+inline fn Suspects.used_places(self, eighth: Size) -> u64 {
+  require eighth < 8
+  claim every bit in 0..64 { has_bit(result, bit) == @is_used(64 * eighth + bit) }
+  claim every probe in 8 * eighth..8 * eighth + 8 {
+    every fault in 0..plane_bits {
+      if @has(probe, fault) { has_bit(result, 8 * probe + fault / 64 - 64 * eighth) }
     }
+  }
 
-    each_bit(left[k], bit => {
-      work.add_pair(64 * k + bit, run.first_number + probe, @may_pair(64 * k + bit, run, probe))
-    })
+  bits.word_of(@used[8 * eighth..8 * eighth + 8])
+}
+
+inline fn Suspects.word_at(self, place: Size) -> u64 {
+  proved require @is_used(place)
+  claim every probe in 0..64 {
+    every fault in 0..plane_bits {
+      is_in_word(result, place, probe, fault)
+        == (place == 8 * probe + fault / 64 and @has(probe, fault))
+    }
+  }
+
+  @left[place / 8][place % 8]
+}
+
+// Each of the likely suspects is a probe times 512, plus a fault.
+spec fn is_likely(likely: [u16], count: Int, probe: Int, fault: Int) -> Bool {
+  opaque
+  any at in 0..likely.size {
+    at < count and likely[at] / plane_bits == probe and likely[at] % plane_bits == fault
   }
 }
 
-inline fn Work.add_pair(edit self, fault: Size, second: Size, is_pair: Bool) {
-  @paired[fault / 64] |= u64(is_pair) << (fault % 64)
-  @seconds[fault] |= u64(is_pair) << (second % 64)
+inline fn put_likely(edit likely: [u16], at: Size, suspect: u16) {
+  claim every probe in 0..64 {
+    every fault in 0..plane_bits {
+      is_likely(likely, at, probe, fault) == is_likely(old likely, at, probe, fault)
+    }
+  }
+
+  claim every probe in 0..64 {
+    every fault in 0..plane_bits {
+      is_likely(likely, at + 1, probe, fault)
+        == (is_likely(old likely, at, probe, fault) or suspect == plane_bits * probe + fault)
+    }
+  }
+
+  likely[at] = suspect
 }
 
-inline fn Work.move_pairs(edit self, edit groups: List<Group>, start: Size, word: Size) {
+// Takes one suspect from every word. Most are cleared by their folded trips, and the others become
+// likely. Returns the new counts of words and of likely suspects.
+inline fn Block.sift(
+  self,
+  run: Run,
+  edit queue: Queue,
+  word_count: Size,
+  edit likely: [u16],
+  likely_count: Size,
+) -> (Size, Size) {
+  proved require run.batch.monitor_count == @faults.monitor_count
+  claim every probe in 0..64 {
+    every fault in 0..plane_bits {
+      was_there = (old queue).has(word_count, probe, fault)
+        or is_likely(old likely, likely_count, probe, fault)
+      if queue.has(result.0, probe, fault) or is_likely(likely, result.1, probe, fault) {
+        was_there
+      } else {
+        not (was_there and @is_pair(run, probe, fault))
+      }
+    }
+  }
+
+  outlines = run.batch.outlines[run.from..run.from + run.count]
+  var kept: Size = 0, count = likely_count
+  for at in 0..word_count {
+    invariant kept <= at and every later in at..plane_bits {
+      queue.words[later] == (old queue).words[later]
+        and queue.places[later] == (old queue).places[later]
+    }
+
+    invariant every probe in 0..64 {
+      every fault in 0..plane_bits {
+        was_there =
+          (old queue).has(at, probe, fault) or is_likely(old likely, likely_count, probe, fault)
+        if queue.has(kept, probe, fault) or is_likely(likely, count, probe, fault) {
+          was_there
+        } else {
+          not (was_there and @is_pair(run, probe, fault))
+        }
+      }
+    }
+
+    (word, place) = (queue.words[at], queue.places[at])
+    prove every probe in 0..64 {
+      every fault in 0..plane_bits {
+        (old queue).has(at + 1, probe, fault)
+          == ((old queue).has(at, probe, fault) or is_in_word(word, place, probe, fault))
+      }
+    }
+
+    (suspect, rest) = first_suspect(word, place)
+    may_trip = outlines[place / 8].may_trip
+    might_fit = @trips.might_fit(suspect % plane_bits, may_trip)
+    prove if @is_pair(run, place / 8, suspect % plane_bits) { might_fit } by {
+      trips.folding_is_safe(@signature(suspect % plane_bits), run.signature(place / 8), may_trip)
+    }
+
+    put_likely(edit likely, count, u16(suspect))
+    count += Int(might_fit)
+    queue.put(kept, rest, place)
+    kept += Int(rest != 0)
+  }
+
+  (kept, count)
+}
+
+// Also returns the rest of the word.
+inline fn first_suspect(word: u64, place: u16) -> (Size, u64) {
+  claim result.0 / plane_bits == place / 8
+  claim every probe in 0..64 {
+    every fault in 0..plane_bits {
+      is_in_word(word, place, probe, fault)
+        == (result.0 == plane_bits * probe + fault or is_in_word(result.1, place, probe, fault))
+    }
+  }
+
+  var rest = word
+  suspect = 64 * Int(place) + take_first_bit(edit rest)
+  (suspect, rest)
+}
+
+// The probes' rows are seldom in the cache. With no branch between them, they're fetched together.
+inline fn Block.check_likely(
+  self,
+  run: Run,
+  likely: [u16],
+  count: Size,
+  edit is_apart: [Bool],
+  edit found: Found,
+) {
+  require count <= likely.size, count <= is_apart.size
+  proved require every probe in 0..64 {
+    every fault in 0..plane_bits {
+      if is_likely(likely, count, probe, fault) { @is_suspect(run, probe, fault) }
+    }
+  }
+
+  claim @only_adds_pairs(run, old found, found)
+  claim every probe in 0..64 {
+    every fault in 0..plane_bits {
+      if is_likely(likely, count, probe, fault) { not @is_owed(run, found, probe, fault) }
+    }
+  }
+
+  for at in 0..count {
+    invariant every done in 0..at {
+      is_apart[done] == trips_against(
+        @signature(likely[done] % plane_bits),
+        run.signature(likely[done] / plane_bits),
+      )
+    }
+
+    is_apart[at] =
+      @faults.trips_against(likely[at] % plane_bits, run.batch, run.from + likely[at] / plane_bits)
+  }
+
+  for at in 0..count {
+    invariant @only_adds_pairs(run, old found, found)
+    invariant every done in 0..at {
+      not @is_owed(run, found, likely[done] / plane_bits, likely[done] % plane_bits)
+    }
+
+    (probe, fault) = (masks.Lane64(likely[at] / plane_bits), Int(likely[at]) % plane_bits)
+    prove is_likely(likely, count, probe, fault)
+    @decide(edit found, run, probe, fault, is_apart[at])
+  }
+}
+
+// Pairs a probe with one of its suspects, unless they're apart or need the same recovery.
+inline fn Block.decide(
+  self,
+  edit found: Found,
+  run: Run,
+  probe: Size,
+  fault: Size,
+  is_apart: Bool,
+) {
+  proved require @is_suspect(run, probe, fault)
+  proved require is_apart == trips_against(@signature(fault), run.signature(probe))
+  claim @only_adds_pairs(run, old found, found) and not @is_owed(run, found, probe, fault)
+
+  number = run.first_number + probe
+  is_pair = (not is_apart) & @may_pair(fault, number)
+  prove is_pair == @is_pair(run, probe, fault) and number % 64 == run.first_number % 64 + probe
+  found.add_when(is_pair, fault, number % 64)
+}
+
+inline fn Block.may_pair(self, fault: Size, number: Size) -> Bool {
+  claim result == differ(@recoveries, @start + fault, number)
+
+  recovery_of = @recoveries else return true
+  recovery_of[@start + fault] != recovery_of[number]
+}
+
+// If a probe has many suspects, applies its quiet monitors by planes, and pairs those that are
+// left.
+inline fn Block.settle_crowded(
+  self,
+  edit suspects: Suspects,
+  edit found: Found,
+  run: Run,
+  crowded: u64,
+) {
+  proved require every probe in 0..64 {
+    every fault in 0..plane_bits { suspects.has(probe, fault) == @is_suspect(run, probe, fault) }
+  }
+
+  proved require every probe in 0..run.count { suspects.is_current(probe) }
+  claim @only_adds_pairs(run, old found, found)
+  claim every probe in 0..64 {
+    every fault in 0..plane_bits {
+      if suspects.has(probe, fault) {
+        @is_suspect(run, probe, fault)
+      } else {
+        not @is_owed(run, found, probe, fault)
+      }
+    }
+  }
+
+  var rest = crowded & bits.first_bits(run.count)
+  while rest != 0 {
+    invariant @only_adds_pairs(run, old found, found)
+    invariant every probe in 0..64 {
+      if has_bit(rest, probe) { probe < run.count and suspects.is_current(probe) }
+    }
+
+    invariant every probe in 0..64 {
+      every fault in 0..plane_bits {
+        if suspects.has(probe, fault) {
+          @is_suspect(run, probe, fault)
+        } else {
+          not @is_owed(run, found, probe, fault)
+        }
+      }
+    }
+
+    next = take_first_bit(edit rest)
+    left = suspects.get(next)
+    if bits.count_in(left) <= @max_suspects { continue }
+    @settle(edit found, run, next, left)
+    suspects.set(next, empty_plane)
+  }
+}
+
+inline fn Block.settle(self, edit found: Found, run: Run, probe: Size, suspects: Plane) {
+  proved require every fault in 0..plane_bits {
+    if is_set(suspects, fault) { @is_suspect(run, probe, fault) }
+  }
+
+  claim @only_adds_pairs(run, old found, found)
+  claim every fault in 0..plane_bits {
+    if is_set(suspects, fault) { not @is_owed(run, found, probe, fault) }
+  }
+
+  var left = suspects
+  @trips.rule_out(edit left, run.batch, run.from + probe)
+  prove every fault in 0..plane_bits {
+    if is_set(left, fault) {
+      @fits(run, probe, fault)
+    } else {
+      not (is_set(suspects, fault) and @is_pair(run, probe, fault))
+    }
+  }
+
+  if is_clear(left) { return }
   for k in 0..plane_words {
-    each_bit(replace(edit @paired[k], 0), bit => {
-      seconds = replace(edit @seconds[64 * k + bit], 0)
-      groups.push(Group { first: u32(start + 64 * k + bit), word: u32(word), seconds })
-    })
+    invariant @only_adds_pairs(run, old found, found)
+    invariant every fault in 0..64 * k {
+      if is_set(left, fault) { not @is_owed(run, found, probe, fault) }
+    }
+
+    @pair_word(edit found, run, probe, k, left[k])
+  }
+}
+
+spec fn Block.fits(self, run: Run, probe: Int, fault: Int) -> Bool {
+  @is_suspect(run, probe, fault) and not trips_against(@signature(fault), run.signature(probe))
+}
+
+// `fitting` is word `k` of a plane of faults that no monitor tells apart from the probe.
+inline fn Block.pair_word(self, edit found: Found, run: Run, probe: Size, k: Size, fitting: u64) {
+  proved require every fault in 64 * k..64 * k + 64 {
+    if has_bit(fitting, fault % 64) { @fits(run, probe, fault) }
+  }
+
+  claim @only_adds_pairs(run, old found, found)
+  claim every fault in 64 * k..64 * k + 64 {
+    if has_bit(fitting, fault % 64) { not @is_owed(run, found, probe, fault) }
+  }
+
+  var rest = fitting
+  if rest.count_ones() >= crowd { rest &= @might_differ(k, run.first_number + probe) }
+  while rest != 0 {
+    invariant @only_adds_pairs(run, old found, found)
+    invariant every bit in 0..64 {
+      if has_bit(rest, bit) { has_bit(fitting, bit) }
+    }
+
+    invariant every fault in 64 * k..64 * k + 64 {
+      if has_bit(fitting, fault % 64) and @is_owed(run, found, probe, fault) {
+        has_bit(rest, fault % 64)
+      }
+    }
+
+    @decide(edit found, run, probe, 64 * k + take_first_bit(edit rest), false)
+  }
+}
+
+// Returns at least the faults in word `k` that need another recovery than the probe does.
+inline fn Block.might_differ(self, k: Size, number: Size) -> u64 {
+  claim every fault in 64 * k..64 * k + 64 {
+    if differ(@recoveries, @start + fault, number) { has_bit(result, fault % 64) }
+  }
+
+  recovery_of = @recoveries else return bits.first_bits(64)
+  theirs = recovery_of.slice(@start + 64 * k, @start + 64 * k + 64) else return bits.first_bits(64)
+  recovery = recovery_of[number]
+  masks.bitmask_x64(bit => theirs[bit] != recovery)
+}
+
+// The pairs that a block has with one word of probes.
+type Found {
+  seconds: [u64; plane_bits] = [0; plane_bits],  // For each fault, its probes.
+  paired: Plane = empty_plane,                   // The faults that have any.
+}
+  claim every fault in 0..plane_bits { is_set(@paired, fault) == (@seconds[fault] != 0) }
+
+spec fn Found.has(self, fault: Int, bit: Int) -> Bool {
+  opaque
+  0 <= fault < plane_bits and has_bit(@seconds[fault], bit)
+}
+
+inline fn Found.add_when(edit self, is_pair: Bool, first: Size, second: masks.Lane64) {
+  claim every fault in 0..plane_bits {
+    every bit in 0..64 {
+      @has(fault, bit)
+        == ((old self).has(fault, bit) or (is_pair and fault == first and bit == second))
+    }
+  }
+
+  bits.set_bit_when(is_pair, edit @paired, first)
+  @seconds[first] = with_bit_if(@seconds[first], second, is_pair)
+}
+
+inline fn Found.move_pairs(edit self, edit groups: List<Group>, start: Size, word: Size) {
+  for k in 0..plane_words {
+    while @paired[k] != 0 {
+      fault = 64 * k + take_first_bit(edit @paired[k])
+      seconds = replace(edit @seconds[fault], 0)
+      groups.push(Group { first: u32(start + fault), word: u32(word), seconds })
+    }
   }
 }

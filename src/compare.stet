@@ -12,37 +12,110 @@ import ./bits {
   with_bit_if,
 }
 import ./design { Design }
-import ./faults { Response, is_quiet_at, trips_against, trips_at }
-import ./pairs { Group, PairSet }
+import ./faults { Response, are_apart, is_quiet_at, trips_against, trips_at }
+import ./pairs { Group, PairSet, has_pair }
+import ./recoveries { numbers_match_names }
 import ./signatures { Batch, Quad, Signatures, meets_quiet }
 import ./trips { Trips }
 
 // With this many suspects in one word, planes may be quicker than checking each suspect.
 const crowd = 12
 
-// Returns every pair that needs different recoveries and that no monitor tells apart.
+// Two listed faults, in the list's order, that need different recoveries and that no monitor tells
+// apart.
+pub spec fn look_alike(design: Design, first: Int, second: Int) -> Bool {
+  0 <= first < second < design.signatures.count
+    and design.catalog.recoveries.needed[first] != design.catalog.recoveries.needed[second]
+    and not are_apart(design.signatures.responses[first], design.signatures.responses[second])
+}
+
 pub fn find_lookalikes(design: Design) -> PairSet {
+  // No pair is missing or invented. They're in order, so none is repeated.
+  claim every first: Int {
+    every second: Int {
+      result.has(first, second) == look_alike(design, first, second)
+    }
+  }
+
+  claim pairs.are_parts_in_order(result.parts)
+
   parts = parallel.filled_by(block_count(design.signatures), block => lookalikes_in(block, design))
+  prove every first: Int {
+    every second: Int {
+      if look_alike(design, first, second) { has_pair(parts[first / plane_bits], first, second) }
+    }
+  }
+
   PairSet { parts }
 }
 
-pub fn block_count(faults: Signatures) -> Size { faults.count.ceil_div(plane_bits) }
+pub fn block_count(faults: Signatures) -> Size {
+  // Every fault is in a block.
+  claim every fault in 0..faults.count { fault / plane_bits < result }
+
+  faults.count.ceil_div(plane_bits)
+}
 
 // Returns those of the pairs whose first fault is in one block.
 pub fn lookalikes_in(block: Size, design: Design) -> List<Group> {
+  // No pair is missing or invented. They're in order, so none is repeated.
+  claim every first: Int {
+    every second: Int {
+      has_pair(result, first, second)
+        == (look_alike(design, first, second) and first / plane_bits == block)
+    }
+  }
+
+  claim pairs.are_in_order(result)
+  claim every group in result { group.seconds != 0 and group.first / plane_bits == block }
+
+  proof numbers_match_names(design.catalog.recoveries)
   Block(design.signatures, block * plane_bits, design.catalog.recoveries.numbers)
     .pairs_with(design.signatures)
+}
+
+// A listed fault that none of a sample's readings contradicts.
+pub spec fn is_fit(faults: Signatures, samples: Signatures, fault: Int, sample: Int) -> Bool {
+  0 <= fault < faults.count
+    and 0 <= sample < samples.count
+    and not are_apart(faults.responses[fault], samples.responses[sample])
 }
 
 // Returns every fault and sample that no monitor tells apart, as the first and second of a pair.
 pub fn find_fits(faults: Signatures, samples: Signatures) -> PairSet {
   require faults.monitor_count == samples.monitor_count
+  claim every first: Int {
+    every second: Int {
+      result.has(first, second) == is_fit(faults, samples, first, second)
+    }
+  }
 
-  parts = parallel.filled_by(block_count(faults), block => {
-    Block(faults, block * plane_bits, none).pairs_with(samples)
-  })
+  claim pairs.are_parts_in_order(result.parts)
+
+  parts = parallel.filled_by(block_count(faults), block => fits_in(block, faults, samples))
+  prove every first: Int {
+    every second: Int {
+      if is_fit(faults, samples, first, second) {
+        has_pair(parts[first / plane_bits], first, second)
+      }
+    }
+  }
 
   PairSet { parts }
+}
+
+fn fits_in(block: Size, faults: Signatures, samples: Signatures) -> List<Group> {
+  claim every first: Int {
+    every second: Int {
+      has_pair(result, first, second)
+        == (is_fit(faults, samples, first, second) and first / plane_bits == block)
+    }
+  }
+
+  claim pairs.are_in_order(result)
+  claim every group in result { group.first / plane_bits == block }
+
+  Block(faults, block * plane_bits, none).pairs_with(samples)
 }
 
 // If there are `recoveries`, the probes are the faults themselves. A fault is then only paired with
@@ -175,25 +248,111 @@ type Work {
   is_apart: [Bool; 2 * plane_bits] = [false; 2 * plane_bits],
 }
 
+spec fn Block.matches(self, probes: Signatures, first: Int, second: Int) -> Bool {
+  @is_compared(first - @start, second)
+    and 0 <= second < probes.count
+    and not are_apart(@signature(first - @start), probes.responses[second])
+    and differ(@recoveries, first, second)
+}
+
 simd fn Block.pairs_with(self, probes: Signatures) -> List<Group> {
+  claim every first: Int {
+    every second: Int {
+      has_pair(result, first, second) == @matches(probes, first, second)
+    }
+  }
+
+  claim pairs.are_in_order(result)
+  claim every group in result {
+    group.seconds != 0 and @start <= group.first < @start + plane_bits
+  }
+
   var work = Work {}, found = Found {}, groups = List<Group>(), batch_start: Size = 0
   var number = if @recoveries is none { 0 } else { @start }
-  for batch in probes.batches {
+  for at, batch in probes.batches {
+    invariant batch_start == probes.starts[at] and batch_start <= number
+    invariant @has_reached(probes, number, found, groups)
+
     batch_end = batch_start + batch.count()
     while number < batch_end {
+      invariant batch_start <= number and @has_reached(probes, number, found, groups)
+
       count = min(batch_end - number, 64 - number % 64)
       run = Run { batch, from: number - batch_start, count, first_number: number }
-      @compare_run(edit work, edit found, run)
+      @advance(probes, run, edit work, edit found, edit groups)
       number += count
-      if number % 64 == 0 or number == probes.count {
-        found.move_pairs(edit groups, @start, run.first_number / 64)
-      }
     }
 
     batch_start = batch_end
   }
 
+  prove every first: Int {
+    every second: Int {
+      has_pair(groups, first, second) == @matches(probes, first, second)
+    }
+  }
+
   pairs.sorted(groups, @start, plane_bits)
+}
+
+// The pairs with the probes before `number` are in the groups, but for those with a word of probes
+// that isn't finished, which are in `found`.
+spec fn Block.has_reached(
+  self,
+  probes: Signatures,
+  number: Int,
+  found: Found,
+  groups: [Group],
+) -> Bool {
+  opaque
+  word = if number < probes.count { number / 64 } else { number / 64 + 1 }
+  are_collected(groups, @start, word)
+    and (every first: Int {
+      every second: Int {
+        has_pair(groups, first, second) == (@matches(probes, first, second) and second / 64 < word)
+      }
+    })
+    and every fault in 0..plane_bits {
+      every bit in 0..64 {
+        found.has(fault, bit)
+          == (64 * word + bit < number and @matches(probes, @start + fault, 64 * word + bit))
+      }
+    }
+}
+
+// The groups are of the block at `start` and the words before `word`, and are ready to sort.
+spec fn are_collected(groups: [Group], start: Int, word: Int) -> Bool {
+  pairs.are_in_order_for_each_fault(groups) and every group in groups {
+    group.seconds != 0 and start <= group.first < start + plane_bits and group.word < word
+  }
+}
+
+inline fn Block.advance(
+  self,
+  probes: Signatures,
+  run: Run,
+  edit work: Work,
+  edit found: Found,
+  edit groups: List<Group>,
+) {
+  proved require run.count > 0, run.first_number + run.count <= probes.count
+  proved require every probe in 0..run.count {
+    run.signature(probe) == probes.responses[run.first_number + probe]
+  }
+
+  proved require @has_reached(probes, run.first_number, found, groups)
+  claim @has_reached(probes, run.first_number + run.count, found, groups)
+
+  (word, end) = (run.first_number / 64, run.first_number + run.count)
+  @compare_run(edit work, edit found, run)
+  prove every fault in 0..plane_bits {
+    every bit in 0..64 {
+      found.has(fault, bit)
+        == (64 * word + bit < end and @matches(probes, @start + fault, 64 * word + bit))
+    }
+  }
+
+  if end % 64 == 0 or end == probes.count { found.move_pairs(edit groups, @start, word) }
 }
 
 // Adds just the run's pairs to those found.
@@ -919,12 +1078,71 @@ inline fn Found.add_when(edit self, is_pair: Bool, first: Size, second: masks.La
   @seconds[first] = with_bit_if(@seconds[first], second, is_pair)
 }
 
+spec fn Found.has_pair(self, start: Int, word: Int, first: Int, second: Int) -> Bool {
+  second >= 0 and second / 64 == word and @has(first - start, second % 64)
+}
+
 inline fn Found.move_pairs(edit self, edit groups: List<Group>, start: Size, word: Size) {
-  for k in 0..plane_words {
-    while @paired[k] != 0 {
-      fault = 64 * k + take_first_bit(edit @paired[k])
-      seconds = replace(edit @seconds[fault], 0)
-      groups.push(Group { first: u32(start + fault), word: u32(word), seconds })
+  proved require are_collected(groups, start, word)
+  claim are_collected(groups, start, word + 1)
+  claim every fault in 0..plane_bits {
+    every bit in 0..64 { not @has(fault, bit) }
+  }
+
+  claim every first: Int {
+    every second: Int {
+      has_pair(groups, first, second)
+        == (has_pair(old groups, first, second) or (old self).has_pair(start, word, first, second))
     }
   }
+
+  paired = replace(edit @paired, empty_plane)
+  for k in 0..plane_words {
+    invariant are_moved(old self, old groups, @seconds, groups, start, word, 64 * k)
+
+    var rest = paired[k]
+    spec var done = 64 * k
+    while rest != 0 {
+      invariant 64 * k <= done <= 64 * k + 64
+      invariant every bit in 0..64 {
+        has_bit(rest, bit) == (64 * k + bit >= done and is_set(paired, 64 * k + bit))
+      }
+
+      invariant are_moved(old self, old groups, @seconds, groups, start, word, done)
+
+      fault = 64 * k + take_first_bit(edit rest)
+      prove every skipped in done..fault { not is_set(paired, skipped) }
+      prove are_moved(old self, old groups, @seconds, groups, start, word, fault)
+      seconds = replace(edit @seconds[fault], 0)
+      groups.push(Group { first: u32(start + fault), word: u32(word), seconds })
+      spec done = fault + 1
+    }
+
+    prove every skipped in done..64 * k + 64 { not is_set(paired, skipped) }
+  }
+}
+
+// What was found for the first `done` faults has been cleared from `seconds`, and added to the
+// earlier groups.
+spec fn are_moved(
+  found: Found,
+  earlier: [Group],
+  seconds: [u64; plane_bits],
+  groups: [Group],
+  start: Int,
+  word: Int,
+  done: Int,
+) -> Bool {
+  are_collected(groups, start, word + 1)
+    and (every group in groups { group.word < word or group.first < start + done })
+    and (every fault in 0..plane_bits {
+      seconds[fault] == if fault < done { 0 } else { found.seconds[fault] }
+    })
+    and every first: Int {
+      every second: Int {
+        has_pair(groups, first, second)
+          == (has_pair(earlier, first, second)
+            or (first < start + done and found.has_pair(start, word, first, second)))
+      }
+    }
 }

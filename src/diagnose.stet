@@ -1,7 +1,7 @@
 // Works out which faults could have raised a sample of alarms, and whether to recommend a recovery.
 //
-// This is the plain version, which the rules are proved of. The command runs samples.stet, and the
-// tests compare the two.
+// This is the plain version. The command runs samples.stet, which has the same rules proved of it,
+// and the tests compare the two.
 import ./faults { Fault, Response, Spacecraft, are_distinguishable, could_raise }
 
 // There's a reading for each fitted monitor, in the spacecraft's order.

@@ -44,7 +44,6 @@ test "the diagnoses are those of the plain version" (
 }
 
 test "the diagnoses match for alarms that listed faults raised" {
-  set_max_claim_steps(100_000_000)
   missing_percent = each(0, 30, 100)
   var rng = random.new(5)
   craft = plain.invent_families(edit rng, 530, 64, each(1, 6))

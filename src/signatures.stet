@@ -541,13 +541,3 @@ pub fn Signatures.joined(self, from: Size, to: Size) -> Batch {
 
   joined
 }
-
-// Returns one signature as a list of responses.
-pub fn Signatures.plain(self, at: Size) -> List<Response> {
-  one = @joined(at, at + 1)
-  quads = [one.outlines[0].first_trips] + copy one.later_trips(0)
-  List.filled_by(@monitor_count, monitor => {
-    if get_bit(one.quiet, monitor) { return Response.quiet }
-    if quads.any(quad => quad.has(u32(monitor))) { Response.trips } else { Response.either }
-  })
-}

@@ -457,17 +457,6 @@ inline fn swapped(upper: u64, lower: u64, shift: Size, low_half: u64) -> (u64, u
 
 pub simd fn count_all(planes: [Plane]) -> Int { planes.sum(plane => count_in(plane)) }
 
-pub fn without(planes: [Plane], removed: [Plane]) -> List<Plane> {
-  require planes.size == removed.size
-
-  var rest = copy planes
-  for at, plane in removed {
-    for k in 0..plane_words { rest[at][k] &= ~plane[k] }
-  }
-
-  rest
-}
-
 // For each word, returns the position of the set bit that has `ranks[k]` set bits below it.
 pub inline fn nth_set_bits(words: Plane, ranks: Plane) -> Plane {
   var found = empty_plane

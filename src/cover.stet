@@ -43,7 +43,7 @@ pub type Cover {
   table: List<List<Plane>>,   // For each plane of places, what each column separates.
 }
 
-pub fn Cover.new(take pairs: PairSet, list: Frozen<PricedList>, max_table_bits: Int) -> Cover {
+pub fn Cover.new(pairs: PairSet, list: Frozen<PricedList>, max_table_bits: Int) -> Cover {
   offers = List.filled_by(list.names.size, at => u32(at))
   costs = list.prices.map(price => price.units)
   highest_cost = costs.max() else 0
@@ -52,7 +52,7 @@ pub fn Cover.new(take pairs: PairSet, list: Frozen<PricedList>, max_table_bits: 
       or pair_count > max_pairs_per_group * pairs.group_count() {
     var groups = List<Group>()
     groups.reserve_exact(pairs.group_count())
-    for part in take pairs.parts { groups.append(part) }
+    for part in pairs.parts { groups.extend(part) }
     var everything = List.filled(groups.size.ceil_div(plane_words), empty_plane)
     for at, group in groups {
       everything[at / plane_words][at % plane_words] = group.seconds
@@ -74,7 +74,7 @@ pub fn Cover.new(take pairs: PairSet, list: Frozen<PricedList>, max_table_bits: 
 
   var places = Places {}, placed = List<FaultPair>()
   placed.reserve(pair_count + pair_count / 8)
-  for part in take pairs.parts {
+  for part in pairs.parts {
     for group in part {
       start = places.add_group(group.seconds.count_ones())
       if start > placed.size { placed.grow_to(start, FaultPair { first: 0, second: 0 }) }

@@ -1,5 +1,5 @@
 // The extra monitors that could be bought, and the pairs that each would separate.
-import ./bits { empty_plane, plane_bits }
+import ./bits { empty_plane, is_set, plane_bits }
 import ./faults { Response }
 import ./pairs { Group }
 import ./signatures
@@ -13,6 +13,7 @@ pub data Offer { name: Text, price: Price, responses: List<Response> } where pri
 // The offers, packed. For each fault in turn, `responses` has a row of bits for the offers that it
 // trips, and then a row for those that it leaves quiet.
 pub data PricedList { names: List<Text>, prices: List<Price>, responses: List<u64> }
+  where prices.size == names.size
 
 pub fn PricedList.of(offered: [Offer], fault_count: Size) -> PricedList {
   var responses = List<u64>()
@@ -32,6 +33,36 @@ pub fn PricedList.of(offered: [Offer], fault_count: Size) -> PricedList {
 // Returns how many words a row has.
 pub inline fn PricedList.width(self) -> Size { signatures.row_width(@names.size) }
 
+// Whether the row that starts at this word of `responses` has the offer's bit.
+pub spec fn PricedList.has(self, start: Int, offer: Int) -> Bool {
+  at = start + offer / 64
+  0 <= offer < @names.size and 0 <= at < @responses.size and has_bit(@responses[at], offer % 64)
+}
+
+// The offer definitely trips for one of the faults, and definitely stays quiet for the other.
+pub spec fn PricedList.separates(self, offer: Int, first: Int, second: Int) -> Bool {
+  opaque
+
+  claim if result { 0 <= offer < @names.size }
+
+  (a, b) = (2 * @width() * first, 2 * @width() * second)
+  (@has(a, offer) and @has(b + @width(), offer)) or (@has(a + @width(), offer) and @has(b, offer))
+}
+
+// Returns a row with the bits of these offers.
+pub fn PricedList.row_for(self, chosen: [Size]) -> List<u64> {
+  claim every offer in 0..@names.size { is_set(result, offer) == chosen.has(offer) }
+
+  var row = List.filled(@width(), u64(0))
+  for at, next in chosen {
+    invariant every offer in 0..@names.size { is_set(row, offer) == chosen[..at].has(offer) }
+
+    bits.set_bit(edit row, next)
+  }
+
+  row
+}
+
 // Fills `need` with the bits of the offers that tell two faults apart.
 pub inline fn PricedList.find_need(self, first: Size, second: Size, edit need: [u64]) {
   width = need.size
@@ -41,9 +72,14 @@ pub inline fn PricedList.find_need(self, first: Size, second: Size, edit need: [
 
 // Returns one word of those bits.
 pub inline fn PricedList.separating(self, first: Size, second: Size, word: Size) -> u64 {
+  claim every offer in 64 * word..64 * word + 64 {
+    has_bit(result, offer % 64) == @separates(offer, first, second)
+  }
+
   width = @width()
   (a, b) = (2 * width * first + word, 2 * width * second + word)
-  (@responses[a] & @responses[b + width]) | (@responses[a + width] & @responses[b])
+  opposed = (@responses[a] & @responses[b + width]) | (@responses[a + width] & @responses[b])
+  opposed & bits.first_bits(@names.size - 64 * word)
 }
 
 // An offer with a bit for each fault, so that it can test a group of 64 pairs at once.

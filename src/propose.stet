@@ -1,7 +1,8 @@
 // Picks extra monitors that separate every look-alike pair that the priced list can.
 import parallel
-import ./bits { Plane, empty_plane, plane_words }
-import ./cheapest
+import ./audit { is_separable }
+import ./bits { Plane, is_set }
+import ./cheapest { Outcome }
 import ./cover { Cover }
 import ./offers { Price, PricedList }
 import ./pairs { PairSet }
@@ -17,34 +18,122 @@ pub data Pick { offer: Size, pair_count: Int }
 // The picks are in the priced list's order. `left` has the pairs that would still look alike.
 pub data Proposal { picks: List<Pick>, total: Price, is_cheapest: Bool, left: PairSet }
 
+pub spec fn Proposal.has(self, offer: Int) -> Bool {
+  any pick in @picks { pick.offer == offer }
+}
+
+// These claims hold because each choice is audited, and a bad one ends the program. That the search
+// makes a good one is only tested.
 pub fn propose(
-  take lookalikes: PairSet,
+  lookalikes: PairSet,
   list: Frozen<PricedList>,
   max_work: Int = default_max_work,
   max_table_bits: Int = cover.default_max_table_bits,
 ) -> Proposal {
-  // In this cover, an offer's column is its position in the priced list.
-  whole = Frozen.of(Cover(lookalikes, list, max_table_bits))
-  separable = whole.separated_by_any(List.filled_by(list.names.size, at => Size(at)))
-  pair_counts = parallel.filled_by(list.names.size, at => whole.count_separated(at, separable))
+  // The proposed monitors separate every pair that the priced list can.
+  claim every first: Int {
+    every second: Int {
+      if lookalikes.has(first, second) and is_separable(list, first, second) {
+        any offer in 0..list.names.size {
+          result.has(offer) and list.separates(offer, first, second)
+        }
+      }
+    }
+  }
+
+  // The pairs that are left are just the others.
+  claim every first: Int {
+    every second: Int {
+      result.left.has(first, second)
+        == (lookalikes.has(first, second) and not is_separable(list, first, second))
+    }
+  }
+
+  // Each proposed monitor separates a pair that no other proposed monitor does.
+  claim every offer: Int {
+    if result.has(offer) {
+      any first: Int {
+        any second: Int {
+          lookalikes.has(first, second) and result.relies_on(offer, list, first, second)
+        }
+      }
+    }
+  }
+
+  (outcome, pair_counts) = choose(Frozen.of(Cover(lookalikes, list, max_table_bits)), max_work)
+  row = list.row_for(outcome.chosen)
+  left = audit.pairs_left(lookalikes, list, row)
+    else panic("the chosen monitors miss a pair that the priced list can separate, or one is spare")
+
+  picks = picks_in(row, pair_counts, list.names.size)
+  total = picks.sum(pick => list.prices[pick.offer])
+  proposal = Proposal { picks, total, is_cheapest: outcome.is_cheapest, left }
+  prove every offer: Int {
+    proposal.has(offer) == (offer < list.names.size and is_set(row, offer))
+  }
+
+  prove every offer: Int {
+    every first: Int {
+      every second: Int {
+        if audit.is_alone(list, row, offer, first, second) {
+          proposal.relies_on(offer, list, first, second)
+        }
+      }
+    }
+  }
+
+  proposal
+}
+
+pub spec fn Proposal.relies_on(
+  self,
+  offer: Int,
+  list: PricedList,
+  first: Int,
+  second: Int,
+) -> Bool {
+  opaque
+  list.separates(offer, first, second) and every other in 0..list.names.size {
+    other == offer or not (@has(other) and list.separates(other, first, second))
+  }
+}
+
+fn picks_in(row: [u64], pair_counts: [Int], offer_count: Size) -> List<Pick> {
+  claim every offer: Int {
+    (any pick in result { pick.offer == offer }) == (offer < offer_count and is_set(row, offer))
+  }
+
+  // No monitor is proposed twice.
+  claim every later in 0..result.size {
+    every earlier in 0..later { result[earlier].offer < result[later].offer }
+  }
+
+  var picks = List<Pick>()
+  for next in 0..offer_count {
+    invariant every pick in picks { pick.offer < next and is_set(row, pick.offer) }
+    invariant every offer in 0..next {
+      if is_set(row, offer) {
+        any pick in picks { pick.offer == offer }
+      }
+    }
+
+    if bits.get_bit(row, next) {
+      picks.push(Pick { offer: next, pair_count: pair_counts[next] })
+    }
+  }
+
+  picks
+}
+
+// Also returns how many pairs each offer separates. In this cover, an offer's column is its
+// position in the priced list.
+fn choose(whole: Frozen<Cover>, max_work: Int) -> (Outcome, List<Int>) {
+  separable = whole.separated_by_any(List.filled_by(whole.offer_count(), at => Size(at)))
+  pair_counts = parallel.filled_by(whole.offer_count(), at => whole.count_separated(at, separable))
   first_try = without_spares(choose_by_value(whole, separable, pair_counts), whole)
-  outcome = cheapest.improve(first_try, whole, separable, max_work)
-  chosen = if outcome.chosen == first_try {
-    first_try
-  } else {
-    without_spares(outcome.chosen, whole)
-  }
-
-  if whole.separated_by_any(chosen) != separable {
-    panic("the chosen monitors miss a pair that the priced list can separate")
-  }
-
-  Proposal {
-    picks: chosen.sorted().map(at => Pick { offer: at, pair_count: pair_counts[at] }),
-    total: chosen.sum(at => list.prices[at]),
-    is_cheapest: outcome.is_cheapest,
-    left: whole.pairs_at(bits.without(whole.everything, separable)),
-  }
+  var outcome = cheapest.improve(first_try, whole, separable, max_work)
+  if outcome.chosen != first_try { outcome.chosen = without_spares(outcome.chosen, whole) }
+  (outcome, pair_counts)
 }
 
 // `gain` is how many open pairs the column separated, if it was counted on `turn`, or else a bound.

@@ -108,7 +108,9 @@ fn expect_plain_proposal(craft: Spacecraft, offered: [Offer], max_work: Int) {
   list = Frozen.of(PricedList.of(offered, craft.faults.size))
   expected = plain_proposal.propose(lookalikes, offered, max_work)
   for max_table_bits in [0, 1 << 16, 1 << 19, cover.default_max_table_bits] {
-    expect propose(lookalikes, list, max_work, max_table_bits) == expected
+    proposal = propose(lookalikes, list, max_work, max_table_bits)
+    expect Proposal { ..proposal, left: PairSet { parts: [proposal.left.parts.flatten()] } }
+      == expected
   }
 }
 

@@ -1,0 +1,232 @@
+// Judges a choice of monitors against the look-alike pairs and the priced list themselves. It reads
+// nothing from cover.stet, so a mistake in a table can't hide a bad choice.
+import masks
+import parallel
+import ./bits { is_set, take_first_bit }
+import ./offers { PricedList }
+import ./pairs { Group, PairSet, has_pair }
+
+pub spec fn is_separable(list: PricedList, first: Int, second: Int) -> Bool {
+  opaque
+  any offer in 0..list.names.size { list.separates(offer, first, second) }
+}
+
+// `chosen` has a bit for each offer.
+pub spec fn is_separated(list: PricedList, chosen: [u64], first: Int, second: Int) -> Bool {
+  opaque
+  any offer in 0..list.names.size {
+    is_set(chosen, offer) and list.separates(offer, first, second)
+  }
+}
+
+// The offer separates the two faults, and no other chosen one does.
+pub spec fn is_alone(list: PricedList, chosen: [u64], offer: Int, first: Int, second: Int) -> Bool {
+  opaque
+  list.separates(offer, first, second) and every other in 0..list.names.size {
+    other == offer or not (is_set(chosen, other) and list.separates(other, first, second))
+  }
+}
+
+// Returns the pairs that the choice leaves, or none if it misses a pair that the priced list can
+// separate, or has a monitor to spare.
+pub fn pairs_left(lookalikes: PairSet, list: PricedList, chosen: [u64]) -> PairSet? {
+  claim if result is some(left) {
+    every first: Int {
+      every second: Int {
+        left.has(first, second)
+          == (lookalikes.has(first, second) and not is_separable(list, first, second))
+      }
+    }
+  }
+
+  claim if result is not none {
+    every first: Int {
+      every second: Int {
+        if lookalikes.has(first, second) and is_separable(list, first, second) {
+          is_separated(list, chosen, first, second)
+        }
+      }
+    }
+  }
+
+  claim if result is not none {
+    every offer in 0..list.names.size {
+      if is_set(chosen, offer) {
+        any part in lookalikes.parts { is_needed(part, list, chosen, offer) }
+      }
+    }
+  }
+
+  findings =
+    parallel.filled_by(lookalikes.parts.size, at => examine(lookalikes.parts[at], list, chosen))
+  if findings.any(finding => finding.is_missing_a_pair) { return none }
+  for next in 0..list.names.size {
+    invariant every offer in 0..next {
+      if is_set(chosen, offer) {
+        any part in lookalikes.parts { is_needed(part, list, chosen, offer) }
+      }
+    }
+
+    if bits.get_bit(chosen, next) and not findings.any(finding => finding.is_needed[next]) {
+      return none
+    }
+  }
+
+  PairSet { parts: findings.map(finding => finding.left) }
+}
+
+pub spec fn is_needed(groups: [Group], list: PricedList, chosen: [u64], offer: Int) -> Bool {
+  opaque
+  any group in groups { is_needed_by(group, list, chosen, offer) }
+}
+
+pub spec fn is_needed_by(group: Group, list: PricedList, chosen: [u64], offer: Int) -> Bool {
+  opaque
+  any second: Int {
+    group.has(group.first, second) and is_alone(list, chosen, offer, group.first, second)
+  }
+}
+
+// What one part of the pairs shows.
+data Finding { left: List<Group>, is_missing_a_pair: Bool, is_needed: List<Bool> }
+
+simd fn examine(groups: [Group], list: PricedList, chosen: [u64]) -> Finding {
+  claim every first: Int {
+    every second: Int {
+      has_pair(result.left, first, second)
+        == (has_pair(groups, first, second) and not is_separable(list, first, second))
+    }
+  }
+
+  claim result.is_missing_a_pair or every group in groups { is_covered(group, list, chosen) }
+  claim result.is_needed.size == list.names.size
+  claim every offer in 0..list.names.size {
+    if result.is_needed[offer] { is_needed(groups, list, chosen, offer) }
+  }
+
+  var left = List<Group>(), is_missing_a_pair = false, needed = List.filled(list.names.size, false)
+  for at, group in groups {
+    invariant every first: Int {
+      every second: Int {
+        has_pair(left, first, second)
+          == (has_pair(groups[..at], first, second) and not is_separable(list, first, second))
+      }
+    }
+
+    invariant is_missing_a_pair or every done in 0..at { is_covered(groups[done], list, chosen) }
+    invariant every offer in 0..list.names.size {
+      if needed[offer] { is_needed(groups, list, chosen, offer) }
+    }
+
+    (seconds, is_missing) = examine_group(group, list, chosen, edit needed)
+    if seconds != 0 { left.push(Group { ..group, seconds }) }
+    if is_missing { is_missing_a_pair = true }
+  }
+
+  Finding { left, is_missing_a_pair, is_needed: needed }
+}
+
+spec fn is_covered(group: Group, list: PricedList, chosen: [u64]) -> Bool {
+  every second: Int {
+    if group.has(group.first, second) and is_separable(list, group.first, second) {
+      is_separated(list, chosen, group.first, second)
+    }
+  }
+}
+
+// Returns the group's pairs that no offer separates, and whether the choice misses any other.
+inline fn examine_group(
+  group: Group,
+  list: PricedList,
+  chosen: [u64],
+  edit needed: [Bool],
+) -> (u64, Bool) {
+  claim every bit in 0..64 {
+    has_bit(result.0, bit)
+      == (has_bit(group.seconds, bit)
+        and not is_separable(list, group.first, 64 * group.word + bit))
+  }
+
+  claim result.1 or is_covered(group, list, chosen)
+  claim every offer in 0..needed.size {
+    if needed[offer] {
+      (old needed)[offer] or is_needed_by(group, list, chosen, offer)
+    }
+  }
+
+  var rest = group.seconds, left: u64 = 0, is_missing = false
+  while rest != 0 {
+    invariant every bit in 0..64 {
+      if has_bit(rest, bit) { has_bit(group.seconds, bit) }
+    }
+
+    invariant every bit in 0..64 {
+      has_bit(left, bit)
+        == (has_bit(group.seconds, bit)
+          and not has_bit(rest, bit)
+          and not is_separable(list, group.first, 64 * group.word + bit))
+    }
+
+    invariant is_missing or every second: Int {
+      if group.has(group.first, second) and is_separable(list, group.first, second) {
+        has_bit(rest, second % 64) or is_separated(list, chosen, group.first, second)
+      }
+    }
+
+    invariant every offer in 0..needed.size {
+      if needed[offer] {
+        (old needed)[offer] or is_needed_by(group, list, chosen, offer)
+      }
+    }
+
+    next = take_first_bit(edit rest)
+    prove group.has(group.first, 64 * group.word + next)
+    match verdict(list, chosen, group.first, 64 * Int(group.word) + next) {
+      :inseparable => left = bits.with_bit_if(left, next, true)
+      :missed => is_missing = true
+      :only_by(offer) => needed[offer] = true
+      :by_several => {}
+    }
+  }
+
+  (left, is_missing)
+}
+
+type Verdict = inseparable | missed | only_by(Size) | by_several
+
+inline fn verdict(list: PricedList, chosen: [u64], first: Size, second: Size) -> Verdict {
+  require chosen.size == list.width()
+  claim (result is :inseparable) == not is_separable(list, first, second)
+  claim if result is :only_by(_) | :by_several { is_separated(list, chosen, first, second) }
+  claim if result is :only_by(offer) { is_alone(list, chosen, offer, first, second) }
+
+  var so_far = Verdict.inseparable
+  for word, wanted in chosen {
+    invariant (so_far is :inseparable)
+      == every offer in 0..64 * word { not list.separates(offer, first, second) }
+    invariant so_far is not :by_several
+    invariant if so_far is :only_by(only) {
+      is_set(chosen, only) and list.separates(only, first, second)
+    }
+
+    invariant every offer in 0..64 * word {
+      if is_set(chosen, offer) and list.separates(offer, first, second) {
+        so_far is :only_by(only) and only == offer
+      }
+    }
+
+    offered = list.separating(first, second, word)
+    var picked = offered & wanted
+    if picked != 0 {
+      offer = 64 * word + take_first_bit(edit picked)
+      prove is_set(chosen, offer) and list.separates(offer, first, second)
+      if picked != 0 or so_far is :only_by(_) { return :by_several }
+      so_far = :only_by(offer)
+    } else if offered != 0 and so_far is :inseparable {
+      prove list.separates(64 * word + masks.first_set_bit(offered), first, second)
+      so_far = :missed
+    }
+  }
+
+  so_far
+}

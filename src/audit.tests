@@ -1,0 +1,35 @@
+import random
+import ./compare
+import ./design { Design }
+import ./plain
+
+type Percent = Int where 0 <= it <= 100
+type Many = Int where 0 <= it <= 140
+
+// The claims say that a bad choice is never accepted. This shows that a good one always is.
+test "a choice is accepted just when it does all that the list can, with nothing to spare" (
+  seed: u64,
+  offer_count: Many,
+  definite: Percent,
+) {
+  var rng = random.new(seed)
+  craft = plain.invent_spacecraft(edit rng, 6, 1, 3, 50)
+  offered = plain.invent_offers(edit rng, offer_count, 6, definite)
+  (lookalikes, list) = (compare.find_lookalikes(Design.of(craft)), PricedList.of(offered, 6))
+  all_pairs = plain.lookalikes(craft)
+  var everything = List.filled_by(offer_count, at => Size(at))
+  inseparable = plain.left_after(all_pairs, offered, everything)
+
+  rng.shuffle(edit everything)
+  var good = copy everything
+  for offer in everything {
+    fewer = good.filter(other => other != offer)
+    if plain.left_after(all_pairs, offered, fewer) == inseparable { good = fewer }
+  }
+
+  expect pairs_left(lookalikes, list, list.row_for(good))?.list() == inseparable
+  for offer in everything {
+    bad = if good.has(offer) { good.filter(other => other != offer) } else { good + [offer] }
+    expect pairs_left(lookalikes, list, list.row_for(bad)) is none
+  }
+}

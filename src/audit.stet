@@ -4,7 +4,7 @@ import masks
 import parallel
 import ./bits { is_set, take_first_bit }
 import ./offers { PricedList }
-import ./pairs { Group, PairSet, has_pair }
+import ./pairs { Group, PairSet, are_in_order, are_parts_in_order, has_pair }
 
 pub spec fn is_separable(list: PricedList, first: Int, second: Int) -> Bool {
   opaque
@@ -30,6 +30,10 @@ pub spec fn is_alone(list: PricedList, chosen: [u64], offer: Int, first: Int, se
 // Returns the pairs that the choice leaves, or none if it misses a pair that the priced list can
 // separate, or has a monitor to spare.
 pub fn pairs_left(lookalikes: PairSet, list: PricedList, chosen: [u64]) -> PairSet? {
+  claim if result is some(left) and are_parts_in_order(lookalikes.parts) {
+    are_parts_in_order(left.parts)
+  }
+
   claim if result is some(left) {
     every first: Int {
       every second: Int {
@@ -91,6 +95,11 @@ pub spec fn is_needed_by(group: Group, list: PricedList, chosen: [u64], offer: I
 data Finding { left: List<Group>, is_missing_a_pair: Bool, is_needed: List<Bool> }
 
 simd fn examine(groups: [Group], list: PricedList, chosen: [u64]) -> Finding {
+  claim if are_in_order(groups) { are_in_order(result.left) }
+  claim every kept in result.left {
+    any group in groups { kept.first == group.first and kept.word == group.word }
+  }
+
   claim every first: Int {
     every second: Int {
       has_pair(result.left, first, second)
@@ -106,6 +115,13 @@ simd fn examine(groups: [Group], list: PricedList, chosen: [u64]) -> Finding {
 
   var left = List<Group>(), is_missing_a_pair = false, needed = List.filled(list.names.size, false)
   for at, group in groups {
+    invariant if are_in_order(groups) { are_in_order(left) }
+    invariant every kept in left {
+      any done in 0..at {
+        kept.first == groups[done].first and kept.word == groups[done].word
+      }
+    }
+
     invariant every first: Int {
       every second: Int {
         has_pair(left, first, second)

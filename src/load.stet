@@ -36,8 +36,24 @@ pub fn read_priced_list(path: Path, catalog: Catalog) -> PricedList {
 data Piece { names: Names, recoveries: Recoveries, batch: Batch }
 
 fn Piece.of(take rows: Rows, monitor_count: Size) -> Piece {
+  // Packing changes no row's recovery or responses.
+  claim result.recoveries.needed == rows.recoveries.items
+  claim result.names.items == rows.names.items
+    and result.batch.responses.size == rows.names.items.size
+  claim every at, signature in result.batch.responses {
+    signature == rows.signature(at, monitor_count)
+  }
+
   var batch = Batch(monitor_count, rows.names.count())
-  for at in 0..rows.names.count() { batch.push(rows.trips(at), rows.quiet(at)) }
+  for next in 0..rows.names.count() {
+    invariant batch.responses.size == next
+    invariant every at, signature in batch.responses {
+      signature == rows.signature(at, monitor_count)
+    }
+
+    batch.push(rows.trips(next), rows.quiet(next))
+  }
+
   recoveries = Recoveries.of(rows.recoveries)
   Piece { names: take rows.names, recoveries, batch }
 }
@@ -54,6 +70,13 @@ fn Joined.new(shape: Shape, most_rows: Size) -> Joined {
 }
 
 fn Joined.add(edit self, take piece: Piece) {
+  // Names, recoveries and signatures all stay in the file's order.
+  claim if succeeds {
+    @names.names.items == old @names.names.items + piece.names.items
+      and @recoveries.needed == old @recoveries.needed + piece.recoveries.needed
+      and @signatures.responses == old @signatures.responses + piece.batch.responses
+  }
+
   if not @names.add_new(piece.names) { fail Irregular {} }
   @recoveries.extend(piece.recoveries)
   @signatures.add(take piece.batch)

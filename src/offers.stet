@@ -1,6 +1,6 @@
 // The extra monitors that could be bought, and the pairs that each would separate.
 import ./bits { empty_plane, is_set, plane_bits }
-import ./faults { Response }
+import ./faults { Response, is_quiet_at, trips_at }
 import ./pairs { Group }
 import ./signatures
 
@@ -16,11 +16,23 @@ pub data PricedList { names: List<Text>, prices: List<Price>, responses: List<u6
   where prices.size == names.size
 
 pub fn PricedList.of(offered: [Offer], fault_count: Size) -> PricedList {
+  // The packed offers separate just the faults that their responses do.
+  claim every offer in 0..offered.size {
+    every first in 0..min(fault_count, offered[offer].responses.size) {
+      every second in 0..min(fault_count, offered[offer].responses.size) {
+        result.separates(offer, first, second)
+          == offered[offer].responses[first].opposes(offered[offer].responses[second])
+      }
+    }
+  }
+
   var responses = List<u64>()
-  for fault in 0..fault_count {
-    (trips, quiet) = signatures.rows_of(offered.map(offer => offer.responses[fault]))
-    responses.extend(trips)
-    responses.extend(quiet)
+  spec width = signatures.row_width(offered.size)
+  for next in 0..fault_count {
+    invariant responses.size == 2 * width * next
+    invariant every fault in 0..next { has_rows(responses, 2 * width * fault, offered, fault) }
+
+    add_rows(edit responses, offered, next)
   }
 
   PricedList {
@@ -28,6 +40,33 @@ pub fn PricedList.of(offered: [Offer], fault_count: Size) -> PricedList {
     prices: offered.map(offer => offer.price),
     responses,
   }
+}
+
+// The fault's two rows begin at the word `start`.
+spec fn has_rows(responses: [u64], start: Int, offered: [Offer], fault: Int) -> Bool {
+  opaque
+  width = offered.size / 64 + 1
+  0 <= start and start + 2 * width <= responses.size and every at, offer in offered {
+    has_bit(responses[start + at / 64], at % 64) == trips_at(offer.responses, fault)
+      and has_bit(responses[start + width + at / 64], at % 64)
+        == is_quiet_at(offer.responses, fault)
+  }
+}
+
+fn add_rows(edit responses: List<u64>, offered: [Offer], added: Size) {
+  claim responses.size == old responses.size + 2 * signatures.row_width(offered.size)
+  claim has_rows(responses, old responses.size, offered, added)
+  claim every start: Int {
+    every fault: Int {
+      if has_rows(old responses, start, offered, fault) {
+        has_rows(responses, start, offered, fault)
+      }
+    }
+  }
+
+  (trips, quiet) = signatures.rows_of(offered.map(offer => offer.responses[added]))
+  responses.extend(trips)
+  responses.extend(quiet)
 }
 
 // Returns how many words a row has.

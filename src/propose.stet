@@ -49,6 +49,11 @@ pub fn propose(
     }
   }
 
+  // They stay in order, so none is repeated.
+  claim if pairs.are_parts_in_order(lookalikes.parts) {
+    pairs.are_parts_in_order(result.left.parts)
+  }
+
   // Each proposed monitor separates a pair that no other proposed monitor does.
   claim every offer: Int {
     if result.has(offer) {

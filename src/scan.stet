@@ -3,7 +3,8 @@
 // A row as a program writes it, with plain names and a bare symbol in each cell, is read 64 cells
 // at a time. Any other line is passed to sheets.stet.
 import masks
-import ./bits
+import ./bits { row_at }
+import ./faults { Response }
 import ./names { Names }
 import ./sheets
 import ./signatures
@@ -22,9 +23,25 @@ pub fn Shape.most_rows(self, byte_count: Size) -> Size { byte_count / (2 * @moni
 // those that stay quiet.
 pub data Rows { names: Names, recoveries: Names, responses: List<u64>, width: Size }
 
-pub inline fn Rows.trips(self, at: Size) -> [u64] { @responses.chunk(2 * at, @width) }
+pub spec fn Rows.signature(self, at: Int, monitor_count: Size) -> [Response] {
+  signatures.responses_in(
+    row_at(@responses, 2 * at, @width),
+    row_at(@responses, 2 * at + 1, @width),
+    monitor_count,
+  )
+}
 
-pub inline fn Rows.quiet(self, at: Size) -> [u64] { @responses.chunk(2 * at + 1, @width) }
+pub inline fn Rows.trips(self, at: Size) -> [u64] {
+  claim result == row_at(@responses, 2 * at, @width)
+
+  @responses.chunk(2 * at, @width)
+}
+
+pub inline fn Rows.quiet(self, at: Size) -> [u64] {
+  claim result == row_at(@responses, 2 * at + 1, @width)
+
+  @responses.chunk(2 * at + 1, @width)
+}
 
 // Makes room for the rows that this many bytes could hold.
 pub fn Rows.new(shape: Shape, byte_count: Size) -> Rows {

@@ -106,6 +106,11 @@ pub fn row_width(monitor_count: Size) -> Size { monitor_count / 64 + 1 }
 // Returns the bits of the monitors that trip, and of those that stay quiet.
 pub fn rows_of(responses: [Response]) -> (List<u64>, List<u64>) {
   claim responses_in(result.0, result.1, responses.size) == responses
+  claim result.0.size == row_width(responses.size) and result.1.size == result.0.size
+  claim every monitor, response in responses {
+    is_set(result.0, monitor) == (response is :trips)
+      and is_set(result.1, monitor) == (response is :quiet)
+  }
 
   var trips = List.filled(row_width(responses.size), u64(0)), quiet = copy trips
   for monitor, response in responses {

@@ -119,3 +119,26 @@ pub fn least_total(pairs: [Pair], offers: [Offer]) -> Price {
 
   least
 }
+
+// Gives the same answer for any number of offers, if there are few pairs. It finds the lowest price
+// of separating each subset of the pairs.
+pub fn least_total_for_few_pairs(pairs: [Pair], offers: [Offer]) -> Price {
+  var least = Map.of_pairs([(0, Price.units(0))]), separable = 0
+  for offer in offers {
+    var separated = 0
+    for at, pair in pairs {
+      if tells_apart(offer.responses[pair.first], offer.responses[pair.second]) {
+        separated |= 1 << at
+      }
+    }
+
+    separable |= separated
+    for entry in least.entry_list() {
+      total = entry.value + offer.price
+      edit known = least.get_or_insert(entry.key | separated, total)
+      if total < known { known = total }
+    }
+  }
+
+  least.get(separable) else panic("the whole list is one of the choices")
+}

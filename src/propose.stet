@@ -22,8 +22,8 @@ pub spec fn Proposal.has(self, offer: Int) -> Bool {
   any pick in @picks { pick.offer == offer }
 }
 
-// These claims hold because each choice is audited, and a bad one ends the program. That the search
-// makes a good one is only tested.
+// The proved claims hold because each choice is audited, and a bad one ends the program. That the
+// search makes a good one is only tested.
 pub fn propose(
   lookalikes: PairSet,
   list: Frozen<PricedList>,
@@ -65,6 +65,15 @@ pub fn propose(
     }
   }
 
+  // If it's called the cheapest, no subset that does as well costs less. That's tried for short
+  // lists.
+  tested claim if result.is_cheapest and list.names.size <= 8 {
+    every subset in 0..1 << list.names.size {
+      price_of(subset, list) >= result.total.units
+        or audit.pairs_left(lookalikes, list, [u64(subset)]) is none
+    }
+  }
+
   (outcome, pair_counts) = choose(Frozen.of(Cover(lookalikes, list, max_table_bits)), max_work)
   row = list.row_for(outcome.chosen)
   left = audit.pairs_left(lookalikes, list, row)
@@ -101,6 +110,12 @@ pub spec fn Proposal.relies_on(
   list.separates(offer, first, second) and every other in 0..list.names.size {
     other == offer or not (@has(other) and list.separates(other, first, second))
   }
+}
+
+// In hundredths. The subset has a bit for each offer.
+spec fn price_of(subset: Int, list: PricedList) -> Int {
+  range_list(0, list.prices.size)
+    .sum(offer => if subset / (1 << offer) % 2 == 1 { list.prices[offer].units } else { 0 })
 }
 
 fn picks_in(row: [u64], pair_counts: [Int], offer_count: Size) -> List<Pick> {

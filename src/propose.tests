@@ -153,3 +153,30 @@ test "the search finishes on just the work that the plain version needs" {
   expect_plain_proposal(craft, offered, too_little)
   expect_plain_proposal(craft, offered, enough)
 }
+
+// The plain search shares the fast one's bound, so this uses an answer that has no bound at all.
+// The offers fill several words, and the larger prices need more than 32 bits.
+test "a proposal from a long list is only called the cheapest if it is" {
+  set_time_limit(120s)
+  (offer_count, unit) = (each(31, 33, 64, 65, 140), each(1, 100_000_000))
+  var improved_count = 0
+  for seed in 0..12 {
+    var rng = random.new(u64(seed))
+    craft = plain.invent_spacecraft(edit rng, 6, 0, 3, 0)
+    offered = plain.invent_offers(edit rng, offer_count, 6, 50).map(offer => {
+      Offer { ..offer, price: Price.units((20 + rng.below(20)) * unit) }
+    })
+
+    least = plain.least_total_for_few_pairs(plain.lookalikes(craft), offered)
+
+    finished = propose_from(craft, offered)
+    expect finished.is_cheapest and finished.total == least
+    for max_work in [0, 500, 5000] {
+      hurried = propose_from(craft, offered, max_work)
+      expect hurried.total == least or (hurried.total > least and not hurried.is_cheapest)
+      if hurried.total > least { improved_count += 1 }
+    }
+  }
+
+  expect improved_count > 0
+}

@@ -1,5 +1,8 @@
 // These tests run the real main on a simulated machine.
+import random
 import server/scenarios { CommandResult, run_command, write_file }
+import ./faults { Pair, Response, Spacecraft }
+import ./plain
 
 const example_faults: [u8] = embed "../example/faults.csv"
 const example_offers: [u8] = embed "../example/offers.csv"
@@ -129,5 +132,120 @@ test "propose exits with 0 if no pair would be left" with scenarios {
     expect run_command("propose alike.csv x.csv") == CommandResult { stdout }
     expect run_command("propose apart.csv x.csv")
       == CommandResult { stdout: "no monitors are proposed\n0 look-alike pairs before, 0 after\n" }
+  })
+}
+
+// The proofs start after a file is read and stop before a report is printed, so the tests below
+// go all the way from generated files to the printed words.
+fn csv_line(labels: Str, cells: [Text]) -> Text {
+  "{labels}{cells.map(cell => ",{cell}").join("")}\n"
+}
+
+fn symbols(responses: [Response]) -> List<Text> { responses.map(response => Text(response.symbol)) }
+
+fn write_invented_faults(edit rng: random.Rng) -> Spacecraft {
+  (monitor_count, definite) = [(3, 90), (8, 80), (70, 30)][rng.below(3)]
+  craft = plain.invent_spacecraft(edit rng, 1 + rng.below(80), monitor_count, 3, definite)
+  rows =
+    craft.faults.map(fault => csv_line("{fault.name},{fault.recovery}", symbols(fault.signature)))
+  write_file("faults.csv", csv_line("fault,recovery", craft.monitors) + rows.join(""))
+  craft
+}
+
+fn pair_lines(craft: Spacecraft, listed: [Pair]) -> Text {
+  var text = ""
+  for pair in listed {
+    (a, b) = (craft.faults[pair.first], craft.faults[pair.second])
+    text.add("{a.name} ({a.recovery}) could look like {b.name} ({b.recovery})\n")
+  }
+
+  text
+}
+
+fn counted(count: Int, noun: Str) -> Text { count.with_noun(noun, "{noun}s") }
+
+test "pairs prints just what a plain comparison finds" (seed: u64) with scenarios {
+  with_example(() => {
+    var rng = random.new(seed)
+    craft = write_invented_faults(edit rng)
+    expected = plain.lookalikes(craft)
+    sizes = "{counted(craft.faults.size, "fault")}, {counted(craft.monitors.size, "monitor")}"
+    expect run_command("pairs faults.csv") == CommandResult {
+      exit_code: if expected.is_empty() { 0 } else { 1 },
+      stdout: "{pair_lines(craft, expected)}{sizes}, {counted(expected.size, "look-alike pair")}\n",
+    }
+  })
+}
+
+test "diagnose prints the faults that fit, and only the recovery that they all need" (seed: u64)
+    with scenarios {
+  with_example(() => {
+    var rng = random.new(seed)
+    craft = write_invented_faults(edit rng)
+    var alarms = csv_line("sample", craft.monitors.reversed()), stdout = "", is_clear = true
+    for sample in 0..1 + rng.below(70) {
+      readings = plain.invent_responses(edit rng, craft.monitors.size, rng.below(101))
+      alarms.add(csv_line("s{sample}", symbols(readings.reversed())))
+
+      fitting = craft.faults.filter(fault => not plain.any_tells_apart(fault.signature, readings))
+      by_recovery = fitting.group_by(fault => fault.recovery)
+      if by_recovery.size != 1 { is_clear = false }
+      stdout.add(match by_recovery.size {
+        0 => "s{sample}: no recommendation, since no listed fault fits\n"
+        1 => "s{sample}: recommend {fitting[0].recovery}\n"
+        else => "s{sample}: no recommendation, since the candidates disagree\n"
+      })
+
+      for recovery, group in by_recovery {
+        stdout.add("  could be {group.map(fault => fault.name).join(", ")} ({recovery})\n")
+      }
+    }
+
+    write_file("alarms.csv", alarms)
+    expect run_command("diagnose faults.csv alarms.csv")
+      == CommandResult { exit_code: if is_clear { 0 } else { 1 }, stdout }
+  })
+}
+
+test "propose prints a cheapest choice, and every pair that it leaves" (seed: u64) with scenarios {
+  with_example(() => {
+    var rng = random.new(seed)
+    craft = write_invented_faults(edit rng)
+    offered = plain.invent_offers(edit rng, rng.below(6), craft.faults.size, 90)
+    var rows = List.filled_by(craft.faults.size, at => {
+      csv_line(craft.faults[at].name, symbols(offered.map(offer => offer.responses[at])))
+    })
+
+    rng.shuffle(edit rows)
+    head = csv_line("fault", offered.map(offer => offer.name))
+      + csv_line("price", offered.map(offer => "{offer.price}"))
+    write_file("offers.csv", head + rows.join(""))
+    ran = run_command("propose faults.csv offers.csv")
+
+    // Choices may tie, so this takes the printed one, and works out all the rest.
+    everything = List.filled_by(offered.size, at => Size(at))
+    chosen = everything.filter(at => ran.stdout.contains("add {offered[at].name} "))
+    before = plain.lookalikes(craft)
+    left = plain.left_after(before, offered, everything)
+    expect plain.left_after(before, offered, chosen) == left
+
+    var stdout = ""
+    for at in chosen {
+      count = counted(before.size - plain.left_after(before, offered, [at]).size, "pair")
+      stdout.add("add {offered[at].name} for {offered[at].price}, which separates {count}\n")
+    }
+
+    least = plain.least_total(before, offered)
+    stdout.add(
+      if chosen.is_empty() {
+        "no monitors are proposed\n"
+      } else {
+        "{counted(chosen.size, "monitor")} for {least} in all, the cheapest choice\n"
+      }
+    )
+    stdout.add("{counted(before.size, "look-alike pair")} before, {left.size.with_commas()} after")
+    stdout.add(if left.is_empty() { "\n" } else { ", which nothing on the list separates\n" })
+    stdout.add(pair_lines(craft, left))
+    expect ran == CommandResult { exit_code: if left.is_empty() { 0 } else { 1 }, stdout }
   })
 }

@@ -22,7 +22,7 @@ pub fn lookalikes(craft: Spacecraft) -> List<Pair> {
   pairs
 }
 
-fn any_tells_apart(a: [Response], b: [Response]) -> Bool {
+pub fn any_tells_apart(a: [Response], b: [Response]) -> Bool {
   for monitor in 0..a.size {
     if tells_apart(a[monitor], b[monitor]) { return true }
   }

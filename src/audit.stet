@@ -65,12 +65,6 @@ pub fn pairs_left(lookalikes: PairSet, list: PricedList, chosen: [u64]) -> PairS
     parallel.filled_by(lookalikes.parts.size, at => examine(lookalikes.parts[at], list, chosen))
   if findings.any(finding => finding.is_missing_a_pair) { return none }
   for next in 0..list.names.size {
-    invariant every offer in 0..next {
-      if is_set(chosen, offer) {
-        any part in lookalikes.parts { is_needed(part, list, chosen, offer) }
-      }
-    }
-
     if bits.get_bit(chosen, next) and not findings.any(finding => finding.is_needed[next]) {
       return none
     }
@@ -115,23 +109,10 @@ simd fn examine(groups: [Group], list: PricedList, chosen: [u64]) -> Finding {
 
   var left = List<Group>(), is_missing_a_pair = false, needed = List.filled(list.names.size, false)
   for at, group in groups {
-    invariant if are_in_order(groups) { are_in_order(left) }
     invariant every kept in left {
       any done in 0..at {
         kept.first == groups[done].first and kept.word == groups[done].word
       }
-    }
-
-    invariant every first: Int {
-      every second: Int {
-        has_pair(left, first, second)
-          == (has_pair(groups[..at], first, second) and not is_separable(list, first, second))
-      }
-    }
-
-    invariant is_missing_a_pair or every done in 0..at { is_covered(groups[done], list, chosen) }
-    invariant every offer in 0..list.names.size {
-      if needed[offer] { is_needed(groups, list, chosen, offer) }
     }
 
     (seconds, is_missing) = examine_group(group, list, chosen, edit needed)
@@ -189,14 +170,7 @@ inline fn examine_group(
       }
     }
 
-    invariant every offer in 0..needed.size {
-      if needed[offer] {
-        (old needed)[offer] or is_needed_by(group, list, chosen, offer)
-      }
-    }
-
     next = take_first_bit(edit rest)
-    prove group.has(group.first, 64 * group.word + next)
     match verdict(list, chosen, group.first, 64 * Int(group.word) + next) {
       :inseparable => left = bits.with_bit_if(left, next, true)
       :missed => is_missing = true
@@ -220,10 +194,6 @@ inline fn verdict(list: PricedList, chosen: [u64], first: Size, second: Size) ->
   for word, wanted in chosen {
     invariant (so_far is :inseparable)
       == every offer in 0..64 * word { not list.separates(offer, first, second) }
-    invariant so_far is not :by_several
-    invariant if so_far is :only_by(only) {
-      is_set(chosen, only) and list.separates(only, first, second)
-    }
 
     invariant every offer in 0..64 * word {
       if is_set(chosen, offer) and list.separates(offer, first, second) {

@@ -21,28 +21,12 @@ pub spec fn row_at(words: [u64], at: Int, width: Int) -> [u64] {
   if 0 <= start <= start + width <= words.size { words[start..start + width] } else { [] }
 }
 
-pub proof fn row_is_whole(words: [u64], at: Int, width: Int, row_count: Int) {
-  require 0 <= at < row_count, width >= 0, row_count * width <= words.size
-  claim 0 <= at * width and at * width + width <= words.size
-  claim row_at(words, at, width) == words[at * width..at * width + width]
-
-  unfold row_at(words, at, width)
-}
-
 // Adding a row leaves the others as they were.
 pub proof fn row_is_added(words: [u64], row: [u64], row_count: Int) {
   require row_count >= 0, words.size == row_count * row.size
   claim row_at(words + row, row_count, row.size) == row
   claim every at in 0..row_count {
     row_at(words + row, at, row.size) == row_at(words, at, row.size)
-  }
-
-  row_is_whole(words + row, row_count, row.size, row_count + 1)
-  prove every at in 0..row_count {
-    row_at(words + row, at, row.size) == row_at(words, at, row.size)
-  } by {
-    row_is_whole(words, at, row.size, row_count)
-    row_is_whole(words + row, at, row.size, row_count)
   }
 }
 
@@ -131,11 +115,7 @@ pub inline fn used_words(words: [u64], start: Size) -> u64 {
   }
 
   var used: u64 = 0
-  for at, word in words[start..].first_items(64) {
-    invariant every bit in 0..64 { has_bit(used, bit) == (bit < at and words[start + bit] != 0) }
-
-    used = with_bit_if(used, at, word != 0)
-  }
+  for at, word in words[start..].first_items(64) { used = with_bit_if(used, at, word != 0) }
 
   used
 }
@@ -185,12 +165,6 @@ pub simd fn to_planes(rows: [u64], width: Size, edit planes: [Plane]) {
   row_count = rows.size / width
   if row_count < plane_bits { planes.fill(empty_plane) }
   for word in 0..width {
-    invariant every column in 0..64 * word {
-      every row in 0..row_count {
-        is_set(planes[column], row) == is_set(row_at(rows, row, width), column)
-      }
-    }
-
     turn_word(rows, row_count, width, word, edit planes.chunk(word, 64))
   }
 }
@@ -211,7 +185,6 @@ inline fn turn_word(rows: [u64], row_count: Size, width: Size, word: Size, edit 
         and square[done % 64][done / 64] == row_at(rows, done, width)[word]
     }
 
-    proof row_is_whole(rows, row, width, row_count)
     square[row % 64][row / 64] = rows[row * width + word]
   }
 
@@ -249,6 +222,7 @@ inline fn transpose(edit square: [Plane]) {
     }
   }
 
+  // First whole bytes move to their places, and then the bits within them.
   spec before = square
   for start in 0..8 {
     invariant every k in 0..plane_words {
@@ -303,11 +277,7 @@ inline fn flip_bytes(edit square: [Plane], start: Size) {
   }
 
   var rows = [empty_plane; 8]
-  for i in 0..8 {
-    invariant every j in 0..i { rows[j] == square[8 * j + start] }
-
-    rows[i] = square[8 * i + start]
-  }
+  for i in 0..8 { rows[i] = square[8 * i + start] }
 
   swap_corners(edit rows, 8)
   for i in 0..8 {
@@ -337,21 +307,10 @@ inline fn flip_bits(edit square: [Plane], eighth: Size) {
   }
 
   var rows = [empty_plane; 8]
-  for i in 0..8 {
-    invariant every j in 0..i { rows[j] == square[8 * eighth + j] }
-
-    rows[i] = square[8 * eighth + i]
-  }
+  for i in 0..8 { rows[i] = square[8 * eighth + i] }
 
   swap_corners(edit rows, 1)
-  for i in 0..8 {
-    invariant every row in 0..64 {
-      square[row]
-        == if row / 8 == eighth and row % 8 < i { rows[row % 8] } else { (old square)[row] }
-    }
-
-    square[8 * eighth + i] = rows[i]
-  }
+  for i in 0..8 { square[8 * eighth + i] = rows[i] }
 }
 
 // Does three rounds of swaps on eight planes, while they're in registers. That flips squares of
@@ -390,23 +349,10 @@ inline fn swap_corners(edit rows: [Plane; 8], cell: Size) {
     }
 
     var words = [u64(0); 8]
-    for i in 0..8 {
-      invariant every j in 0..i { words[j] == rows[j][k] }
-
-      words[i] = rows[i][k]
-    }
+    for i in 0..8 { words[i] = rows[i][k] }
 
     flipped = if cell == 8 { with_bytes_flipped(words) } else { with_bits_flipped(words) }
-    spec before = rows
-    for i in 0..8 {
-      invariant every j in 0..8 {
-        every lane in 0..plane_words {
-          rows[j][lane] == if lane == k and j < i { flipped[j] } else { before[j][lane] }
-        }
-      }
-
-      rows[i][k] = flipped[i]
-    }
+    for i in 0..8 { rows[i][k] = flipped[i] }
   }
 }
 

@@ -24,14 +24,7 @@ pub fn with_room<T: Plain>(sizes: [Size], filler: T) -> Buckets<T> {
 
   var starts: List<Size> = [0]
   starts.reserve_exact(sizes.size)
-  for at, size in sizes {
-    invariant starts.size == at + 1 and starts[0] == 0
-    invariant every later in 0..starts.size {
-      every key in 0..later { starts[key] <= starts[later] }
-    }
-
-    starts.push(starts[at] + size)
-  }
+  for at, size in sizes { starts.push(starts[at] + size) }
 
   Buckets {
     contents: proof_only(sizes.map(_ => List<T>())),

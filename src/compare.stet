@@ -10,11 +10,10 @@ part compare/suspects, compare/sift, compare/crowds, compare/found
 import masks
 import parallel
 import ./bits {
-  Plane, each_bit, empty_plane, is_clear, is_set, plane_bits, plane_words, take_first_bit,
-  with_bit_if,
+  Plane, empty_plane, is_clear, is_set, plane_bits, plane_words, take_first_bit, with_bit_if,
 }
 import ./design { Design }
-import ./faults { Response, are_apart, is_quiet_at, trips_against, trips_at }
+import ./faults { Response, are_apart, is_quiet_at, trips_against }
 import ./pairs { Group, PairSet, has_pair }
 import ./recoveries { numbers_match_names }
 import ./signatures { Batch, Quad, Signatures, meets_quiet }
@@ -71,6 +70,7 @@ pub fn lookalikes_in(block: Size, design: Design) -> List<Group> {
   claim pairs.are_in_order(result)
   claim every group in result { group.seconds != 0 and group.first / plane_bits == block }
 
+  // The block compares recoveries by their numbers, which is as good as by their names.
   proof numbers_match_names(design.catalog.recoveries)
   Block(design.signatures, block * plane_bits, design.catalog.recoveries.numbers)
     .pairs_with(design.signatures)
@@ -161,7 +161,6 @@ fn quiet_planes(batch: Batch) -> List<Plane> {
   }
 
   var planes = List.filled(64 * batch.width(), empty_plane)
-  prove batch.quiet.size / batch.width() == batch.responses.size
   bits.to_planes(batch.quiet, batch.width(), edit planes)
   planes
 }
@@ -219,8 +218,6 @@ simd fn Block.pairs_with(self, probes: Signatures) -> List<Group> {
 
     batch_end = batch_start + batch.count()
     while number < batch_end {
-      invariant batch_start <= number and @has_reached(probes, number, found, groups)
-
       count = min(batch_end - number, 64 - number % 64)
       run = Run { batch, from: number - batch_start, count, first_number: number }
       @advance(probes, run, edit work, edit found, edit groups)
@@ -228,12 +225,6 @@ simd fn Block.pairs_with(self, probes: Signatures) -> List<Group> {
     }
 
     batch_start = batch_end
-  }
-
-  prove every first: Int {
-    every second: Int {
-      has_pair(groups, first, second) == @matches(probes, first, second)
-    }
   }
 
   pairs.sorted(groups, @start, plane_bits)
@@ -397,7 +388,6 @@ inline fn Block.decide(
 
   number = run.first_number + probe
   is_pair = (not is_apart) & @may_pair(fault, number)
-  prove is_pair == @is_pair(run, probe, fault) and number % 64 == run.first_number % 64 + probe
   found.add_when(is_pair, fault, number % 64)
 }
 

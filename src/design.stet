@@ -25,7 +25,6 @@ pub fn Design.of(craft: Spacecraft) -> Design {
   var recoveries = Recoveries(craft.faults.size)
   for at, fault in craft.faults {
     invariant recoveries.needed.size == at
-    invariant every done in 0..at { recoveries.needed[done] == craft.faults[done].recovery.bytes }
 
     recoveries.push(fault.recovery)
   }

@@ -47,9 +47,6 @@ fn Piece.of(take rows: Rows, monitor_count: Size) -> Piece {
   var batch = Batch(monitor_count, rows.names.count())
   for next in 0..rows.names.count() {
     invariant batch.responses.size == next
-    invariant every at, signature in batch.responses {
-      signature == rows.signature(at, monitor_count)
-    }
 
     batch.push(rows.trips(next), rows.quiet(next))
   }

@@ -119,7 +119,6 @@ inline fn NameSet.enter(edit self, name: [u8], code: u32) -> u32 {
 
   slot = slot_for(@slots, @names, name, code)
   if @slots[slot] != vacant { return @slots[slot] & low_bits(@slots) }
-  prove every other in 0..@codes.size { @names.items[other] != name }
 
   number = u32(@count())
   file(edit @slots, slot, code, number)
@@ -135,8 +134,6 @@ inline fn NameSet.make_room(edit self, more: Size) {
 fn NameSet.grow(edit self, name_count: Size) {
   var slots = vacant_slots(name_count)
   for number in 0..@count() {
-    invariant every done in 0..number { is_filed(slots, @codes[done], done) }
-
     code = hash(@get(number))
     file(edit slots, slot_for(slots, @names, @get(number), code), code, u32(number))
   }
@@ -183,7 +180,6 @@ inline fn file(edit slots: [u32], slot: Size, code: u32, number: u32) {
 
   mask = low_bits(slots)
   slots[slot] = entry_for(number, code, mask)
-  prove is_entry(slots[slot], mask, code, number) and leads_to(slots, code & mask, slot)
 }
 
 inline fn entry_for(number: u32, code: u32, mask: u32) -> u32 {
@@ -209,7 +205,6 @@ inline fn slot_for(slots: [u32], names: Names, name: [u8], code: u32) -> Size {
   mask = low_bits(slots)
   var slot = code & mask
   while slots[slot] != vacant {
-    invariant slot <= mask and leads_to(slots, code & mask, slot)
     invariant every number in 0..names.items.size {
       if names.items[number] == name and is_filed(slots, code, number) {
         is_found_from(slots, slot, mask, code, number)

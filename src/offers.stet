@@ -93,11 +93,7 @@ pub fn PricedList.row_for(self, chosen: [Size]) -> List<u64> {
   claim every offer in 0..@names.size { is_set(result, offer) == chosen.has(offer) }
 
   var row = List.filled(@width(), u64(0))
-  for at, next in chosen {
-    invariant every offer in 0..@names.size { is_set(row, offer) == chosen[..at].has(offer) }
-
-    bits.set_bit(edit row, next)
-  }
+  for next in chosen { bits.set_bit(edit row, next) }
 
   row
 }

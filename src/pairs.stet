@@ -6,8 +6,8 @@ import ./faults { Pair }
 // The pairs of the fault `first` with the fault `64 * word + k`, for each bit k in `seconds`.
 pub data Group { first: u32, word: u32, seconds: u64 }
 
-// The groups are in order of `first` and then `word`, and none is empty. They stay in the parts
-// that they were found in, which saves copying them.
+// The groups stay in the parts that they were found in, which saves copying them. The functions
+// that find them claim that they're in order of `first` and then `word`.
 pub data PairSet { parts: List<List<Group>> }
 
 pub spec fn Group.has(self, first: Int, second: Int) -> Bool {
@@ -63,10 +63,7 @@ pub proof fn joining_keeps_groups(parts: [List<Group>]) {
     every group in part { joined(parts).has(group) }
   }
 
-  if parts.size > 0 {
-    joining_keeps_groups(parts[..parts.size - 1])
-    prove joined(parts) == joined(parts[..parts.size - 1]) + parts[parts.size - 1]
-  }
+  if parts.size > 0 { joining_keeps_groups(parts[..parts.size - 1]) }
 }
 
 pub proof fn joining_keeps_order(parts: [List<Group>]) {
@@ -76,12 +73,6 @@ pub proof fn joining_keeps_order(parts: [List<Group>]) {
   if parts.size > 0 {
     (earlier, last) = (parts[..parts.size - 1], parts[parts.size - 1])
     joining_keeps_order(earlier)
-    joining_keeps_groups(earlier)
-    prove every a in joined(earlier) {
-      every b in last { a.is_before(b) }
-    }
-
-    prove joined(parts) == joined(earlier) + last
   }
 }
 
@@ -104,7 +95,6 @@ pub fn sorted(groups: [Group], start: Size, count: Size) -> List<Group> {
 
   var by_fault = buckets.with_room(sizes, Group { first: 0, word: 0, seconds: 0 })
   for at, next in groups {
-    invariant by_fault.contents.size == count
     invariant every fault, bucket in by_fault.contents {
       every group in bucket {
         group.first == start + fault and any done in 0..at { groups[done] == group }

@@ -131,11 +131,6 @@ fn picks_in(row: [u64], pair_counts: [Int], offer_count: Size) -> List<Pick> {
   var picks = List<Pick>()
   for next in 0..offer_count {
     invariant every pick in picks { pick.offer < next and is_set(row, pick.offer) }
-    invariant every offer in 0..next {
-      if is_set(row, offer) {
-        any pick in picks { pick.offer == offer }
-      }
-    }
 
     if bits.get_bit(row, next) {
       picks.push(Pick { offer: next, pair_count: pair_counts[next] })

@@ -36,11 +36,7 @@ pub fn Recoveries.of(needed: Names) -> Recoveries {
   claim result.needed == needed.items
 
   var recoveries = Recoveries(needed.count())
-  for fault in 0..needed.count() {
-    invariant recoveries.needed == needed.items[..fault]
-
-    recoveries.push(needed.get(fault))
-  }
+  for fault in 0..needed.count() { recoveries.push(needed.get(fault)) }
 
   recoveries
 }
@@ -83,14 +79,7 @@ fn add_all(edit known: NameSet, more: Names) -> List<u32> {
   }
 
   var numbers = List<u32>()
-  for next in 0..more.count() {
-    invariant (old known.names.items).is_prefix_of(known.names.items) and numbers.size == next
-    invariant every at, number in numbers {
-      number < known.names.items.size and known.names.items[number] == more.items[at]
-    }
-
-    numbers.push(known.add(more.get(next)))
-  }
+  for next in 0..more.count() { numbers.push(known.add(more.get(next))) }
 
   numbers
 }

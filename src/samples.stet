@@ -70,8 +70,6 @@ fn sort_by_sample(fits: PairSet, sample_count: Size) -> Buckets<u32> {
 
   var by_sample = buckets.with_room(sizes, u32(0))
   for at, groups in fits.parts {
-    invariant by_sample.contents.size == sample_count
-    invariant every candidates in by_sample.contents { are_rising(candidates) }
     invariant every sample, candidates in by_sample.contents {
       every fault: Int {
         is_among(candidates, fault)
@@ -108,8 +106,6 @@ inline fn add_groups(edit by_sample: Buckets<u32>, groups: [Group]) {
   }
 
   for at, group in groups {
-    invariant by_sample.contents.size == old by_sample.contents.size
-    invariant every candidates in by_sample.contents { are_rising(candidates) }
     invariant every sample, before in old by_sample.contents {
       every fault: Int {
         is_among(by_sample.contents[sample], fault)
@@ -185,6 +181,7 @@ pub fn advise(recoveries: Recoveries, candidates: [u32]) -> Advice {
     :no_candidates => candidates.size == 0
   }
 
+  // Comparing the recoveries' numbers is as good as comparing their names.
   proof numbers_match_names(recoveries)
   first = candidates.first() else return :no_candidates
   numbers = recoveries.numbers

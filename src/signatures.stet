@@ -114,7 +114,6 @@ pub fn rows_of(responses: [Response]) -> (List<u64>, List<u64>) {
 
   var trips = List.filled(row_width(responses.size), u64(0)), quiet = copy trips
   for monitor, response in responses {
-    invariant trips.size == row_width(responses.size) and quiet.size == trips.size
     invariant every at in 0..responses.size {
       is_set(trips, at) == (at < monitor and responses[at] is :trips)
     }
@@ -148,7 +147,6 @@ pub inline fn Batch.quiet_row(self, at: Size) -> [u64] {
   require at < @count()
   claim result.size == @width() and is_quiet_row(result, @responses[at])
 
-  proof bits.row_is_whole(@quiet, at, @width(), @responses.size)
   @quiet.chunk(at, @width())
 }
 
@@ -168,28 +166,16 @@ pub inline fn Batch.push(edit self, trips: [u64], quiet: [u64]) {
   spec signature = responses_in(trips, quiet, @monitor_count)
   prove is_quiet_row(quiet, signature)
   may_trip = fold_may_trip(quiet, @monitor_count)
-  prove folds_may_trip(may_trip, signature)
 
   spec (quads, starts) = (@later_quads, @later_starts)
   first_trips = list_trips(trips, u32(@monitor_count), edit @later_quads)
   prove lists_trips(first_trips, @later_quads[quads.size..], signature)
-  proof quads_are_added(quads, starts, @later_quads)
   proof bits.row_is_added(@quiet, quiet, @responses.size)
 
   @quiet.extend(quiet)
   @outlines.push(Outline { first_trips, may_trip })
   @later_starts.push(@later_quads.size)
   @responses = proof_only(@responses + [signature])
-}
-
-proof fn quads_are_added(quads: [Quad], starts: [Size], longer: [Quad]) {
-  require starts.size > 0, starts[starts.size - 1] == quads.size
-  require every start in starts { start <= quads.size }
-  require quads.is_prefix_of(longer), longer.size <= 1 << 48
-  claim quads_at(longer, starts + [longer.size], starts.size - 1) == longer[quads.size..]
-  claim every at in 0..starts.size - 1 {
-    quads_at(longer, starts + [longer.size], at) == quads_at(quads, starts, at)
-  }
 }
 
 // Whether the rows only have bits for monitors, and none both trips and stays quiet. The proofs
@@ -276,12 +262,6 @@ inline fn list_trips(trips: [u64], spare: u32, edit later: List<Quad>) -> Quad {
     }
   }
 
-  prove every monitor: Int {
-    if monitor != spare {
-      lister.has(later, monitor) == is_listed(lister.first, later[old later.size..], monitor)
-    }
-  }
-
   lister.first
 }
 
@@ -316,7 +296,6 @@ inline fn Lister.add_word(edit self, edit later: List<Quad>, word: Size, trips: 
 
   var rest = trips
   while rest != 0 {
-    invariant @is_ready(later) and later.first_items(@from) == (old later).first_items(@from)
     invariant every bit in 0..64 {
       if has_bit(rest, bit) { has_bit(trips, bit) }
     }
@@ -345,15 +324,8 @@ inline fn Lister.add(edit self, edit later: List<Quad>, trip: u32) {
     @first[@count] = trip
   } else if @count % 4 == 0 {
     later.push([trip, @spare, @spare, @spare])
-    prove is_in_quad(later[later.size - 1], trip)
   } else {
     later[later.size - 1][@count % 4] = trip
-    prove every monitor: Int {
-      if monitor != @spare {
-        is_in_quad(later[later.size - 1], monitor)
-          == (monitor == trip or is_in_quad((old later)[later.size - 1], monitor))
-      }
-    }
   }
 
   @count += 1
@@ -364,11 +336,8 @@ inline fn Batch.push_from(edit self, other: Batch, at: Size) {
   claim @responses == old @responses + [other.responses[at]]
 
   (quiet, later) = (other.quiet_row(at), other.later_trips(at))
-  spec quads = @later_quads
   proof bits.row_is_added(@quiet, quiet, @responses.size)
   @later_quads.extend(later)
-  proof quads_are_added(quads, @later_starts, @later_quads)
-  prove @later_quads[quads.size..] == later
 
   @quiet.extend(quiet)
   @outlines.push(other.outlines[at])
@@ -380,11 +349,7 @@ fn Batch.extend(edit self, other: Batch, from: Size, to: Size) {
   proved require other.monitor_count == @monitor_count, from <= to <= other.responses.size
   claim @responses == old @responses + other.responses[from..to]
 
-  for at in from..to {
-    invariant @responses == old @responses + other.responses[from..at]
-
-    @push_from(other, at)
-  }
+  for at in from..to { @push_from(other, at) }
 }
 
 // Whether the signature at `at` trips a monitor that one of another batch leaves quiet.
@@ -395,15 +360,9 @@ pub inline fn Batch.trips_against(self, at: Size, other: Batch, other_at: Size) 
   (first, later, quiet) = (@outlines[at].first_trips, @later_trips(at), other.quiet_row(other_at))
   spec theirs = other.responses[other_at]
   proof quads_decide(first, later, @responses[at], theirs)
-  prove every monitor: u32 { is_set(quiet, monitor) == is_quiet_at(theirs, monitor) }
   is_first_quiet = is_any_set(first, quiet)
-  for done, quad in later {
-    invariant every earlier in 0..done { not meets_quiet(later[earlier], theirs) }
-
-    if is_any_set(quad, quiet) {
-      prove meets_quiet(later[done], theirs)
-      return true
-    }
+  for quad in later {
+    if is_any_set(quad, quiet) { return true }
   }
 
   is_first_quiet
@@ -421,25 +380,6 @@ pub proof fn quads_decide(first: Quad, later: [Quad], a: [Response], b: [Respons
   require lists_trips(first, later, a), a.size == b.size, a.size <= 1 << 56
   claim faults.trips_against(a, b)
     == (meets_quiet(first, b) or any quad in later { meets_quiet(quad, b) })
-
-  unfold lists_trips(first, later, a)
-  unfold faults.trips_against(a, b)
-  prove every monitor in 0..a.size { is_listed(first, later, monitor) == trips_at(a, monitor) }
-  prove every place in 0..4 {
-    if is_quiet_at(b, first[place]) { trips_at(a, first[place]) }
-  } by {
-    prove is_listed(first, later, first[place])
-  }
-
-  prove every quad in later {
-    if meets_quiet(quad, b) { faults.trips_against(a, b) }
-  } by {
-    prove every place in 0..4 {
-      if is_quiet_at(b, quad[place]) { trips_at(a, quad[place]) }
-    } by {
-      prove is_listed(first, later, quad[place])
-    }
-  }
 }
 
 inline fn is_any_set(quad: Quad, row: [u64]) -> Bool {
@@ -486,8 +426,6 @@ pub fn Signatures.of(
 
   var signatures = Signatures(monitor_count)
   while signatures.count < plain.size {
-    invariant signatures.count <= plain.size and signatures.responses == plain[..signatures.count]
-
     signatures.add(
       Batch.of(
         monitor_count,
@@ -504,9 +442,7 @@ fn Batch.of(monitor_count: Size, plain: [[Response]]) -> Batch {
   claim result.monitor_count == monitor_count and result.responses == plain
 
   var batch = Batch(monitor_count, plain.size)
-  for at, responses in plain {
-    invariant batch.responses == plain[..at]
-
+  for responses in plain {
     (trips, quiet) = rows_of(responses)
     batch.push(trips, quiet)
   }
@@ -537,7 +473,6 @@ pub fn Signatures.joined(self, from: Size, to: Size) -> Batch {
     end = start + batch.count()
     if from < end and start < to {
       (first, last) = (max(from, start), min(to, end))
-      prove batch.responses[first - start..last - start] == @responses[first..last]
       joined.extend(batch, first - start, last - start)
     }
 

@@ -49,7 +49,6 @@ pub fn Trips.new(batch: Batch) -> Trips {
   }
 
   for next in 0..batch.count() {
-    invariant tables.is_consistent()
     invariant every fault in 0..plane_bits {
       every monitor: Int {
         tables.has(monitor, fault) == (fault < next and trips_at(batch.responses[fault], monitor))
@@ -74,20 +73,7 @@ inline fn Tables.add_fault(edit self, added: Size, first: Quad, later: [Quad]) {
   }
 
   @add_quad(added, first)
-  for at, quad in later {
-    invariant @is_consistent()
-    invariant every fault in 0..plane_bits {
-      every monitor: Int {
-        @has(monitor, fault)
-          == ((old self).has(monitor, fault)
-            or (fault == added
-              and monitor < @monitor_count
-              and is_listed(first, later[..at], monitor)))
-      }
-    }
-
-    @add_quad(added, quad)
-  }
+  for quad in later { @add_quad(added, quad) }
 }
 
 inline fn Tables.add_quad(edit self, added: Size, quad: Quad) {
@@ -122,7 +108,6 @@ inline fn Tables.add(edit self, added: Size, trip: Size) {
   set_bit(edit @planes[trip], added)
   bits.set_bit_when(is_real, edit @tripped, trip)
   bits.set_bit_when(is_real, edit @folded[added], trip % 128)
-  prove @has(trip, added) == is_real
   prove every fault in 0..plane_bits {
     every monitor in 0..@monitor_count {
       @has(monitor, fault)
@@ -170,9 +155,6 @@ pub inline fn Trips.rule_out(self, edit left: Plane, probes: Batch, at: Size) {
   }
 
   row = probes.quiet_row(at)
-  prove every monitor: Int {
-    is_set(row, monitor) == is_quiet_at(probes.responses[at], monitor)
-  }
 
   @tables.rule_out(edit left, row)
 }
@@ -195,11 +177,6 @@ inline fn Tables.rule_out(self, edit left: Plane, quiet: [u64]) {
     }
 
     monitors = quiet[word] & @tripped[word] & bits.first_bits(@monitor_count - 64 * word)
-    prove every fault in 0..plane_bits {
-      every monitor in 64 * word..64 * word + 64 {
-        if @has(monitor, fault) { has_bit(monitors, monitor % 64) == is_set(quiet, monitor) }
-      }
-    }
 
     @rule_out_word(edit left, word, monitors)
     if bits.is_clear(left) { return }

@@ -28,7 +28,6 @@ inline fn Block.settle_crowded(
 
   var rest = crowded & bits.first_bits(run.count)
   while rest != 0 {
-    invariant @only_adds_pairs(run, old found, found)
     invariant every probe in 0..64 {
       if has_bit(rest, probe) { probe < run.count and suspects.is_current(probe) }
     }
@@ -72,14 +71,7 @@ inline fn Block.settle(self, edit found: Found, run: Run, probe: Size, suspects:
   }
 
   if is_clear(left) { return }
-  for k in 0..plane_words {
-    invariant @only_adds_pairs(run, old found, found)
-    invariant every fault in 0..64 * k {
-      if is_set(left, fault) { not @is_owed(run, found, probe, fault) }
-    }
-
-    @pair_word(edit found, run, probe, k, left[k])
-  }
+  for k in 0..plane_words { @pair_word(edit found, run, probe, k, left[k]) }
 }
 
 spec fn Block.fits(self, run: Run, probe: Int, fault: Int) -> Bool {
@@ -100,7 +92,6 @@ inline fn Block.pair_word(self, edit found: Found, run: Run, probe: Size, k: Siz
   var rest = fitting
   if rest.count_ones() >= crowd { rest &= @might_differ(k, run.first_number + probe) }
   while rest != 0 {
-    invariant @only_adds_pairs(run, old found, found)
     invariant every bit in 0..64 {
       if has_bit(rest, bit) { has_bit(fitting, bit) }
     }

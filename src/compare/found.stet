@@ -65,8 +65,6 @@ inline fn Found.move_pairs(edit self, edit groups: List<Group>, start: Size, wor
       invariant are_moved(old self, old groups, @seconds, groups, start, word, done)
 
       fault = 64 * k + take_first_bit(edit rest)
-      prove every skipped in done..fault { not is_set(paired, skipped) }
-      prove are_moved(old self, old groups, @seconds, groups, start, word, fault)
       seconds = replace(edit @seconds[fault], 0)
       groups.push(Group { first: u32(start + fault), word: u32(word), seconds })
       spec done = fault + 1

@@ -241,25 +241,12 @@ inline fn Block.check_likely(
   }
 
   for at in 0..count {
-    invariant every done in 0..at {
-      is_apart[done] == trips_against(
-        @signature(likely[done] % plane_bits),
-        run.signature(likely[done] / plane_bits),
-      )
-    }
-
     is_apart[at] =
       @faults.trips_against(likely[at] % plane_bits, run.batch, run.from + likely[at] / plane_bits)
   }
 
   for at in 0..count {
-    invariant @only_adds_pairs(run, old found, found)
-    invariant every done in 0..at {
-      not @is_owed(run, found, likely[done] / plane_bits, likely[done] % plane_bits)
-    }
-
     (probe, fault) = (masks.Lane64(likely[at] / plane_bits), Int(likely[at]) % plane_bits)
-    prove is_likely(likely, count, probe, fault)
     @decide(edit found, run, probe, fault, is_apart[at])
   }
 }

@@ -56,7 +56,6 @@ inline fn Suspects.set(edit self, probe: Size, left: Plane) {
 
   @left[probe] = left
   @used[probe] = u8.wrap(used)
-  prove every k in 0..8 { has_bit(u8.wrap(used), k) == has_bit(used, k) } by bits
 }
 
 // Applies each probe's trips.
@@ -124,10 +123,6 @@ proof fn outline_and_later_trips_decide(run: Run, probe: Int, signature: [Respon
   require 0 <= probe < run.count, signature.size == run.batch.monitor_count
   claim trips_against(run.signature(probe), signature)
     == (run.is_first_quiet(probe, signature) or run.is_later_quiet(probe, signature))
-
-  (batch, at) = (run.batch, run.from + probe)
-  later = signatures.quads_at(batch.later_quads, batch.later_starts, at)
-  signatures.quads_decide(batch.outlines[at].first_trips, later, batch.responses[at], signature)
 }
 
 inline fn Block.apply_first_trips(self, edit suspects: Suspects, run: Run) {
@@ -144,7 +139,6 @@ inline fn Block.apply_first_trips(self, edit suspects: Suspects, run: Run) {
   everyone = bits.first_bits_of_plane(@faults.count())
   suspects.used = [0; 64]
   for next, outline in run.batch.outlines[run.from..run.from + run.count] {
-    invariant every probe in 0..next { suspects.is_current(probe) }
     invariant every probe in 0..64 {
       every fault in 0..plane_bits {
         suspects.has(probe, fault)
@@ -174,7 +168,6 @@ inline fn Suspects.keep_earlier(edit self, probe_count: Size, earlier_count: Int
   }
 
   for next in 0..probe_count {
-    invariant every probe in 0..probe_count { @is_current(probe) }
     invariant every probe in 0..64 {
       every fault in 0..plane_bits {
         @has(probe, fault)
@@ -223,17 +216,7 @@ inline fn Block.apply_later_trips(self, edit left: Plane, run: Run, probe: Size)
   }
 
   later = run.batch.later_trips(run.from + probe)
-  for at, quad in later {
-    invariant every fault in 0..plane_bits {
-      if is_set(left, fault) { is_set(old left, fault) }
-    }
-
-    invariant every fault in 0..@faults.responses.size {
-      is_set(left, fault)
-        == (is_set(old left, fault)
-          and every done in 0..at { not meets_quiet(later[done], @signature(fault)) })
-    }
-
+  for quad in later {
     @rule_out(edit left, quad)
     if is_clear(left) { break }
   }

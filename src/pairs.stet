@@ -70,10 +70,7 @@ pub proof fn joining_keeps_order(parts: [List<Group>]) {
   require are_parts_in_order(parts)
   claim are_in_order(joined(parts))
 
-  if parts.size > 0 {
-    (earlier, last) = (parts[..parts.size - 1], parts[parts.size - 1])
-    joining_keeps_order(earlier)
-  }
+  if parts.size > 0 { joining_keeps_order(parts[..parts.size - 1]) }
 }
 
 pub spec fn are_in_order_for_each_fault(groups: [Group]) -> Bool {

@@ -167,7 +167,7 @@ pub inline fn Batch.push(edit self, trips: [u64], quiet: [u64]) {
   prove is_quiet_row(quiet, signature)
   may_trip = fold_may_trip(quiet, @monitor_count)
 
-  spec (quads, starts) = (@later_quads, @later_starts)
+  spec quads = @later_quads
   first_trips = list_trips(trips, u32(@monitor_count), edit @later_quads)
   prove lists_trips(first_trips, @later_quads[quads.size..], signature)
   proof bits.row_is_added(@quiet, quiet, @responses.size)

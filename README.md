@@ -42,22 +42,24 @@ All three are CSV with a column for each monitor. A cell is `1` if the monitor t
 | [Alarms](example/alarms.csv) | `sample,` and the fitted monitors, in any order | One for each sample. `?` is a missing reading. |
 
 ## How far to trust it
-The commands run fast versions of plain code. The plain comparison and the plain diagnosis are proved, and the fast versions are only tested against them.
+The proofs are about the code that the commands run. They start at the rows that were read from a file, and stop before a report is printed. They cover runs that finish, and don't rule out a crash.
 
-**Proved of the plain versions,** for any signatures:
-- Two faults are distinguishable just when a monitor definitely trips for one and definitely stays quiet for the other. Such faults can never raise the same alarms, and any other two can.
-- A diagnosis's candidates are just the faults that no reading contradicts. It recommends a recovery just when there are candidates and all of them need it.
-- If one listed fault raised the alarms as its signature says, it stays a candidate and no other recovery is recommended, whichever readings are missing.
+**Proved,** for any faults and samples:
+- Two faults are distinguishable just when a monitor definitely trips for one and definitely stays quiet for the other. Such faults can never raise the same alarms, and any other two can (src/faults.stet).
+- The SIMD comparison, for both `pairs` and `propose`, finds just the pairs that aren't distinguishable and need different recoveries. None is missing, invented or repeated, and they're in the order of the faults (src/compare.stet).
+- A sample's candidates are just the listed faults that no reading contradicts, each once. A recovery is recommended just when there are candidates and all of them need it, by its name (src/samples.stet).
+- If one listed fault raised the alarms as its signature says, it stays a candidate and no other recovery is recommended, whichever readings are missing (src/samples.stet).
+- Packing the rows changes no signature, reading or recovery. Two faults' recoveries get the same number just when they have the same name (src/signatures.stet, src/recoveries.stet).
 
-**Proved of the code that `diagnose` runs:** given the candidates that it found, and a number for each fault's recovery, it recommends a recovery just when there are candidates and all of them have that number. Finding the candidates and numbering the recoveries are only tested.
-
-**Checked on every run of `propose`:** in its table of which offers separate which pairs, the proposed monitors separate every pair that the whole priced list would. Making that table is only tested.
+**Checked on every run.** If one of these fails, which would be a bug, the program stops and prints no report.
+- A proposal separates every pair that the priced list can, and each of its monitors separates a pair that no other of them does. The check reads the pairs and the priced list themselves, and not the tables that the choice was made from. It's proved to pass no other choice, and to give just the pairs that nothing on the list separates, each once, as those that are left (src/audit.stet).
+- Each fault has a name, a recovery and a signature, with just one response for each monitor. The types `Design` and `Signatures` hold that.
 
 **Only tested:**
-- The SIMD comparison finds exactly the pairs, and the candidates, that the plain versions do. That's tried on generated spacecraft, and by test/large.py on the built program with 5,000 faults.
-- A proposal has no spare monitor, and one that's called the cheapest costs no more than any other subset that does as well.
-- A proposal is the one that the plain search in src/plain_proposal.tests makes, wherever the work runs out and however the cores take turns. test/review.py tries real threads, with 20,000 faults.
-- Reading the files, which includes that the SIMD reader agrees with the careful one, and printing the reports.
+- A proposal that's called the cheapest costs no more than any other choice that does as well. That's tried against every subset of up to 10 offers, and against an exact answer for up to 140 offers when there are few pairs.
+- The search always makes a choice that passes the check. It's the one that the plain search in src/plain_proposal.tests makes, wherever the work runs out and however the cores take turns. test/review.py tries real threads, with 20,000 faults.
+- Reading the files and refusing their mistakes. That includes cutting a file into pieces, matching a sample's columns to monitors and an offer's rows to faults, and that the SIMD reader agrees with the careful one.
+- Printing the reports, with their counts, totals and exit codes. That includes that `pairs` prints every block of 512 faults, and `diagnose` every sample. src/main.tests compares each command's whole output with a plain model's, on generated files.
 
 ## Speed
 These times are for one revision of a large design, on four cores with AVX-512 and with the files in the system's cache. It has 20,000 faults, 600 monitors (25 MB) and some 52,000 look-alike pairs. With only AVX2, `propose` takes about a fifth longer.
@@ -75,4 +77,4 @@ To time it yourself, run `bench/invent.py /tmp/review` and then `bench/review.py
 - **Comparing** applies one monitor to 512 faults with each vector instruction (src/compare.stet).
 - **The search** for a cheaper proposal has a fixed limit on its work (src/cheapest.stet). It usually finishes for a few dozen offers. When it doesn't, the report says that a cheaper choice may exist.
 
-Time grows with the number of look-alike pairs, and so does the memory of `propose`. With 24 million of them and 200 offers, `propose` took 1.2 s and 380 MB.
+Time grows with the number of look-alike pairs, and so does the memory of `propose`. With 22 million of them and 200 offers, `propose` took 450 MB, and 2.5 s on a machine about half as fast.

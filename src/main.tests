@@ -54,6 +54,17 @@ test "a file that can't be used is named, and nothing is reported" with scenario
   })
 }
 
+test "a name that was saved as Windows-1252 is refused with its line" with scenarios {
+  with_example(() => {
+    write_file("excel.csv", concat([
+      "fault,recovery,m\na,reset,1\nover 80",
+      [u8(0xb0)],
+      "C,vent,1\n",
+    ]))
+    expect run_command("pairs excel.csv") == refusal("excel.csv:3: the line isn't UTF-8 text")
+  })
+}
+
 test "diagnose recommends only what all the candidates need" with scenarios {
   with_example(() => {
     stdout = """

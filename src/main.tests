@@ -65,6 +65,31 @@ test "a name that was saved as Windows-1252 is refused with its line" with scena
   })
 }
 
+// Bytes that are wrong wherever they land in an ASCII file.
+type StrayByte = u8 where it < 9 or 14 <= it < 28 or it >= 127
+
+test "a stray byte anywhere in any file is refused with its line" (seed: u64, stray: StrayByte)
+    with scenarios {
+  with_example(() => {
+    var rng = random.new(seed)
+    for (file, command) in [
+      ("alarms.csv", "diagnose faults.csv alarms.csv"),
+      ("offers.csv", "propose faults.csv offers.csv"),
+      ("faults.csv", "pairs faults.csv"),
+    ] {
+      var bytes = scenarios.read_file_bytes(file) else panic("the example was written")
+      at = rng.below(bytes.size + 1)
+      line = 1 + bytes[..at].count(byte => byte == '\n')
+      bytes.insert(at, stray)
+      write_file(file, bytes)
+
+      ran = run_command(command)
+      expect ran.exit_code == 2 and ran.stdout == ""
+      expect ran.stderr.starts_with("lookalike: {file}:{line}: ")
+    }
+  })
+}
+
 test "diagnose recommends only what all the candidates need" with scenarios {
   with_example(() => {
     stdout = """

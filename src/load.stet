@@ -15,21 +15,31 @@ import ./signatures { Batch, Signatures }
 
 pub fn read_design(path: Path) -> Design {
   scan_design(Pieces.open(path, default_piece_bytes)) catch _ {
-    Design.of(sheets.read_spacecraft(io.read_text(path)))
+    Design.of(sheets.read_spacecraft(read_sheet(path)))
   }
 }
 
 pub fn read_samples(path: Path, catalog: Catalog) -> Samples {
   scan_samples(Pieces.open(path, default_piece_bytes), catalog) catch _ {
-    Samples.of(catalog.monitors.size, sheets.read_samples(io.read_text(path), catalog.monitors))
+    Samples.of(catalog.monitors.size, sheets.read_samples(read_sheet(path), catalog.monitors))
   }
 }
 
 pub fn read_priced_list(path: Path, catalog: Catalog) -> PricedList {
   scan_priced_list(Pieces.open(path, default_piece_bytes), catalog) catch _ {
-    offered = sheets.read_offers(io.read_text(path), catalog.monitors, catalog.names.names.list())
+    offered = sheets.read_offers(read_sheet(path), catalog.monitors, catalog.names.names.list())
     PricedList.of(offered, catalog.fault_count())
   }
+}
+
+fn read_sheet(path: Path) -> Text {
+  bytes = io.read(path)
+  if bytes.find_invalid_utf8() is some(at) {
+    line = 1 + bytes[..at].count(byte => byte == '\n')
+    fail sheets.Mistake { line, message: "the line isn't UTF-8 text" }
+  }
+
+  bytes.into_text() else panic("the bytes were checked")
 }
 
 // A piece's recoveries have numbers of their own. Samples have none.

@@ -96,3 +96,8 @@ test "a price is never rounded or guessed" {
   expect mistake_in_offers("fault,x\nprice,{price}")
     == "2: x needs a price such as 12 or 12.50, not \"{price}\""
 }
+
+test "a point between thousands isn't taken for a decimal point" {
+  expect mistake_in_offers("fault,x,y\nprice,900,1.500\nf,1,1\ng,0,0")
+    == "2: y needs a price such as 12 or 12.50, not \"1.500\""
+}

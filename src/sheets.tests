@@ -101,3 +101,25 @@ test "a point between thousands isn't taken for a decimal point" {
   expect mistake_in_offers("fault,x,y\nprice,900,1.500\nf,1,1\ng,0,0")
     == "2: y needs a price such as 12 or 12.50, not \"1.500\""
 }
+
+// A spreadsheet that shows a number as 1.23E+11 saves it that way, rounded.
+test "a price is read just when it's written in full, with up to two places" (whole: u32) {
+  (places, hundredths) = each(
+    ("", 0),
+    (".", 0),
+    (".5", 50),
+    (".05", 5),
+    (".50", 50),
+    (".000", 0),
+    (".250", 25),
+    (".2500", 25),
+  )
+  exponent = each("", "e0", "E+03", "e-1")
+  price = "{whole}{places}{exponent}"
+  text = "fault,x\nprice,{price}\nf,1\ng,0"
+  if places.size <= ".00".size and exponent == "" {
+    expect read_offers(text, fitted, fault_names)[0].price.units == 100 * Int(whole) + hundredths
+  } else {
+    expect mistake_in_offers(text) == "2: x needs a price such as 12 or 12.50, not \"{price}\""
+  }
+}

@@ -20,6 +20,7 @@
 - An empty cell is a mistake, and isn't read as `?`. Blank rows are skipped.
 - A file with no faults, or with no samples, is refused. A file with no monitors is accepted.
 - An offered monitor can't have a fitted one's name. A price may be 0 but not negative, and the list's total must be under about 92 quadrillion.
+- A price is refused if it has a third decimal place, even a zero, or an exponent. `1.500` may mean fifteen hundred, and `1.23E+05` may have been rounded.
 - Only the first mistake is reported, and then nothing is printed on standard output. A file must be UTF-8, which is checked before anything else in it.
 - Pairs and candidates are listed in the order of the faults, with candidates grouped by recovery, and proposed monitors in the order of the priced list.
 - A pair that two proposed monitors separate is counted for both.

@@ -186,7 +186,7 @@ fn Sheet.next_prices(edit self) -> List<Price> {
   var prices = List<Price>(), total = Price.units(0)
   for at, monitor in @monitors {
     cell = @cell(@label_count + at)
-    price = Price.read(cell)
+    price = price_of(cell)
       else fail @mistake("{monitor} needs a price such as 12 or 12.50, not \"{cell}\"")
     if price.units < 0 { fail @mistake("{monitor} has a negative price") }
     total = total.checked_add(price) else fail @mistake("the prices are too large to add up")
@@ -194,6 +194,14 @@ fn Sheet.next_prices(edit self) -> List<Price> {
   }
 
   prices
+}
+
+// `Price.read` alone would accept 1.500, which may mean fifteen hundred, and 1.23E+05, which a
+// spreadsheet has rounded.
+fn price_of(cell: Str) -> Price? {
+  places = cell.cut('.').1 else ""
+  if places.size > 2 or cell.lower_ascii().has('e') { return none }
+  Price.read(cell)
 }
 
 // Reads the rest of the rows, and returns them in the order of the spacecraft's faults.

@@ -46,6 +46,11 @@ test "a mistake in the faults is refused with its line" {
   expect mistake_in_faults("{header}\"f,r,1") == "2: a quote isn't closed"
 }
 
+test "a recovery that's only a zero-width space has no name" {
+  expect mistake_in_faults("fault,recovery,m\na,\u{200b},1\nb,\u{200b},1")
+    == "2: a recovery has no name"
+}
+
 const fitted: List<Text> = ["a", "b", "c"]
 const fault_names: List<Text> = ["f", "g"]
 

@@ -51,6 +51,27 @@ test "a recovery that's only a zero-width space has no name" {
     == "2: a recovery has no name"
 }
 
+table Unseen       | text: Str {
+  space            | " "
+  no_break_space   | "\u{a0}"
+  soft_hyphen      | "\u{ad}"
+  zero_width_space | "\u{200b}"
+  joiner           | "\u{200d}"
+  word_joiner      | "\u{2060}"
+  filler           | "\u{3164}"
+  byte_order_mark  | "\u{feff}"
+}
+
+test "a name is accepted just when some of it can be seen" (unseen: List<Unseen>) {
+  gap = unseen.map(char => char.text).join("")
+  expect mistake_in_faults("fault,recovery,{gap}\nf,r,1") == "1: a monitor has no name"
+  expect mistake_in_faults("fault,recovery,m\n{gap},r,1") == "2: a fault has no name"
+  expect mistake_in_faults("fault,recovery,m\nf,{gap},1") == "2: a recovery has no name"
+  expect mistake_in_samples("sample,a,b,c\n{gap},1,1,1") == "2: a sample has no name"
+  expect read_line("f,{gap},1", 2, ["m"]) fails Mistake { .. }
+  expect mistake_in_faults("fault,recovery,{gap}m\nf{gap},{gap}r{gap},1") == "no mistake"
+}
+
 const fitted: List<Text> = ["a", "b", "c"]
 const fault_names: List<Text> = ["f", "g"]
 

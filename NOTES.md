@@ -16,7 +16,7 @@
 
 ## Other rules
 - Names are compared exactly, once the spaces around them are dropped, so `Reset` and `reset` are different recoveries.
-- A name can't be empty or hold a control character, and a file can't list the same fault, monitor or sample twice.
+- A name can't be empty, be wholly invisible or hold a control character, and a file can't list the same fault, monitor or sample twice.
 - An empty cell is a mistake, and isn't read as `?`. Blank rows are skipped.
 - A file with no faults, or with no samples, is refused. A file with no monitors is accepted.
 - An offered monitor can't have a fitted one's name. A price may be 0 but not negative, and the list's total must be under about 92 quadrillion.

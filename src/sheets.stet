@@ -59,7 +59,10 @@ fn Sheet.next(edit self) -> Bool {
 // Names are printed in reports, so one mustn't be able to start a line or drive the terminal.
 fn Sheet.name(self, column: Int, kind: Str) -> Text {
   name = @cell(column)
-  if name.is_empty() { fail @mistake("a {kind} has no name") }
+  if name.chars.all(char => char.is_space() or unicode.is_default_ignorable(char)) {
+    fail @mistake("a {kind} has no name")
+  }
+
   if name.chars.any(char => char.is_unsafe_to_print()) {
     fail @mistake("a {kind}'s name has a control character")
   }

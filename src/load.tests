@@ -152,3 +152,9 @@ test "a cell that runs over two lines is left to the careful reader" {
   Fs.files["sheet.csv"] = "fault,recovery,m\n\"a\n\",x,1\nb,y,0".bytes
   expect read_design("sheet.csv").catalog.names.names.list() == ["a", "b"]
 }
+
+test "a file that's saved again just after it's opened isn't cut to its old size" {
+  file = opened("fault,recovery,m\na,x,1\nb,y,0\n", 100)
+  Fs.files["sheet.csv"] = "fault,recovery,m\na,x,0\nb,y,1\nc,z,?\n".bytes
+  expect scan_design(file) fails Irregular {}
+}

@@ -158,3 +158,22 @@ test "a file that's saved again just after it's opened isn't cut to its old size
   Fs.files["sheet.csv"] = "fault,recovery,m\na,x,0\nb,y,1\nc,z,?\n".bytes
   expect scan_design(file) fails Irregular {}
 }
+
+test "a scan gives all of a file's faults or gives up, however it was saved again" (
+  seed: u64,
+  old_count: Few,
+  new_count: Few,
+  piece_bytes: PieceBytes,
+) {
+  var rng = random.new(seed)
+  versions = [old_count, new_count].map(count => {
+    craft = plain.invent_spacecraft(edit rng, 1 + count, 2, 3, 70)
+    rows = craft.faults.map(fault => row_of([fault.name, fault.recovery], fault.signature))
+    "fault,recovery,m0,m1\n" + rows.map(row => row.join(",")).join("\n")
+  })
+
+  file = opened(versions[0], piece_bytes)
+  Fs.files["sheet.csv"] = versions[1].bytes
+  scanned = scan_design(file) catch _ { return }
+  expect listed(scanned) == listed(Design.of(sheets.read_spacecraft(versions[1])))
+}

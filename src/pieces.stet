@@ -22,9 +22,12 @@ pub fn Pieces.open(path: Path, piece_bytes: Size) -> Pieces {
   Pieces { size: file.size(), file, piece_bytes }
 }
 
-// Calls `read`, and fails if the file changed meanwhile.
+// Calls `read`, and fails if the file changed meanwhile, or isn't the size that it was opened with.
 pub fn Pieces.if_unchanged<T: Owned, E>(self, read: fn() -> T fails E | io.Error) -> T {
-  @file.fail_if_changed(read)
+  @file.fail_if_changed(() => {
+    if @file.size() != @size { fail Irregular {} }
+    read()
+  })
 }
 
 // Returns the start of the file, up to the end of `count` lines that aren't blank.

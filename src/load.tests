@@ -1,5 +1,6 @@
 import random
 import system { FakeDisk }
+import tasks
 import ./faults { Response }
 import ./plain
 import ./signatures { Outline, Quad }
@@ -176,4 +177,28 @@ test "a scan gives all of a file's faults or gives up, however it was saved agai
   Fs.files["sheet.csv"] = versions[1].bytes
   scanned = scan_design(file) catch _ { return }
   expect listed(scanned) == listed(Design.of(sheets.read_spacecraft(versions[1])))
+}
+
+// Returns the mistake in a priced list that has just its first rows. Reading it may only take
+// memory in proportion to the names and cells that there really are.
+fn mistake_in_cut_list(fault_count: Size, offer_count: Size, row_count: Size) -> Text {
+  var rng = random.new(0)
+  catalog = Design.of(plain.invent_spacecraft(edit rng, fault_count, 0, 1, 0)).catalog
+  var text = "fault{List.filled_by(offer_count, at => ",x{at}").join("")}\n"
+  text.add("price{",1".repeat(offer_count)}\n")
+  for fault in 0..row_count { text.add("f{fault}{",0".repeat(offer_count)}\n") }
+  Fs.files["sheet.csv"] = text.bytes
+
+  limits = tasks.Limits { memory: 100_000 + 100 * (fault_count + text.size) }
+  tasks.isolated(limits, () => {
+    _ = read_priced_list("sheet.csv", catalog) catch sheets.Mistake(mistake) {
+      return mistake.message
+    }
+
+    "no mistake"
+  })
+}
+
+test "a long priced list that has lost its rows is refused in little memory" {
+  expect mistake_in_cut_list(20_000, 2000, 0) == "the fault f0 has no row"
 }

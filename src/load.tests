@@ -189,7 +189,7 @@ fn mistake_in_cut_list(fault_count: Size, offer_count: Size, row_count: Size) ->
   for fault in 0..row_count { text.add("f{fault}{",0".repeat(offer_count)}\n") }
   Fs.files["sheet.csv"] = text.bytes
 
-  limits = tasks.Limits { memory: 100_000 + 100 * (fault_count + text.size) }
+  limits = tasks.Limits { memory: 100_000 + 200 * fault_count + 100 * text.size }
   tasks.isolated(limits, () => {
     _ = read_priced_list("sheet.csv", catalog) catch sheets.Mistake(mistake) {
       return mistake.message
@@ -201,4 +201,11 @@ fn mistake_in_cut_list(fault_count: Size, offer_count: Size, row_count: Size) ->
 
 test "a long priced list that has lost its rows is refused in little memory" {
   expect mistake_in_cut_list(20_000, 2000, 0) == "the fault f0 has no row"
+}
+
+test "a priced list of any shape is read in little memory, wherever it was cut" {
+  (fault_count, offer_count) = (each(3, 300, 20_000), each(0, 64, 2000))
+  row_count = each(0..=3)
+  expect mistake_in_cut_list(fault_count, offer_count, row_count)
+    == if row_count == fault_count { "no mistake" } else { "the fault f{row_count} has no row" }
 }

@@ -132,10 +132,14 @@ fn scan_priced_list(file: Pieces, catalog: Catalog) -> PricedList {
   file.if_unchanged(() => {
     head = file.head(2)
     (names, prices) = sheets.read_offers_header(head, catalog.monitors)
+    shape = Shape { has_recoveries: false, monitors: names }
+
+    // Room is only made for rows that the file is long enough to have.
+    if file.most_rows(shape) < catalog.fault_count() { fail Irregular {} }
     size = 2 * signatures.row_width(names.size)
     responses = file.fold(
       head,
-      Shape { has_recoveries: false, monitors: names },
+      shape,
       Responses {
         words: List.filled(catalog.fault_count() * size, 0),
         has_row: List.filled(catalog.fault_count(), false),

@@ -1,0 +1,45 @@
+#!/usr/bin/env python3
+"""Checks that awkward files take the built program, $PROGRAM, little longer than ordinary ones.
+
+Each is compared with an ordinary run of the same size, by processor time, so that a slow or busy
+machine makes no difference. It writes its files in the current folder.
+"""
+import os
+import subprocess
+import sys
+from pathlib import Path
+
+too_slow = []
+
+
+def run(command, texts):
+    """Returns what's printed, and the processor's time in seconds."""
+    paths = [Path(f"sheet{at}.csv") for at in range(len(texts))]
+    for path, text in zip(paths, texts):
+        path.write_bytes(text.encode())
+    start = os.times().children_user
+    done = subprocess.run([os.environ["PROGRAM"], command, *paths], capture_output=True, text=True)
+    assert (done.returncode, done.stderr) == (0, ""), (done.returncode, done.stderr)
+    return done.stdout, os.times().children_user - start
+
+
+def compare(title, command, ordinary, awkward):
+    (expected, usual), (printed, took) = run(command, ordinary), run(command, awkward)
+    assert printed == expected, title
+    print(f"{title}: {took:.2f} s, against {usual:.2f} s")
+    if took > 20 * usual + 1:
+        too_slow.append(title)
+
+
+def line(labels, cells):
+    return ",".join([labels, *cells]) + "\n"
+
+
+def check_blank_lines():
+    faults = line("fault,recovery", [f"m{at}" for at in range(2000)]) + line("f,r", "1" * 2000)
+    blanks = "\n" * 100_000
+    compare("blank lines below a long header", "pairs", [blanks + faults], [faults + blanks])
+
+
+check_blank_lines()
+sys.exit(f"too slow: {', '.join(too_slow)}" if too_slow else 0)

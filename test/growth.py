@@ -41,5 +41,17 @@ def check_blank_lines():
     compare("blank lines below a long header", "pairs", [blanks + faults], [faults + blanks])
 
 
+def check_lines_of_each_kind():
+    """The time for a line mustn't depend on what's above it."""
+    long_name = "m" * 2_000_000
+    kinds = ["f{},r,1", "f{},r,1\r", "f{}, r, 1", '"f{}","r","1"', "é{},r,1", "", ",,", " \t"]
+    for kind in kinds:
+        rows = "".join(kind.format(at) + "\n" for at in range(50_000))
+        ordinary = f"fault,recovery,m\n{rows}{long_name},r,1\n"
+        compare(f"{kind!a} below a long header", "pairs", [ordinary], [f"fault,recovery,{long_name}\n{rows}m,r,1\n"])
+        compare(f"{kind!a} below a long row", "pairs", [ordinary], [f"fault,recovery,m\n{long_name},r,1\n{rows}"])
+
+
 check_blank_lines()
+check_lines_of_each_kind()
 sys.exit(f"too slow: {', '.join(too_slow)}" if too_slow else 0)

@@ -46,14 +46,17 @@ fn Sheet.advance(edit self) -> Bool {
 // Moves to the next row, which must be as wide as the header. Returns false at the end.
 fn Sheet.next(edit self) -> Bool {
   if not @advance() { return false }
-  width = @label_count + @monitors.size
+  @check_width(@monitors)
+  true
+}
+
+fn Sheet.check_width(self, monitors: [Text]) {
+  width = @label_count + monitors.size
   if @reader.row.size != width {
     fail @mistake(
       "the row has {@reader.row.size.with_noun("cell", "cells")}, but the header has {width}"
     )
   }
-
-  true
 }
 
 // Names are printed in reports, so one mustn't be able to start a line or drive the terminal.
@@ -76,11 +79,11 @@ fn Sheet.new_name(self, column: Int, kind: Str, edit seen: Set<Text>) -> Text {
   name
 }
 
-// Returns the current row's response for each of the sheet's monitors.
-fn Sheet.responses(self) -> List<Response> {
-  List.filled_by(@monitors.size, monitor => {
+// Returns the current row's response for each of the header's monitors.
+fn Sheet.responses(self, monitors: [Text]) -> List<Response> {
+  List.filled_by(monitors.size, monitor => {
     cell = @cell(@label_count + monitor)
-    response_of(cell) else fail @mistake("{@monitors[monitor]} must be 1, 0 or ?, not \"{cell}\"")
+    response_of(cell) else fail @mistake("{monitors[monitor]} must be 1, 0 or ?, not \"{cell}\"")
   })
 }
 
@@ -93,10 +96,12 @@ table response_of(cell: Str) -> Response? {
 
 // Reads one line from below a header, and returns its labels and responses, or none if it's blank.
 pub fn read_line(line: Str, label_count: Size, monitors: [Text]) -> (List<Text>, List<Response>)? {
-  // This reader leaves a byte-order mark alone, as the other does after a file's start.
-  var sheet = Sheet { reader: csv.reader_with_blank_lines(line, ','), label_count, monitors }
-  if not sheet.next() { return none }
-  (List.filled_by(label_count, column => sheet.name(column, "row")), sheet.responses())
+  // This reader leaves a byte-order mark alone, as the other does after a file's start. The sheet
+  // isn't given the monitors, since that would copy their names for every line.
+  var sheet = Sheet { reader: csv.reader_with_blank_lines(line, ','), label_count }
+  if not sheet.advance() { return none }
+  sheet.check_width(monitors)
+  (List.filled_by(label_count, column => sheet.name(column, "row")), sheet.responses(monitors))
 }
 
 fn Sheet.open_faults(text: Str) -> Sheet { Sheet.open(text, ["fault", "recovery"]) }
@@ -109,7 +114,11 @@ pub fn read_spacecraft(text: Str) -> Spacecraft {
   var faults = List<Fault>(), names = Set<Text>()
   while sheet.next() {
     name = sheet.new_name(0, "fault", edit names)
-    faults.push(Fault { name, recovery: sheet.name(1, "recovery"), signature: sheet.responses() })
+    faults.push(Fault {
+      name,
+      recovery: sheet.name(1, "recovery"),
+      signature: sheet.responses(sheet.monitors),
+    })
   }
 
   // An export that lost its rows mustn't pass as a spacecraft with no look-alikes.
@@ -142,7 +151,7 @@ pub fn read_samples(text: Str, fitted: [Text]) -> List<Sample> {
   var samples = List<Sample>(), names = Set<Text>()
   while sheet.next() {
     name = sheet.new_name(0, "sample", edit names)
-    readings = sheet.responses()
+    readings = sheet.responses(sheet.monitors)
     samples.push(Sample { name, readings: columns.map(column => readings[column]) })
   }
 
@@ -214,7 +223,7 @@ fn Sheet.rows_by_fault(edit self, fault_names: [Text]) -> List<List<Response>> {
   while @next() {
     name = @new_name(0, "fault", edit names)
     at = position_of.get(name) else fail @mistake("the fault {name} isn't in the list of faults")
-    rows[at] = @responses()
+    rows[at] = @responses(@monitors)
   }
 
   if fault_names.first_where(name => not names.has(name)) is some(missing) {

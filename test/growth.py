@@ -52,6 +52,30 @@ def check_lines_of_each_kind():
         compare(f"{kind!a} below a long row", "pairs", [ordinary], [f"fault,recovery,m\n{long_name},r,1\n{rows}"])
 
 
+def compare_spares(title, count, common_count, sees):
+    """Some common faults must be told from each rare one. Only the last offer sees all of those.
+
+    All are free. If it's listed first, it's chosen at once. Otherwise the others are chosen before
+    it, and turn out to be spare.
+    """
+    faults = "fault,recovery\n" + "".join(f"common{at},x\n" for at in range(common_count))
+    faults += "".join(f"rare{at},y\n" for at in range(count))
+
+    def priced_list(offers):
+        text = line("fault", [f"x{offer}" for offer in offers]) + line("price", "0" * count)
+        text += "".join(line(f"common{at}", "1" * count) for at in range(common_count))
+        for at in range(count):
+            text += line(f"rare{at}", ["0" if offer == count - 1 or sees(offer, at) else "?" for offer in offers])
+        return text
+
+    compare(title, "propose", [faults, priced_list(range(count)[::-1])], [faults, priced_list(range(count))])
+
+
+def check_free_offers():
+    compare_spares("free offers that each see more", 1000, 1000, lambda offer, at: at <= offer)
+
+
 check_blank_lines()
 check_lines_of_each_kind()
+check_free_offers()
 sys.exit(f"too slow: {', '.join(too_slow)}" if too_slow else 0)

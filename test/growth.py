@@ -75,7 +75,20 @@ def check_free_offers():
     compare_spares("free offers that each see more", 1000, 1000, lambda offer, at: at <= offer)
 
 
+def check_spares_of_each_kind():
+    """Dropping spare monitors mustn't take long, however many there are and however they overlap."""
+    kinds = {
+        "one fault": lambda offer, at: at == offer,
+        "a run of faults": lambda offer, at: offer - 50 < at <= offer,
+        "scattered faults": lambda offer, at: at <= offer and (offer - at) % 7 == 0,
+    }
+    for kind, sees in kinds.items():
+        for count, common_count in [(300, 10_000), (1500, 200)]:
+            compare_spares(f"{count} spares that each see {kind}", count, common_count, sees)
+
+
 check_blank_lines()
 check_lines_of_each_kind()
 check_free_offers()
+check_spares_of_each_kind()
 sys.exit(f"too slow: {', '.join(too_slow)}" if too_slow else 0)

@@ -15,11 +15,12 @@ pub data Design { catalog: Catalog, signatures: Signatures }
 
 // The faults' names must all differ.
 pub fn Design.of(craft: Spacecraft) -> Design {
-  // Packing changes no fault's signature or recovery.
+  // Packing changes no fault's name, signature or recovery.
   claim result.signatures.count == craft.faults.size
   claim every at, fault in craft.faults {
     result.signatures.responses[at] == fault.signature
       and result.catalog.recoveries.needed[at] == fault.recovery.bytes
+      and result.catalog.names.names.items[at] == fault.name.bytes
   }
 
   var recoveries = Recoveries(craft.faults.size)

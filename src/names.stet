@@ -64,8 +64,21 @@ fn vacant_slots(name_count: Size) -> List<u32> {
 }
 
 pub fn NameSet.of(names: [Text]) -> NameSet {
+  // Unless one was repeated, each name's number is its position.
+  claim if result.count() == names.size {
+    every at, name in names { result.names.items[at] == name.bytes }
+  }
+
   var set = NameSet(names.size)
-  for name in names { _ = set.add(name) }
+  for next, name in names {
+    invariant set.names.items.size <= next
+    invariant if set.names.items.size == next {
+      every at in 0..next { set.names.items[at] == names[at].bytes }
+    }
+
+    _ = set.add(name)
+  }
+
   set
 }
 

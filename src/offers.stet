@@ -16,6 +16,12 @@ pub data PricedList { names: List<Text>, prices: List<Price>, responses: List<u6
   where prices.size == names.size
 
 pub fn PricedList.of(offered: [Offer], fault_count: Size) -> PricedList {
+  // Packing changes no offer's name or price.
+  claim result.names.size == offered.size
+  claim every at, offer in offered {
+    result.names[at] == offer.name and result.prices[at] == offer.price
+  }
+
   // The packed offers separate just the faults that their responses do.
   claim every offer in 0..offered.size {
     every first in 0..min(fault_count, offered[offer].responses.size) {

@@ -15,9 +15,10 @@ pub data Samples { names: NameSet, readings: Signatures } where readings.count =
 
 // The samples' names must all differ.
 pub fn Samples.of(monitor_count: Size, plain: [Sample]) -> Samples {
-  // Packing changes no reading.
+  // Packing changes no name or reading.
   claim result.readings.count == plain.size
   claim every at, sample in plain { result.readings.responses[at] == sample.readings }
+  claim every at, sample in plain { result.names.names.items[at] == sample.name.bytes }
 
   Samples {
     names: NameSet.of(plain.map(sample => sample.name)),

@@ -65,6 +65,14 @@ pub fn propose(
     }
   }
 
+  // No monitor is proposed twice, and the total is what they cost.
+  claim every later in 0..result.picks.size {
+    every earlier in 0..later { result.picks[earlier].offer < result.picks[later].offer }
+  }
+
+  claim every pick in result.picks { pick.offer < list.prices.size }
+  claim result.total == result.picks.sum(pick => list.prices[pick.offer])
+
   // If it's called the cheapest, no subset that does as well costs less. That's tried for short
   // lists.
   tested claim if result.is_cheapest and list.names.size <= 8 {

@@ -154,8 +154,14 @@ pub fn Candidates.for_sample(self, sample: Size) -> [u32] {
 
 // Cuts the samples into runs that have about `count` samples and candidates in all.
 pub fn Candidates.runs(self, count: Size) -> List<(Size, Size)> {
+  // Each run begins where the last one ended, so no sample is left out or repeated.
+  claim are_end_to_end(result, @by_sample.contents.size)
+
   var runs = List<(Size, Size)>(), from: Size = 0, size = 0
   for sample in 0..@by_sample.count() {
+    invariant are_end_to_end(runs, from) and from <= sample
+    invariant sample < @by_sample.count() or from == sample
+
     size += 1 + @for_sample(sample).size
     if sample + 1 == @by_sample.count() or size >= count {
       runs.push((from, sample + 1))
@@ -164,6 +170,12 @@ pub fn Candidates.runs(self, count: Size) -> List<(Size, Size)> {
   }
 
   runs
+}
+
+pub spec fn are_end_to_end(runs: [(Size, Size)], end: Size) -> Bool {
+  (if runs.size == 0 { end == 0 } else { runs[0].0 == 0 and runs[runs.size - 1].1 == end })
+    and (every run in runs { run.0 < run.1 })
+    and every at in 1..runs.size { runs[at].0 == runs[at - 1].1 }
 }
 
 pub type Advice = recommend([u8]) | candidates_disagree | no_candidates

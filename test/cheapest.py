@@ -1,0 +1,55 @@
+#!/usr/bin/env python3
+"""Checks what the built program, $PROGRAM, calls the cheapest, by a search that has no lower bound.
+
+The other exact tests have few offers or few pairs, and run on one core. These lists have more of
+both, and are searched on real threads. It writes its files in the current folder.
+"""
+import os
+import random
+import subprocess
+from itertools import combinations
+from pathlib import Path
+
+
+def least_total(needs, prices, limit):
+    """Returns the lowest price of an offer from each of the sets, or the limit if that's lower."""
+    if not needs:
+        return 0
+    for offer in min(needs, key=len):
+        price = prices[offer]
+        if price < limit:
+            limit = price + least_total([need for need in needs if offer not in need], prices, limit - price)
+        needs = [need - {offer} for need in needs]
+    return limit
+
+
+def write_csv(name, rows):
+    Path(name).write_text("".join(",".join(map(str, row)) + "\n" for row in rows))
+
+
+def check(seed):
+    rng = random.Random(seed)
+    offers = range(rng.randint(14, 22))
+    unit = rng.choice([1, 10**8])  # The larger prices need more than 32 bits.
+    prices = [rng.randint(10, 30) * unit for _ in offers]
+    faults = [
+        (f"f{at}", f"r{at % 4}", rng.choices("10?", [9, 9, 1], k=len(offers)))
+        for at in range(rng.randint(20, 70))
+    ]
+    write_csv("faults.csv", [["fault", "recovery"], *(fault[:2] for fault in faults)])
+    rows = ([name, *cells] for name, _, cells in faults)
+    write_csv("offers.csv", [["fault", *offers], ["price", *prices], *rows])
+
+    needs = [
+        {offer for offer in offers if a[offer] + b[offer] in ("10", "01")}
+        for (_, a_recovery, a), (_, b_recovery, b) in combinations(faults, 2)
+        if a_recovery != b_recovery
+    ]
+    least = least_total([need for need in needs if need], prices, sum(prices))
+    command = [os.environ["PROGRAM"], "propose", "faults.csv", "offers.csv", "--summary"]
+    printed = subprocess.run(command, capture_output=True, text=True).stdout
+    assert f" for {least}.00 in all, the cheapest choice\n" in printed, (seed, least, printed)
+
+
+for seed in range(40):
+    check(seed)

@@ -154,6 +154,16 @@ test "a cell that runs over two lines is left to the careful reader" {
   expect read_design("sheet.csv").catalog.names.names.list() == ["a", "b"]
 }
 
+test "a read that fails is never taken for the end of a file" {
+  Fs.files["sheet.csv"] = "fault,recovery,m\na,x,1\nb,y,0\n".bytes
+  Disk.read_at_yielding.answer_next(:failed(:denied))
+  expect read_design("sheet.csv").catalog.names.names.list() == ["a", "b"]
+
+  Disk.read_at_yielding.answer_next(:failed(:denied))
+  Fs.read.answer_next(:failed(:denied))
+  expect read_design("sheet.csv") fails io.Error { reason: :denied, .. }
+}
+
 test "a file that's saved again just after it's opened isn't cut to its old size" {
   file = opened("fault,recovery,m\na,x,1\nb,y,0\n", 100)
   Fs.files["sheet.csv"] = "fault,recovery,m\na,x,0\nb,y,1\nc,z,?\n".bytes

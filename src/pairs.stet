@@ -103,10 +103,6 @@ pub fn sorted(groups: [Group], start: Size, count: Size) -> List<Group> {
         and by_fault.contents[groups[done].first - start].has(groups[done])
     }
 
-    invariant if are_in_order_for_each_fault(groups) {
-      every bucket in by_fault.contents { are_in_order(bucket) }
-    }
-
     by_fault.push(next.first - start, next)
   }
 

@@ -160,7 +160,6 @@ pub fn Candidates.runs(self, count: Size) -> List<(Size, Size)> {
   var runs = List<(Size, Size)>(), from: Size = 0, size = 0
   for sample in 0..@by_sample.count() {
     invariant are_end_to_end(runs, from) and from <= sample
-    invariant sample < @by_sample.count() or from == sample
 
     size += 1 + @for_sample(sample).size
     if sample + 1 == @by_sample.count() or size >= count {

@@ -86,9 +86,6 @@ simd fn Block.find_suspects(self, edit suspects: Suspects, run: Run) {
 
   while longer != 0 {
     invariant every probe in 0..run.count { suspects.is_current(probe) }
-    invariant every probe in 0..64 {
-      if has_bit(longer, probe) { probe < run.count }
-    }
 
     invariant every probe in 0..64 {
       every fault in 0..plane_bits {
@@ -168,13 +165,6 @@ inline fn Suspects.keep_earlier(edit self, probe_count: Size, earlier_count: Int
   }
 
   for next in 0..probe_count {
-    invariant every probe in 0..64 {
-      every fault in 0..plane_bits {
-        @has(probe, fault)
-          == ((old self).has(probe, fault) and (probe >= next or fault < earlier_count + probe))
-      }
-    }
-
     var left = @get(next)
     bits.keep_only(edit left, bits.first_bits_of_plane(earlier_count + next))
     @set(next, left)

@@ -2,8 +2,9 @@
 
 ## Open questions
 - **Is a healthy spacecraft a candidate?** The spec only speaks of faults, so only listed rows are. A fault that might trip nothing will then fit an all-quiet sample, and may get its recovery recommended. To prevent that, list `healthy` as a fault with a recovery such as `none`, as the example does.
-- **Can two faults happen at once?** We assume not. A sample is explained by one listed fault, or by none.
+- **Can two faults happen at once?** We assume not. A sample is explained by one listed fault, or by none. If two together raise the alarms of a third, the third's recovery is recommended. To prevent that, list the combination as a fault of its own.
 - **Must the proposal be the cheapest?** The spec doesn't say so, and finding the cheapest can take exponential time. We search for a fixed amount of work, and say whether the search finished.
+- **Should reports quote names?** They're printed as they are, so a fault called `leak, slow` reads like two candidates. Quoting would settle that, but would change the reports.
 
 ## Rules that must always hold
 1. Two faults are told apart only when some monitor definitely trips for one and definitely stays quiet for the other.

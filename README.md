@@ -30,10 +30,10 @@ Build it with `stet release -o out/lookalike`.
       could be b_halted, b_bad_memory (switch_off_b)
     flare: no recommendation, since no listed fault fits
 
-With `--summary`, `pairs` and `propose` count the pairs without listing them. The exit code is 0 if all is clear, 1 if look-alike pairs remain or a sample gets no recommendation, and 2 for an error.
+With `--summary`, `pairs` and `propose` count the pairs without listing them. The exit code is 0 if all is clear, 1 if look-alike pairs remain or a sample gets no recommendation, and 2 for an error. As with any Stet program, it's 101 for a bug, 102 if memory runs out and 141 if a pipe's reader closes it.
 
 ## The files
-All three are CSV with a column for each monitor. A cell is `1` if the monitor trips, `0` if it stays quiet, and `?` if it might do either.
+All three are CSV in UTF-8, with a column for each monitor. A cell is `1` if the monitor trips, `0` if it stays quiet, and `?` if it might do either.
 
 | File | Header | Rows |
 |-|-|-|
@@ -49,17 +49,19 @@ The proofs are about the code that the commands run. They start at the rows that
 - The SIMD comparison, for both `pairs` and `propose`, finds just the pairs that aren't distinguishable and need different recoveries. None is missing, invented or repeated, and they're in the order of the faults (src/compare.stet).
 - A sample's candidates are just the listed faults that no reading contradicts, each once. A recovery is recommended just when there are candidates and all of them need it, by its name (src/samples.stet).
 - If one listed fault raised the alarms as its signature says, it stays a candidate and no other recovery is recommended, whichever readings are missing (src/samples.stet).
-- Packing the rows changes no signature, reading or recovery. Two faults' recoveries get the same number just when they have the same name (src/signatures.stet, src/recoveries.stet).
+- Packing the rows changes no name, signature, reading or recovery. Two faults' recoveries get the same number just when they have the same name (src/signatures.stet, src/recoveries.stet).
+- A proposal names no monitor twice, and its total is the sum of their prices (src/propose.stet).
 
 **Checked on every run.** If one of these fails, which would be a bug, the program stops and prints no report.
 - A proposal separates every pair that the priced list can, and each of its monitors separates a pair that no other of them does. The check reads the pairs and the priced list themselves, and not the tables that the choice was made from. It's proved to pass no other choice, and to give just the pairs that nothing on the list separates, each once, as those that are left (src/audit.stet).
 - Each fault has a name, a recovery and a signature, with just one response for each monitor. The types `Design` and `Signatures` hold that.
 
 **Only tested:**
-- A proposal that's called the cheapest costs no more than any other choice that does as well. That's tried against every subset of up to 10 offers, and against an exact answer for up to 140 offers when there are few pairs.
+- A proposal that's called the cheapest costs no more than any other choice that does as well. That's tried against every subset of up to 10 offers, and against an exact answer for up to 140 offers when there are few pairs. test/cheapest.py tries up to 22 offers with many pairs, on real threads.
 - The search always makes a choice that passes the check. It's the one that the plain search in src/plain_proposal.tests makes, wherever the work runs out and however the cores take turns. test/review.py tries real threads, with 20,000 faults.
 - Reading the files and refusing their mistakes. That includes cutting a file into pieces, matching a sample's columns to monitors and an offer's rows to faults, and that the SIMD reader agrees with the careful one.
 - Printing the reports, with their counts, totals and exit codes. That includes that `pairs` prints every block of 512 faults, and `diagnose` every sample. src/main.tests compares each command's whole output with a plain model's, on generated files.
+- That unusual lines, and monitors that turn out to be spare, add little time (test/growth.py).
 
 ## Speed
 These times are for one revision of a large design, on four cores with AVX-512 and with the files in the system's cache. It has 20,000 faults, 600 monitors (25 MB) and some 52,000 look-alike pairs. With only AVX2, `propose` takes about a fifth longer.
@@ -77,4 +79,4 @@ To time it yourself, run `bench/invent.py /tmp/review` and then `bench/review.py
 - **Comparing** applies one monitor to 512 faults with each vector instruction (src/compare.stet).
 - **The search** for a cheaper proposal has a fixed limit on its work (src/cheapest.stet). It usually finishes for a few dozen offers. When it doesn't, the report says that a cheaper choice may exist.
 
-Time grows with the number of look-alike pairs, and so does the memory of `propose`. With 22 million of them and 200 offers, `propose` took 450 MB, and 2.5 s on a machine about half as fast.
+Time grows with the number of look-alike pairs, and so does the memory of `propose`. With 22 million of them and 200 offers, `propose` took 450 MB, and 2.5 s on a machine about half as fast. `diagnose` keeps four bytes for each candidate of each sample, so it takes about 400 MB if all 20,000 faults fit all 5,000 samples.

@@ -41,6 +41,12 @@ All three are CSV in UTF-8, with a column for each monitor. A cell is `1` if the
 | [Offers](example/offers.csv) | `fault,` and the monitors that could be added | First `price`, with up to two decimal places, and then one for each fault, in any order. |
 | [Alarms](example/alarms.csv) | `sample,` and the fitted monitors, in any order | One for each sample. `?` is a missing reading. |
 
+## Limits
+- **A healthy spacecraft is a candidate only if it's listed.** Otherwise a fault that might trip nothing fits an all-quiet sample, and may get its recovery recommended. List `healthy` with a recovery such as `none`, as the example does.
+- **Faults happen one at a time.** If two together raise the alarms of a third, the third's recovery is recommended. To prevent that, list the combination as a fault of its own.
+- **The search for the cheapest proposal has a fixed limit on its work.** On a long priced list it may stop early, and the report then says that a cheaper choice may exist.
+- **Names aren't quoted in reports,** so a fault called `leak, slow` reads like two candidates.
+
 ## How far to trust it
 The proofs are about the code that the commands run. They start at the rows that were read from a file, and stop before a report is printed. They cover runs that finish, and don't rule out a crash.
 

@@ -4,6 +4,7 @@ import unicode
 import ./diagnose { Sample }
 import ./faults { Fault, Response, Spacecraft }
 import ./offers { Offer, Price }
+import ./weights { Weight, Weights }
 
 pub data Mistake { line: Size, message: Text }
 
@@ -12,9 +13,7 @@ type Sheet { reader: csv.Reader, label_count: Size, monitors: List<Text> = [] }
 
 fn Sheet.open(text: Str, labels: [Str]) -> Sheet {
   var sheet = Sheet { reader: csv.reader(text, ','), label_count: labels.size }
-  has_header = sheet.advance()
-    and sheet.reader.row.first_items(labels.size).map(cell => unicode.trim(cell)) == labels
-  if not has_header {
+  if not (sheet.advance() and sheet.begins_with(labels)) {
     fail sheet.mistake("the header must begin with {labels.join(",")}")
   }
 
@@ -25,6 +24,10 @@ fn Sheet.open(text: Str, labels: [Str]) -> Sheet {
 
   sheet.monitors = monitors.keys()
   sheet
+}
+
+fn Sheet.begins_with(self, labels: [Str]) -> Bool {
+  @reader.row.first_items(labels.size).map(cell => unicode.trim(cell)) == labels
 }
 
 fn Sheet.mistake(self, message: Str) -> Mistake { Mistake { line: @reader.line, message } }
@@ -221,8 +224,7 @@ fn Sheet.rows_by_fault(edit self, fault_names: [Text]) -> List<List<Response>> {
   position_of = positions(fault_names)
   var rows = List.filled(fault_names.size, List<Response>()), names = Set<Text>()
   while @next() {
-    name = @new_name(0, "fault", edit names)
-    at = position_of.get(name) else fail @mistake("the fault {name} isn't in the list of faults")
+    at = @new_fault(position_of, edit names)
     rows[at] = @responses(@monitors)
   }
 
@@ -232,6 +234,36 @@ fn Sheet.rows_by_fault(edit self, fault_names: [Text]) -> List<List<Response>> {
 
   rows
 }
+
+// Returns the position of the fault that the current row is about.
+fn Sheet.new_fault(self, position_of: Map<Text, Size>, edit seen: Set<Text>) -> Size {
+  name = @new_name(0, "fault", edit seen)
+  position_of.get(name) else fail @mistake("the fault {name} isn't in the list of faults")
+}
+
+// The rows may be in any order, and a fault needn't have one.
+pub fn read_weights(text: Str, fault_names: [Text]) -> Weights {
+  var sheet = Sheet { reader: csv.reader(text, ','), label_count: 2 }
+  if not (sheet.advance()
+      and sheet.begins_with(["fault", "weight"])
+      and sheet.reader.row.size == 2) {
+    fail sheet.mistake("the header must be fault,weight")
+  }
+
+  position_of = positions(fault_names)
+  var found = Weights.equal(fault_names.size), names = Set<Text>()
+  while sheet.next() {
+    at = sheet.new_fault(position_of, edit names)
+    cell = sheet.cell(1)
+    found.by_fault[at] = weight_of(cell)
+      else fail sheet.mistake("a weight must be in digits, from 1 to 1000000, not \"{cell}\"")
+  }
+
+  if names.is_empty() { fail sheet.mistake("no weights are listed") }
+  found
+}
+
+fn weight_of(cell: Str) -> Weight? { Weight.of(try cell.parse_digits(10)) }
 
 fn positions(names: [Text]) -> Map<Text, Size> {
   var position_of = Map<Text, Size>()

@@ -149,3 +149,35 @@ test "a price is read just when it's written in full, with up to two places" (wh
     expect mistake_in_offers(text) == "2: x needs a price such as 12 or 12.50, not \"{price}\""
   }
 }
+
+fn mistake_in_weights(text: Str) -> Text {
+  mistake_in(() => { _ = read_weights(text, fault_names) })
+}
+
+test "weights are matched to faults by name, and a fault with no row weighs 1" {
+  expect read_weights("fault,weight\ng,1000000\nf,1", fault_names).by_fault == [1, 1_000_000]
+  text = "\u{feff}fault, weight\r\n,\r\n\"g\", 000000000000000000000007 \r\n"
+  expect read_weights(text, fault_names).by_fault == [1, 7]
+}
+
+test "the weights' header must be exact" {
+  header = each("", "fault", "weight,fault", "Fault,Weight", "fault,weight,", "fault,weight,note")
+  expect mistake_in_weights(header) == "1: the header must be fault,weight"
+}
+
+test "a mistake in the weights is refused with its line" {
+  header = "fault,weight\n"
+  expect mistake_in_weights(header) == "1: no weights are listed"
+  expect mistake_in_weights("{header}h,1") == "2: the fault h isn't in the list of faults"
+  expect mistake_in_weights("{header}f,1\n\nf,1") == "4: the fault f is listed twice"
+  expect mistake_in_weights("{header},1") == "2: a fault has no name"
+  expect mistake_in_weights("{header}f") == "2: the row has 1 cell, but the header has 2"
+  expect mistake_in_weights("{header}f,1,000") == "2: the row has 3 cells, but the header has 2"
+}
+
+test "a weight is in digits alone, from 1 to a million" {
+  weight =
+    each("", "0", "1000001", "18446744073709551617", "-1", "+1", "1.0", "1e3", "1_0", "1 0", "٣")
+  expect mistake_in_weights("fault,weight\nf,{weight}")
+    == "2: a weight must be in digits, from 1 to 1000000, not \"{weight}\""
+}

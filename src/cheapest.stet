@@ -14,8 +14,8 @@ const default_work_to_share = 2_000_000
 // More parts than this at once would mostly be ones that the work doesn't reach.
 const max_parts_at_once = 8
 
-// `is_cheapest` is false if the search ran out of work, and so may have missed a cheaper choice.
-pub data Outcome { chosen: List<Size>, is_cheapest: Bool }
+// `is_best` is false if the search ran out of work, and so may have missed a cheaper choice.
+pub data Outcome { chosen: List<Size>, is_best: Bool }
 
 // The monitors in `known` must separate all of `pairs`. A unit of work is about one test of a
 // monitor against a pair in the plain version. It's counted and not timed, so that every machine
@@ -73,7 +73,7 @@ fn Agenda.terms(self, max_work: Int) -> Terms {
 fn Agenda.outcome(self) -> Outcome {
   require @parts.is_empty()
 
-  Outcome { chosen: @best.offers.map(at => Size(at)), is_cheapest: @work_left >= 0 }
+  Outcome { chosen: @best.offers.map(at => Size(at)), is_best: @work_left >= 0 }
 }
 
 // Starts on the first part that's waiting, unless the work is known to run out before it.

@@ -36,5 +36,5 @@ test "the outcome is the plain version's, however the jobs overlap" (
 
   (expected, work_left) = plain_proposal.improve_on(known, whole.pairs_at(pairs), offered, max_work)
   expect agenda.outcome() == expected
-  if expected.is_cheapest { expect agenda.work_left == work_left }
+  if expected.is_best { expect agenda.work_left == work_left }
 }

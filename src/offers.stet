@@ -104,6 +104,17 @@ pub fn PricedList.row_for(self, chosen: [Size]) -> List<u64> {
   row
 }
 
+// Returns the offers that cost no more than `money`, or all of them if there's no limit.
+pub fn PricedList.offers_within(self, money: Price?) -> List<Size> {
+  claim every offer in 0..@names.size {
+    result.has(offer) == not (money is some(most) and @prices[offer] > most)
+  }
+
+  List
+    .filled_by(@names.size, at => Size(at))
+    .filter(at => not (money is some(most) and @prices[at] > most))
+}
+
 // Fills `need` with the bits of the offers that tell two faults apart.
 pub inline fn PricedList.find_need(self, first: Size, second: Size, edit need: [u64]) {
   width = need.size

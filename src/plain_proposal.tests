@@ -24,7 +24,7 @@ pub fn propose(found: PairSet, offered: [Offer], max_work: Int) -> Proposal {
       Pick { offer: at, pair_count: separators[at].count_separated(separable) }
     }),
     total: chosen.sum(at => offered[at].price),
-    is_cheapest: outcome.is_cheapest,
+    is_best: outcome.is_best,
     left: PairSet { parts: [left.groups] },
   }
 }
@@ -122,10 +122,10 @@ fn improve(known: [Size], pairs: Groups, separators: [Separator], max_work: Int)
   }
 
   search.explore(pairs, separators, 0) catch OutOfWork(_) {
-    return (Outcome { chosen: search.best, is_cheapest: false }, search.work_left)
+    return (Outcome { chosen: search.best, is_best: false }, search.work_left)
   }
 
-  (Outcome { chosen: search.best, is_cheapest: true }, search.work_left)
+  (Outcome { chosen: search.best, is_best: true }, search.work_left)
 }
 
 // `open` has the pairs that the chosen monitors leave, and `cost` is what those monitors cost.

@@ -16,7 +16,8 @@ const default_max_work = 200_000_000
 pub data Pick { offer: Size, pair_count: Int }
 
 // The picks are in the priced list's order. `left` has the pairs that would still look alike.
-pub data Proposal { picks: List<Pick>, total: Price, is_cheapest: Bool, left: PairSet }
+// The best choice is the cheapest of those that separate the most.
+pub data Proposal { picks: List<Pick>, total: Price, is_best: Bool, left: PairSet }
 
 pub spec fn Proposal.has(self, offer: Int) -> Bool {
   any pick in @picks { pick.offer == offer }
@@ -75,21 +76,81 @@ pub fn propose(
 
   // If it's called the cheapest, no subset that does as well costs less. That's tried for short
   // lists.
-  tested claim if result.is_cheapest and list.names.size <= 8 {
+  tested claim if result.is_best and list.names.size <= 8 {
     every subset in 0..1 << list.names.size {
       price_of(subset, list) >= result.total.units
-        or audit.pairs_left(lookalikes, list, [u64(subset)]) is none
+        or audit.pairs_left(lookalikes, list, [u64(subset)], [~u64(0)]) is none
     }
   }
 
   (outcome, pair_counts) = choose(Frozen.of(Cover(lookalikes, list, max_table_bits)), max_work)
-  row = list.row_for(outcome.chosen)
-  left = audit.pairs_left(lookalikes, list, row)
-    else panic("the chosen monitors miss a pair that the priced list can separate, or one is spare")
+  Proposal.of(outcome, pair_counts, lookalikes, list, none)
+}
 
+// Audits a choice, and ends the program if it's a bad one.
+pub fn Proposal.of(
+  outcome: Outcome,
+  pair_counts: [Int],
+  lookalikes: PairSet,
+  list: PricedList,
+  budget: Price?,
+) -> Proposal {
+  claim result.is_best == outcome.is_best
+  claim if budget is some(most) { result.total <= most }
+
+  // The pairs that are left are just those that no proposed monitor separates, in order.
+  claim every first: Int {
+    every second: Int {
+      result.left.has(first, second)
+        == (lookalikes.has(first, second) and not result.separates(list, first, second))
+    }
+  }
+
+  claim if pairs.are_parts_in_order(lookalikes.parts) {
+    pairs.are_parts_in_order(result.left.parts)
+  }
+
+  // No offer that the money left would buy separates one of them.
+  claim every first: Int {
+    every second: Int {
+      every offer in 0..list.names.size {
+        if result.left.has(first, second) and list.separates(offer, first, second) {
+          budget is some(most) and result.total + list.prices[offer] > most
+        }
+      }
+    }
+  }
+
+  // Each proposed monitor separates a pair that no other proposed monitor does.
+  claim every offer: Int {
+    if result.has(offer) {
+      any first: Int {
+        any second: Int {
+          lookalikes.has(first, second) and result.relies_on(offer, list, first, second)
+        }
+      }
+    }
+  }
+
+  // No monitor is proposed twice, and the total is what they cost.
+  claim every later in 0..result.picks.size {
+    every earlier in 0..later { result.picks[earlier].offer < result.picks[later].offer }
+  }
+
+  claim every pick in result.picks { pick.offer < list.prices.size }
+  claim result.total == result.picks.sum(pick => list.prices[pick.offer])
+
+  row = list.row_for(outcome.chosen)
   picks = picks_in(row, pair_counts, list.names.size)
   total = picks.sum(pick => list.prices[pick.offer])
-  proposal = Proposal { picks, total, is_cheapest: outcome.is_cheapest, left }
+  if budget is some(most) and total > most { panic("the chosen monitors are over the budget") }
+
+  affordable = list.row_for(list.offers_within(budget.map(most => most - total)))
+  left = audit.pairs_left(lookalikes, list, row, affordable) else panic(
+    "the chosen monitors miss a pair that an affordable offer separates, or one is spare"
+  )
+
+  proposal = Proposal { picks, total, is_best: outcome.is_best, left }
   prove every offer: Int {
     proposal.has(offer) == (offer < list.names.size and is_set(row, offer))
   }
@@ -105,6 +166,10 @@ pub fn propose(
   }
 
   proposal
+}
+
+pub spec fn Proposal.separates(self, list: PricedList, first: Int, second: Int) -> Bool {
+  any offer in 0..list.names.size { @has(offer) and list.separates(offer, first, second) }
 }
 
 pub spec fn Proposal.relies_on(

@@ -77,9 +77,9 @@ test "a proposal is only called the cheapest if no subset of the list is cheaper
   least = plain.least_total(plain.lookalikes(craft), offered)
 
   finished = propose_from(craft, offered)
-  expect finished.is_cheapest and finished.total == least
+  expect finished.is_best and finished.total == least
   hurried = propose_from(craft, offered, max_work)
-  expect hurried.total == least or (hurried.total > least and not hurried.is_cheapest)
+  expect hurried.total == least or (hurried.total > least and not hurried.is_best)
 }
 
 test "the largest prices don't overflow" {
@@ -144,10 +144,10 @@ test "the search finishes on just the work that the plain version needs" {
   list = Frozen.of(PricedList.of(offered, fault_count))
 
   var too_little = 0, enough = 1 << 21
-  expect propose(lookalikes, list, enough).is_cheapest
+  expect propose(lookalikes, list, enough).is_best
   while enough - too_little > 1 {
     work = (too_little + enough) / 2
-    if propose(lookalikes, list, work).is_cheapest { enough = work } else { too_little = work }
+    if propose(lookalikes, list, work).is_best { enough = work } else { too_little = work }
   }
 
   expect_plain_proposal(craft, offered, too_little)
@@ -170,10 +170,10 @@ test "a proposal from a long list is only called the cheapest if it is" {
     least = plain.least_total_for_few_pairs(plain.lookalikes(craft), offered)
 
     finished = propose_from(craft, offered)
-    expect finished.is_cheapest and finished.total == least
+    expect finished.is_best and finished.total == least
     for max_work in [0, 500, 5000] {
       hurried = propose_from(craft, offered, max_work)
-      expect hurried.total == least or (hurried.total > least and not hurried.is_cheapest)
+      expect hurried.total == least or (hurried.total > least and not hurried.is_best)
       if hurried.total > least { improved_count += 1 }
     }
   }

@@ -64,7 +64,7 @@ pub fn proposal_text(pair_count: Int, list: PricedList, proposal: Proposal) -> T
   if proposal.picks.is_empty() {
     text.add("no monitors are proposed\n")
   } else {
-    assurance = if proposal.is_cheapest {
+    assurance = if proposal.is_best {
       "the cheapest choice"
     } else {
       "but a cheaper choice may exist"

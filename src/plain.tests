@@ -3,6 +3,7 @@
 import random
 import ./faults { Fault, Pair, Response, Spacecraft }
 import ./offers { Offer, Price }
+import ./weights { Weight }
 
 pub fn tells_apart(a: Response, b: Response) -> Bool {
   (a == :trips and b == :quiet) or (a == :quiet and b == :trips)
@@ -141,4 +142,35 @@ pub fn least_total_for_few_pairs(pairs: [Pair], offers: [Offer]) -> Price {
   }
 
   least.get(separable) else panic("the whole list is one of the choices")
+}
+
+// Some sets of weights have many ties, and some use the whole range.
+pub fn invent_weights(edit rng: random.Rng, fault_count: Size) -> List<Weight> {
+  heaviest = [1, 3, 1_000_000][rng.below(3)]
+  List.filled_by(fault_count, _ => if rng.below(3) == 0 {
+    1
+  } else {
+    heaviest - rng.below(heaviest)
+  })
+}
+
+pub fn weight_of(pairs: [Pair], weights: [Weight]) -> Int {
+  pairs.sum(pair => Int(max(weights[pair.first], weights[pair.second])))
+}
+
+// The weight that a choice leaves, and then its price. The best choice has the least.
+pub type Rank = (Int, Price)
+
+pub fn rank_of(pairs: [Pair], offers: [Offer], weights: [Weight], chosen: [Size]) -> Rank {
+  (weight_of(left_after(pairs, offers, chosen), weights), chosen.sum(at => offers[at].price))
+}
+
+// Buys the first offer or doesn't, and so on, and returns the best that the budget allows.
+pub fn best_rank(pairs: [Pair], offers: [Offer], weights: [Weight], budget: Price) -> Rank {
+  first = offers.first() else return (weight_of(pairs, weights), Price.units(0))
+  without = best_rank(pairs, offers[1..], weights, budget)
+  left = left_after(pairs, offers, [0])
+  if first.price > budget or left == pairs { return without }
+  (weight, total) = best_rank(left, offers[1..], weights, budget - first.price)
+  if (weight, total + first.price) < without { (weight, total + first.price) } else { without }
 }

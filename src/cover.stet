@@ -6,6 +6,7 @@
 import masks
 import parallel
 import ./bits { Plane, each_bit, empty_plane, plane_bits, plane_words }
+import ./faults { Pair }
 import ./offers { PricedList, Separator }
 import ./pairs { Group, PairSet }
 import ./signatures
@@ -17,7 +18,7 @@ pub const default_max_table_bits = 1 << 28
 const max_pairs_per_group = 16
 
 // Fewer planes of places than this aren't worth sharing among the cores.
-const planes_per_core = 2048
+pub const planes_per_core = 2048
 
 data FaultPair { first: u32, second: u32 }
 
@@ -366,6 +367,17 @@ pub simd fn Cover.tally(self, columns: [Size], at: Size) -> (Plane, Plane) {
   }
 
   (once, twice)
+}
+
+pub inline fn Cover.pair_at(self, place: Size) -> Pair {
+  match @layout {
+    :needs(_) => panic("only the search narrows a cover this far, and it doesn't list pairs")
+    :pairs(placed) => Pair { first: placed[place].first, second: placed[place].second }
+    :groups(groups, _) => {
+      group = groups[place / 64]
+      Pair { first: group.first, second: 64 * Int(group.word) + place % 64 }
+    }
+  }
 }
 
 pub fn Cover.pairs_at(self, places: [Plane]) -> PairSet {

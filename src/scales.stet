@@ -1,0 +1,68 @@
+// Weighs the pairs that an offer separates, hundreds at a time.
+//
+// The weights are turned sideways, into a plane for each binary digit, so that weighing is a few
+// counts of bits. Without weights, it's one.
+import parallel
+import ./bits { Plane, empty_plane, plane_bits, plane_words }
+import ./cover { Cover, planes_per_core }
+import ./weights { Weights }
+
+// For each of the cover's planes of places, `digits` has its pairs' weights, from the highest
+// digit.
+pub type Scales { pub readonly cover: Frozen<Cover>, digits: List<List<Plane>> }
+
+pub fn Scales.new(cover: Frozen<Cover>, weights: Weights) -> Scales {
+  digits = parallel.filled_by(cover.everything.size, at => digits_at(at, cover, weights))
+  Scales { cover, digits }
+}
+
+fn digits_at(at: Size, cover: Cover, weights: Weights) -> List<Plane> {
+  var rows = [u64(0); plane_bits], heaviest: u64 = 0
+  for k, word in cover.everything[at] {
+    bits.each_bit(word, bit => {
+      weight = u64(weights.of(cover.pair_at(plane_bits * at + 64 * k + bit)))
+      rows[64 * k + bit] = weight
+      heaviest = max(heaviest, weight)
+    })
+  }
+
+  var planes = [empty_plane; 64]
+  bits.to_planes(rows, 1, edit planes)
+  planes[..heaviest.bit_width()].reversed()
+}
+
+pub fn Scales.weigh(self, pairs: [Plane]) -> Int {
+  var total = 0
+  for at, plane in pairs { total += weight_of(plane, @digits[at]) }
+  total
+}
+
+pub fn Scales.weigh_separated(self, column: Size, open: [Plane]) -> Int {
+  if open.size <= planes_per_core { return @weigh_from(0, column, open) }
+  parallel
+    .filled_by(open.size.ceil_div(planes_per_core), part => {
+      @weigh_from(part * planes_per_core, column, open.chunk_up_to(part, planes_per_core))
+    })
+    .sum()
+}
+
+simd fn Scales.weigh_from(self, start: Size, column: Size, open: [Plane]) -> Int {
+  var total = 0
+  for at, pairs in open {
+    if bits.is_clear(pairs) { continue }
+    var separated = @cover.separated(column, start + at)
+    bits.keep_only(edit separated, pairs)
+    if not bits.is_clear(separated) { total += weight_of(separated, @digits[start + at]) }
+  }
+
+  total
+}
+
+inline fn weight_of(pairs: Plane, digits: [Plane]) -> Int {
+  var sums = [0; plane_words]
+  for digit in digits {
+    for k in 0..plane_words { sums[k] = 2 * sums[k] + (pairs[k] & digit[k]).count_ones() }
+  }
+
+  sums.sum()
+}

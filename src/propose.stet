@@ -225,10 +225,10 @@ fn choose(whole: Frozen<Cover>, max_work: Int) -> (Outcome, List<Int>) {
 }
 
 // `gain` is how many open pairs the column separated, if it was counted on `turn`, or else a bound.
-data Bid { column: Size, offer: Size, cost: Int, gain: Int, turn: Size? = none }
+pub data Bid { column: Size, offer: Size, cost: Int, gain: Int, turn: Size? = none }
 
 // Of two bids with the same gain for their cost, the earlier offer is the better.
-fn Bid.is_better(self, other: Bid) -> Bool {
+pub fn Bid.is_better(self, other: Bid) -> Bool {
   (mine, theirs) = (i128(@gain) * other.cost, i128(other.gain) * @cost)
   mine > theirs or (mine == theirs and @offer < other.offer)
 }
@@ -274,7 +274,7 @@ fn choose_by_value(cover: Cover, pairs: [Plane], take gains: List<Int>) -> List<
 }
 
 // Drops each monitor whose pairs the others all separate, starting with the most expensive.
-fn without_spares(chosen: [Size], whole: Cover) -> List<Size> {
+pub fn without_spares(chosen: [Size], whole: Cover) -> List<Size> {
   twice = parallel.filled_by(whole.everything.size, at => whole.tally(chosen, at).1)
   doubtful = chosen.filter(offer => whole.separates_only(offer, twice))
   if doubtful.is_empty() { return chosen }

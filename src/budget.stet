@@ -1,0 +1,96 @@
+// Picks the extra monitors that separate the most weight within a budget.
+import ./audit { is_separable }
+import ./cheapest { Outcome }
+import ./cover { Cover }
+import ./knapsack
+import ./offers { Price, PricedList }
+import ./pairs { PairSet }
+import ./propose { Proposal }
+import ./scales { Scales }
+import ./subsets
+import ./weights { Weights }
+
+// `inseparable` has those of the proposal's left pairs that no money would separate.
+pub data Purchase { proposal: Proposal, inseparable: PairSet }
+
+// As in propose.stet, the claims hold because each choice is audited.
+pub fn spend(
+  budget: Price,
+  lookalikes: PairSet,
+  list: Frozen<PricedList>,
+  weights: Weights,
+) -> Purchase {
+  // The monitors that I'm asked to buy cost no more than my budget.
+  claim every pick in result.proposal.picks { pick.offer < list.prices.size }
+  claim result.proposal.total == result.proposal.picks.sum(pick => list.prices[pick.offer])
+  claim result.proposal.total <= budget
+
+  // Each separates a pair that none of the others does, and none is named twice.
+  claim every offer: Int {
+    if result.proposal.has(offer) {
+      any first: Int {
+        any second: Int {
+          lookalikes.has(first, second) and result.proposal.relies_on(offer, list, first, second)
+        }
+      }
+    }
+  }
+
+  claim every later in 0..result.proposal.picks.size {
+    every earlier in 0..later {
+      result.proposal.picks[earlier].offer < result.proposal.picks[later].offer
+    }
+  }
+
+  // I'm told about just the pairs that they leave, each once.
+  claim every first: Int {
+    every second: Int {
+      result.proposal.left.has(first, second)
+        == (lookalikes.has(first, second) and not result.proposal.separates(list, first, second))
+    }
+  }
+
+  claim if pairs.are_parts_in_order(lookalikes.parts) {
+    pairs.are_parts_in_order(result.proposal.left.parts)
+      and pairs.are_parts_in_order(result.inseparable.parts)
+  }
+
+  // No offer that the money left would buy separates one of those.
+  claim every first: Int {
+    every second: Int {
+      every offer in 0..list.names.size {
+        if result.proposal.left.has(first, second) and list.separates(offer, first, second) {
+          result.proposal.total + list.prices[offer] > budget
+        }
+      }
+    }
+  }
+
+  // A pair is called inseparable just when it's left and nothing on the list separates it.
+  claim every first: Int {
+    every second: Int {
+      result.inseparable.has(first, second)
+        == (result.proposal.left.has(first, second) and not is_separable(list, first, second))
+    }
+  }
+
+  claim if list.names.size <= 12 { result.proposal.is_best }
+
+  // If the money covers all that the list can do, the best choice is the cheapest that does it all.
+  unlimited = propose.propose(lookalikes, list)
+  is_short = list.names.size <= subsets.max_offers
+  if unlimited.total <= budget and (unlimited.is_best or not is_short) {
+    return Purchase { proposal: unlimited, inseparable: unlimited.left }
+  }
+
+  whole = Frozen.of(Cover(lookalikes, list, cover.default_max_table_bits))
+  outcome = if is_short {
+    Outcome { chosen: subsets.best_within(budget, lookalikes, list, weights), is_best: true }
+  } else {
+    knapsack.choose(Scales(whole, weights), budget.units)
+  }
+
+  pair_counts = List.filled_by(list.names.size, at => whole.count_separated(at, whole.everything))
+  proposal = Proposal.of(outcome, pair_counts, lookalikes, list, budget)
+  Purchase { proposal, inseparable: take unlimited.left }
+}

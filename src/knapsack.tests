@@ -1,0 +1,91 @@
+import random
+import ./compare
+import ./cover { Cover }
+import ./design { Design }
+import ./faults { Pair, Spacecraft }
+import ./offers { Offer, Price, PricedList }
+import ./plain
+import ./sheets
+import ./weights { Weight, Weights }
+
+type Percent = Int where 0 <= it <= 100
+type Many = Int where 0 <= it <= 140
+type Cents = Int where 0 <= it <= 1500
+
+data Problem { craft: Spacecraft, offered: List<Offer>, by_fault: List<Weight>, budget: Price }
+
+fn Problem.invent(
+  seed: u64,
+  fault_count: Size,
+  offer_count: Size,
+  definite: Int,
+  cents: Int,
+) -> Problem {
+  var rng = random.new(seed)
+  Problem {
+    craft: plain.invent_spacecraft(edit rng, fault_count, 1, 3, 50),
+    offered: plain.invent_offers(edit rng, offer_count, fault_count, definite),
+    by_fault: plain.invent_weights(edit rng, fault_count),
+    budget: Price.units(cents),
+  }
+}
+
+fn Problem.solve(self) -> Outcome {
+  list = Frozen.of(PricedList.of(@offered, @craft.faults.size))
+  whole = Cover(compare.find_lookalikes(Design.of(@craft)), list, cover.default_max_table_bits)
+  choose(Scales(Frozen.of(whole), Weights { by_fault: @by_fault }), @budget.units)
+}
+
+fn Problem.left_after(self, chosen: [Size]) -> List<Pair> {
+  plain.left_after(plain.lookalikes(@craft), @offered, chosen)
+}
+
+fn Problem.rank_of(self, chosen: [Size]) -> plain.Rank {
+  plain.rank_of(plain.lookalikes(@craft), @offered, @by_fault, chosen)
+}
+
+test "no money is wasted or left idle, and no one offer would do better" (
+  seed: u64,
+  offer_count: Many,
+  definite: Percent,
+  cents: Cents,
+) {
+  problem = Problem.invent(seed, 12, offer_count, definite, cents)
+  chosen = problem.solve().chosen
+  (weight_left, total) = problem.rank_of(chosen)
+  left = problem.left_after(chosen)
+  expect total <= problem.budget
+  for offer in chosen {
+    expect problem.left_after(chosen.filter(at => at != offer)) != left
+  }
+
+  for at, offer in problem.offered {
+    if total + offer.price <= problem.budget { expect problem.left_after(chosen + [at]) == left }
+    if offer.price <= problem.budget { expect problem.rank_of([at]).0 >= weight_left }
+  }
+}
+
+// The fault a has to be told apart from each of b, c, d and e.
+fn names_chosen(priced_list: Str, budget: Price) -> List<Text> {
+  craft = sheets.read_spacecraft("fault,recovery\na,reset\nb,vent\nc,vent\nd,vent\ne,vent")
+  offered = sheets.read_offers(priced_list, [], craft.faults.map(fault => fault.name))
+  problem = Problem { craft, offered, by_fault: [1, 1, 1, 1, 1], budget }
+  problem.solve().chosen.sorted().map(at => offered[at].name)
+}
+
+test "a bargain doesn't crowd out an offer that does more by itself" {
+  expect names_chosen("fault,bargain,big\nprice,1,9\na,1,1\nb,0,?\nc,?,0\nd,?,0\ne,?,0", 9)
+    == ["big"]
+}
+
+test "the money that a spare monitor frees is spent" {
+  priced_list = "fault,part,most,last\nprice,1,6,4\na,1,1,1\nb,0,0,?\nc,?,0,?\nd,?,0,?\ne,?,?,0"
+  expect names_chosen(priced_list, 10) == ["most", "last"]
+}
+
+test "the largest prices don't overflow" {
+  priced_list =
+    "fault,x,y\nprice,46000000000000000,45000000000000000\na,1,1\nb,0,?\nc,?,0\nd,0,0\ne,0,0"
+  expect names_chosen(priced_list, 90_000_000_000_000_000) == ["y"]
+  expect names_chosen(priced_list, Price.units(Int.max_value())) == ["x", "y"]
+}

@@ -12,6 +12,7 @@ import ./samples { Samples }
 import ./scan { Rows, Shape }
 import ./sheets
 import ./signatures { Batch, Signatures }
+import ./weights { Weights }
 
 pub fn read_design(path: Path) -> Design {
   scan_design(Pieces.open(path, default_piece_bytes)) catch _ {
@@ -30,6 +31,11 @@ pub fn read_priced_list(path: Path, catalog: Catalog) -> PricedList {
     offered = sheets.read_offers(read_sheet(path), catalog.monitors, catalog.names.names.list())
     PricedList.of(offered, catalog.fault_count())
   }
+}
+
+// A row of weights is too short to be worth scanning.
+pub fn read_weights(path: Path, catalog: Catalog) -> Weights {
+  sheets.read_weights(read_sheet(path), catalog.names.names.list())
 }
 
 fn read_sheet(path: Path) -> Text {

@@ -3,15 +3,18 @@ import cli
 import cores
 import io
 import system
+import ./budget
 import ./compare
 import ./design { Catalog }
 import ./load
+import ./offers { Price, PricedList }
 import ./pairs { Group, PairSet }
 import ./propose
 import ./report { PairLines }
 import ./samples { Candidates }
 import ./sheets
 import ./signatures { Signatures }
+import ./weights { Weights }
 
 const names_per_piece = 1000
 
@@ -21,15 +24,37 @@ const names_per_piece = 1000
 data Options { command: Command }
 
 type Command =
-  | pairs(faults: cli.File, Listing)                      // list the faults that could look alike
-  | propose(faults: cli.File, offers: cli.File, Listing)  // pick extra monitors from a priced list
-  | diagnose(faults: cli.File, alarms: cli.File)          // diagnose samples of alarms
+  | pairs(faults: cli.File, Listing)                     // list the faults that could look alike
+  | propose(faults: cli.File, offers: cli.File, Buying)  // pick extra monitors from a priced list
+  | diagnose(faults: cli.File, alarms: cli.File)         // diagnose samples of alarms
 
 data Listing {
   summary: Bool,  // count the look-alike pairs without listing them
 }
 
+data Buying {
+  summary: Bool,       // count the look-alike pairs without listing them
+  budget: Budget?,     // the most to spend, written as a price is
+  weights: cli.File?,  // a CSV file that says which faults matter most, for use with --budget
+} where weights is none or budget is not none, "--weights needs a --budget"
+
 Options is cli.Cli { command as "COMMAND" }
+Buying is cli.Cli { budget as "--budget AMOUNT", weights as "--weights WEIGHTS" }
+
+type Budget { amount: Price }
+
+Budget is Shown {
+  fn text(self) -> Text { "{@amount}" }
+}
+
+Budget is FromText {
+  misfit = "must be 0 or more, and written as a price is, such as 12 or 12.50"
+
+  fn read(text: Str) -> Budget? {
+    amount = try sheets.price_of(text.trim())
+    if amount < 0 { none } else { Budget { amount } }
+  }
+}
 
 type BadFile { name: Text, mistake: sheets.Mistake }
 
@@ -87,19 +112,48 @@ fn read_lookalikes(faults_file: cli.File) -> (Catalog, PairSet) {
   (take design.catalog, lookalikes)
 }
 
-fn propose_monitors(faults_file: cli.File, offers_file: cli.File, listing: Listing) -> Bool {
+fn propose_monitors(faults_file: cli.File, offers_file: cli.File, buying: Buying) -> Bool {
   (catalog, lookalikes) = read_lookalikes(faults_file)
   pair_count = lookalikes.count()
   list = Frozen.of(named(offers_file, path => load.read_priced_list(path, catalog)))
-  proposal = propose.propose(lookalikes, list)
+  limit = buying.budget?.amount else {
+    proposal = propose.propose(lookalikes, list)
+    head = report.proposal_text(pair_count, list, proposal)
+    return print_proposal(head, proposal.left, catalog, none, buying.summary)
+  }
+
+  weighed = if buying.weights is some(file) {
+    named(file, path => load.read_weights(path, catalog))
+  } else {
+    Weights.equal(catalog.fault_count())
+  }
+
+  purchase = budget.spend(limit, lookalikes, list, weighed)
+  left = purchase.proposal.left
+  var head = report.purchase_text(pair_count, list, purchase, limit)
+  if buying.weights is not none {
+    head.add(report.weight_line(weighed.total(lookalikes), weighed.total(left)))
+  }
+
+  print_proposal(head, left, catalog, list, buying.summary)
+}
+
+// `remedies` is the priced list, if it might still separate a pair that's left.
+fn print_proposal(
+  head: Str,
+  left: PairSet,
+  catalog: Catalog,
+  remedies: Frozen<PricedList>?,
+  is_summary: Bool,
+) -> Bool {
   io.with_stdout(add => {
-    add(report.proposal_text(pair_count, list, proposal))
-    if listing.summary { return }
-    lines = PairLines(catalog)
-    for groups in proposal.left.parts { print_pairs(catalog, lines, groups) }
+    add(head)
+    if is_summary { return }
+    lines = PairLines(catalog, remedies)
+    for groups in left.parts { print_pairs(catalog, lines, groups) }
   })
 
-  proposal.left.count() == 0
+  left.count() == 0
 }
 
 fn diagnose_samples(faults_file: cli.File, alarms_file: cli.File) -> Bool {
@@ -127,7 +181,7 @@ fn diagnose_samples(faults_file: cli.File, alarms_file: cli.File) -> Bool {
 fn run(command: Command) -> Bool {
   match command {
     :pairs(faults, listing) => list_pairs(faults, listing)
-    :propose(faults, offers, listing) => propose_monitors(faults, offers, listing)
+    :propose(faults, offers, buying) => propose_monitors(faults, offers, buying)
     :diagnose(faults, alarms) => diagnose_samples(faults, alarms)
   }
 }

@@ -134,6 +134,32 @@ pub inline fn PricedList.separating(self, first: Size, second: Size, word: Size)
   opposed & bits.first_bits(@names.size - 64 * word)
 }
 
+// Returns the cheapest offer that tells two faults apart, and the first on the list in a tie.
+pub fn PricedList.cheapest_separating(self, first: Size, second: Size) -> Size? {
+  claim if result is some(found) { @separates(found, first, second) }
+  claim every offer in 0..@names.size {
+    if @separates(offer, first, second) {
+      result is some(found) and not @is_preferred(offer, found)
+    }
+  }
+
+  var cheapest: Size? = none
+  for word in 0..@width() {
+    bits.each_bit(@separating(first, second, word), bit => {
+      next = 64 * word + bit
+      if not (cheapest is some(found) and @prices[found] <= @prices[next]) { cheapest = next }
+    })
+  }
+
+  cheapest
+}
+
+pub spec fn PricedList.is_preferred(self, offer: Int, other: Int) -> Bool {
+  0 <= offer < @prices.size
+    and 0 <= other < @prices.size
+    and (@prices[offer] < @prices[other] or (@prices[offer] == @prices[other] and offer < other))
+}
+
 // An offer with a bit for each fault, so that it can test a group of 64 pairs at once.
 pub type Separator { trips: List<u64> = [], quiet: List<u64> = [] }
 

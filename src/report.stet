@@ -1,24 +1,26 @@
 // The words that each command prints. A long report is made in pieces.
 import ./bits
+import ./budget { Purchase }
 import ./design { Catalog }
 import ./names { Names }
-import ./offers { PricedList }
+import ./offers { Price, PricedList }
 import ./pairs { Group }
 import ./propose { Proposal }
 import ./samples { Candidates }
 
 const max_piece_bytes = 256 * 1024
 
-// `endings` has the end of a pair's line for each recovery.
-pub type PairLines { endings: Names }
+// `endings` has the end of a pair's line for each recovery. With a priced list, a line goes on to
+// name the cheapest offer that separates its pair.
+pub type PairLines { endings: Names, list: Frozen<PricedList>? }
 
-pub fn PairLines.new(catalog: Catalog) -> PairLines {
+pub fn PairLines.new(catalog: Catalog, list: Frozen<PricedList>? = none) -> PairLines {
   var endings = Names()
   for recovery in 0..catalog.recoveries.known.count() {
     endings.push(concat([" (", catalog.recoveries.known.get(recovery), ")\n"]))
   }
 
-  PairLines { endings }
+  PairLines { endings, list }
 }
 
 // Returns the lines for as many of the groups as make one piece, and how many that is.
@@ -40,12 +42,19 @@ pub fn PairLines.piece(self, catalog: Catalog, groups: [Group]) -> (List<u8>, Si
       text.extend(beginning)
       text.extend(catalog.names.get(second))
       text.extend(@endings.get(catalog.recoveries.numbers[second]))
+      if @list is some(list) { add_remedy(edit text, list, group.first, second) }
     })
 
     done += 1
   }
 
   (text, done)
+}
+
+fn add_remedy(edit line: List<u8>, list: PricedList, first: Size, second: Size) {
+  offer = list.cheapest_separating(first, second) else return
+  _ = line.pop()
+  line.extend(", which {list.names[offer]} would separate for {list.prices[offer]}\n")
 }
 
 pub fn pair_summary(catalog: Catalog, pair_count: Int) -> Text {
@@ -55,28 +64,47 @@ pub fn pair_summary(catalog: Catalog, pair_count: Int) -> Text {
 }
 
 pub fn proposal_text(pair_count: Int, list: PricedList, proposal: Proposal) -> Text {
+  assurance = if proposal.is_best {
+    "the cheapest choice"
+  } else {
+    "but a cheaper choice may exist"
+  }
+
+  pick_lines(list, proposal, assurance)
+    + count_line(pair_count, proposal.left.count(), ", which nothing on the list separates")
+}
+
+pub fn purchase_text(pair_count: Int, list: PricedList, purchase: Purchase, limit: Price) -> Text {
+  assurance = if purchase.proposal.is_best {
+    "the best choice within {limit}"
+  } else {
+    "but a better choice within {limit} may exist"
+  }
+
+  (left, inseparable) = (purchase.proposal.left.count(), purchase.inseparable.count())
+  reasons = ": {(left - inseparable).with_commas()} that more money would separate, "
+    + "{inseparable.with_commas()} that nothing on the list separates"
+  pick_lines(list, purchase.proposal, assurance) + count_line(pair_count, left, reasons)
+}
+
+fn pick_lines(list: PricedList, proposal: Proposal, assurance: Str) -> Text {
+  if proposal.picks.is_empty() { return "no monitors are proposed\n" }
   var text = ""
   for pick in proposal.picks {
     (name, price) = (list.names[pick.offer], list.prices[pick.offer])
     text.add("add {name} for {price}, which separates {counted(pick.pair_count, "pair")}\n")
   }
 
-  if proposal.picks.is_empty() {
-    text.add("no monitors are proposed\n")
-  } else {
-    assurance = if proposal.is_best {
-      "the cheapest choice"
-    } else {
-      "but a cheaper choice may exist"
-    }
+  text + "{counted(proposal.picks.size, "monitor")} for {proposal.total} in all, {assurance}\n"
+}
 
-    text.add("{counted(proposal.picks.size, "monitor")} for {proposal.total} in all, {assurance}\n")
-  }
+fn count_line(before: Int, after: Int, reasons: Str) -> Text {
+  counts = "{counted(before, "look-alike pair")} before, {after.with_commas()} after"
+  if after == 0 { "{counts}\n" } else { "{counts}{reasons}\n" }
+}
 
-  left = proposal.left.count()
-  text.add("{counted(pair_count, "look-alike pair")} before, {left.with_commas()} after")
-  text.add(if left == 0 { "\n" } else { ", which nothing on the list separates\n" })
-  text
+pub fn weight_line(before: Int, after: Int) -> Text {
+  "weight {before.with_commas()} before, {after.with_commas()} after\n"
 }
 
 // Gives the advice for the samples from `from` up to `to`, each followed by its candidates, with a

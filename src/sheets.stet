@@ -213,7 +213,7 @@ fn Sheet.next_prices(edit self) -> List<Price> {
 
 // `Price.read` alone would accept 1.500, which may mean fifteen hundred, and 1.23E+05, which a
 // spreadsheet has rounded.
-fn price_of(cell: Str) -> Price? {
+pub fn price_of(cell: Str) -> Price? {
   places = cell.cut('.').1 else ""
   if places.size > 2 or cell.lower_ascii().has('e') { return none }
   Price.read(cell)

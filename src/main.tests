@@ -2,6 +2,7 @@
 import random
 import server/scenarios { CommandResult, run_command, write_file }
 import ./faults { Pair, Response, Spacecraft }
+import ./offers { Offer }
 import ./plain
 
 const example_faults: [u8] = embed "../example/faults.csv"
@@ -420,19 +421,34 @@ test "diagnose prints the faults that fit, and only the recovery that they all n
   })
 }
 
+fn write_invented_offers(edit rng: random.Rng, craft: Spacecraft) -> List<Offer> {
+  offered = plain.invent_offers(edit rng, rng.below(6), craft.faults.size, 90)
+  var rows = List.filled_by(craft.faults.size, at => {
+    csv_line(craft.faults[at].name, symbols(offered.map(offer => offer.responses[at])))
+  })
+
+  rng.shuffle(edit rows)
+  head = csv_line("fault", offered.map(offer => offer.name))
+    + csv_line("price", offered.map(offer => "{offer.price}"))
+  write_file("offers.csv", head + rows.join(""))
+  offered
+}
+
+fn add_lines(before: [Pair], offered: [Offer], chosen: [Size]) -> Text {
+  var text = ""
+  for at in chosen {
+    count = counted(before.size - plain.left_after(before, offered, [at]).size, "pair")
+    text.add("add {offered[at].name} for {offered[at].price}, which separates {count}\n")
+  }
+
+  text
+}
+
 test "propose prints a cheapest choice, and every pair that it leaves" (seed: u64) with scenarios {
   with_example(() => {
     var rng = random.new(seed)
     craft = write_invented_faults(edit rng)
-    offered = plain.invent_offers(edit rng, rng.below(6), craft.faults.size, 90)
-    var rows = List.filled_by(craft.faults.size, at => {
-      csv_line(craft.faults[at].name, symbols(offered.map(offer => offer.responses[at])))
-    })
-
-    rng.shuffle(edit rows)
-    head = csv_line("fault", offered.map(offer => offer.name))
-      + csv_line("price", offered.map(offer => "{offer.price}"))
-    write_file("offers.csv", head + rows.join(""))
+    offered = write_invented_offers(edit rng, craft)
     ran = run_command("propose faults.csv offers.csv")
 
     // Choices may tie, so this takes the printed one, and works out all the rest.
@@ -442,12 +458,7 @@ test "propose prints a cheapest choice, and every pair that it leaves" (seed: u6
     left = plain.left_after(before, offered, everything)
     expect plain.left_after(before, offered, chosen) == left
 
-    var stdout = ""
-    for at in chosen {
-      count = counted(before.size - plain.left_after(before, offered, [at]).size, "pair")
-      stdout.add("add {offered[at].name} for {offered[at].price}, which separates {count}\n")
-    }
-
+    var stdout = add_lines(before, offered, chosen)
     least = plain.least_total(before, offered)
     stdout.add(
       if chosen.is_empty() {
@@ -459,6 +470,64 @@ test "propose prints a cheapest choice, and every pair that it leaves" (seed: u6
     stdout.add("{counted(before.size, "look-alike pair")} before, {left.size.with_commas()} after")
     stdout.add(if left.is_empty() { "\n" } else { ", which nothing on the list separates\n" })
     stdout.add(pair_lines(craft, left))
+    expect ran == CommandResult { exit_code: if left.is_empty() { 0 } else { 1 }, stdout }
+  })
+}
+
+test "propose prints a best choice within a budget, and the truth about every pair that it leaves" (
+  seed: u64,
+) with scenarios {
+  with_example(() => {
+    var rng = random.new(seed)
+    craft = write_invented_faults(edit rng)
+    offered = write_invented_offers(edit rng, craft)
+    by_fault = plain.invent_weights(edit rng, craft.faults.size)
+    var rows = List<Text>()
+    for at, weight in by_fault {
+      if at == 0 or weight > 1 { rows.push("{craft.faults[at].name},{weight}\n") }
+    }
+
+    rng.shuffle(edit rows)
+    write_file("weights.csv", "fault,weight\n" + rows.join(""))
+    limit = Price.units(25 * rng.below(40))
+    ran = run_command("propose faults.csv offers.csv --budget {limit} --weights weights.csv")
+
+    everything = List.filled_by(offered.size, at => Size(at))
+    chosen = everything.filter(at => ran.stdout.contains("add {offered[at].name} "))
+    before = plain.lookalikes(craft)
+    (weight_left, total) = plain.best_rank(before, offered, by_fault, limit)
+    expect plain.rank_of(before, offered, by_fault, chosen) == (weight_left, total)
+
+    var stdout = add_lines(before, offered, chosen)
+    stdout.add(
+      if chosen.is_empty() {
+        "no monitors are proposed\n"
+      } else {
+        "{counted(chosen.size, "monitor")} for {total} in all, the best choice within {limit}\n"
+      }
+    )
+
+    left = plain.left_after(before, offered, chosen)
+    hopeless = plain.left_after(before, offered, everything).size
+    stdout.add("{counted(before.size, "look-alike pair")} before, {left.size.with_commas()} after")
+    if not left.is_empty() {
+      stdout.add(": {(left.size - hopeless).with_commas()} that more money would separate")
+      stdout.add(", {hopeless.with_commas()} that nothing on the list separates")
+    }
+
+    weight = plain.weight_of(before, by_fault)
+    stdout.add("\nweight {weight.with_commas()} before, {weight_left.with_commas()} after\n")
+    by_price = everything.sorted_by(at => offered[at].price)
+    for pair in left {
+      stdout.add(pair_lines(craft, [pair]).trim_end())
+      if by_price.first_where(at => plain.left_after([pair], offered, [at]).is_empty())
+          is some(at) {
+        stdout.add(", which {offered[at].name} would separate for {offered[at].price}")
+      }
+
+      stdout.add("\n")
+    }
+
     expect ran == CommandResult { exit_code: if left.is_empty() { 0 } else { 1 }, stdout }
   })
 }

@@ -7,7 +7,10 @@ import ./bits { Plane, empty_plane, plane_bits, plane_words }
 import ./cover { Cover, planes_per_core }
 import ./weights { Weights }
 
-// For each of the cover's planes of places, `digits` has its pairs' weights, from the highest
+// The heaviest weight is under 2 to this power.
+const max_digits = 20
+
+// For each of the cover's planes of places, `digits` has its pairs' weights, from the lowest
 // digit.
 pub type Scales { pub readonly cover: Frozen<Cover>, digits: List<List<Plane>> }
 
@@ -28,7 +31,13 @@ fn digits_at(at: Size, cover: Cover, weights: Weights) -> List<Plane> {
 
   var planes = [empty_plane; 64]
   bits.to_planes(rows, 1, edit planes)
-  planes[..heaviest.bit_width()].reversed()
+  copy planes[..heaviest.bit_width()]
+}
+
+// About how many vector steps it takes to weigh what one offer separates.
+pub fn Scales.work_to_weigh(self) -> Int {
+  work_to_separate = if @cover.has_table() { 4 } else { 24 }
+  @digits.sum(digits => work_to_separate + digits.size)
 }
 
 pub fn Scales.weigh(self, pairs: [Plane]) -> Int {
@@ -59,9 +68,14 @@ simd fn Scales.weigh_from(self, start: Size, column: Size, open: [Plane]) -> Int
 }
 
 inline fn weight_of(pairs: Plane, digits: [Plane]) -> Int {
+  require digits.size <= max_digits
+
   var sums = [0; plane_words]
-  for digit in digits {
-    for k in 0..plane_words { sums[k] = 2 * sums[k] + (pairs[k] & digit[k]).count_ones() }
+  for power, digit in digits {
+    // This keeps tests for overflow out of the loop, so that it's vectorized.
+    invariant every k in 0..plane_words { 0 <= sums[k] <= power * (64 << max_digits) }
+
+    for k in 0..plane_words { sums[k] += (pairs[k] & digit[k]).count_ones() << power }
   }
 
   sums.sum()

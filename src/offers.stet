@@ -136,28 +136,48 @@ pub inline fn PricedList.separating(self, first: Size, second: Size, word: Size)
 
 // Returns the cheapest offer that tells two faults apart, and the first on the list in a tie.
 pub fn PricedList.cheapest_separating(self, first: Size, second: Size) -> Size? {
-  claim if result is some(found) { @separates(found, first, second) }
-  claim every offer in 0..@names.size {
-    if @separates(offer, first, second) {
-      result is some(found) and not @is_preferred(offer, found)
-    }
-  }
+  claim @is_cheapest_before(@names.size, result, first, second)
 
   var cheapest: Size? = none
   for word in 0..@width() {
-    bits.each_bit(@separating(first, second, word), bit => {
-      next = 64 * word + bit
+    invariant @is_cheapest_before(64 * word, cheapest, first, second)
+
+    var rest = @separating(first, second, word)
+    spec var done = 64 * word
+    while rest != 0 {
+      invariant 64 * word <= done <= 64 * word + 64
+      invariant @is_cheapest_before(done, cheapest, first, second)
+      invariant every offer in 64 * word..64 * word + 64 {
+        has_bit(rest, offer % 64) == (offer >= done and @separates(offer, first, second))
+      }
+
+      next = 64 * word + bits.take_first_bit(edit rest)
       if not (cheapest is some(found) and @prices[found] <= @prices[next]) { cheapest = next }
-    })
+      spec done = next + 1
+    }
   }
 
   cheapest
 }
 
-pub spec fn PricedList.is_preferred(self, offer: Int, other: Int) -> Bool {
-  0 <= offer < @prices.size
-    and 0 <= other < @prices.size
-    and (@prices[offer] < @prices[other] or (@prices[offer] == @prices[other] and offer < other))
+// Of the offers before `end` that separate the faults, `found` is the first of the cheapest. It's
+// none just when there are no such offers.
+pub spec fn PricedList.is_cheapest_before(
+  self,
+  end: Int,
+  found: Size?,
+  first: Int,
+  second: Int,
+) -> Bool {
+  if found is some(best) {
+    best < end and @separates(best, first, second) and every offer in 0..end {
+      if @separates(offer, first, second) {
+        @prices[best] < @prices[offer] or (@prices[best] == @prices[offer] and best <= offer)
+      }
+    }
+  } else {
+    every offer in 0..end { not @separates(offer, first, second) }
+  }
 }
 
 // An offer with a bit for each fault, so that it can test a group of 64 pairs at once.

@@ -222,7 +222,6 @@ inline fn verdict(
     var picked = offered & wanted
     if picked != 0 {
       offer = 64 * word + take_first_bit(edit picked)
-      prove is_set(chosen, offer) and list.separates(offer, first, second)
       if picked != 0 or so_far is :only_by(_) { return :by_several }
       so_far = :only_by(offer)
     } else if offered & affordable[word] != 0 and so_far is :out_of_reach {

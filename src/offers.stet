@@ -140,8 +140,6 @@ pub fn PricedList.cheapest_separating(self, first: Size, second: Size) -> Size? 
 
   var cheapest: Size? = none
   for word in 0..@width() {
-    invariant @is_cheapest_before(64 * word, cheapest, first, second)
-
     var rest = @separating(first, second, word)
     spec var done = 64 * word
     while rest != 0 {

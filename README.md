@@ -32,19 +32,38 @@ Build it with `stet release -o out/lookalike`.
 
 With `--summary`, `pairs` and `propose` count the pairs without listing them. The exit code is 0 if all is clear, 1 if look-alike pairs remain or a sample gets no recommendation, and 2 for an error. As with any Stet program, it's 101 for a bug, 102 if memory runs out and 141 if a pipe's reader closes it.
 
+## Within a budget
+`propose` normally separates every pair that the priced list can, whatever that costs. `--budget AMOUNT` is the most to spend, written as a price is, and `--weights WEIGHTS` says which faults matter most. It needs a budget.
+
+    $ out/lookalike propose --budget 50 --weights example/weights.csv example/faults.csv example/offers.csv
+    add a_memory_check for 40.00, which separates 1 pair
+    1 monitor for 40.00 in all, the best choice within 50.00
+    3 look-alike pairs before, 2 after: 1 that more money would separate, 1 that nothing on the list separates
+    weight 1,701 before, 701 after
+    a_babbling (switch_off_a) could look like bus_open (use_spare_bus), which bus_traffic would separate for 25.50
+    a_power_short (switch_off_a) could look like battery_weak (shed_load)
+
+A pair weighs as much as the heavier of its two faults. The best choice separates the most weight, counting each pair once, and among those costs the least. No chosen monitor is spare, even a free one. A pair that's left names the cheapest offer that would separate it, if there is one.
+
+With more than 12 offers the search may stop early, and the report then says that a better choice may exist. Even so:
+- No offer that the money left would buy separates another pair.
+- No affordable offer separates more weight by itself.
+- If the budget covers the proposal that you'd get without one, every separable pair is separated, for no more than that costs.
+
 ## The files
-All three are CSV in UTF-8, with a column for each monitor. A cell is `1` if the monitor trips, `0` if it stays quiet, and `?` if it might do either.
+All are CSV in UTF-8. The first three have a column for each monitor. A cell is `1` if the monitor trips, `0` if it stays quiet, and `?` if it might do either.
 
 | File | Header | Rows |
 |-|-|-|
 | [Faults](example/faults.csv) | `fault,recovery,` and the fitted monitors | One for each fault. List a healthy spacecraft too, to find the faults that could go unnoticed. |
 | [Offers](example/offers.csv) | `fault,` and the monitors that could be added | First `price`, with up to two decimal places, and then one for each fault, in any order. |
 | [Alarms](example/alarms.csv) | `sample,` and the fitted monitors, in any order | One for each sample. `?` is a missing reading. |
+| [Weights](example/weights.csv) | Exactly `fault,weight` | One or more faults, in any order, each with a weight in digits from 1 to 1000000. A fault with no row weighs 1. |
 
 ## Limits
 - **A healthy spacecraft is a candidate only if it's listed.** Otherwise a fault that might trip nothing fits an all-quiet sample, and may get its recovery recommended. List `healthy` with a recovery such as `none`, as the example does.
 - **Faults happen one at a time.** If two together raise the alarms of a third, the third's recovery is recommended. To prevent that, list the combination as a fault of its own.
-- **The search for the cheapest proposal has a fixed limit on its work.** On a long priced list it may stop early, and the report then says that a cheaper choice may exist.
+- **The search for the cheapest proposal has a fixed limit on its work.** On a long priced list it may stop early, and the report then says that a cheaper choice may exist. The search within a budget has a limit too.
 - **Names aren't quoted in reports,** so a fault called `leak, slow` reads like two candidates.
 
 ## How far to trust it
@@ -57,26 +76,31 @@ The proofs are about the code that the commands run. They start at the rows that
 - If one listed fault raised the alarms as its signature says, it stays a candidate and no other recovery is recommended, whichever readings are missing (src/samples.stet).
 - Packing the rows changes no name, signature, reading or recovery. Two faults' recoveries get the same number just when they have the same name (src/signatures.stet, src/recoveries.stet).
 - A proposal names no monitor twice, and its total is the sum of their prices (src/propose.stet).
+- The offer that's found for a pair that's left is the cheapest that separates it, and the first on the list in a tie. None is found just when no offer separates it (src/offers.stet).
 
 **Checked on every run.** If one of these fails, which would be a bug, the program stops and prints no report.
-- A proposal separates every pair that the priced list can, and each of its monitors separates a pair that no other of them does. The check reads the pairs and the priced list themselves, and not the tables that the choice was made from. It's proved to pass no other choice, and to give just the pairs that nothing on the list separates, each once, as those that are left (src/audit.stet).
+- Without a budget, a proposal separates every pair that the priced list can. With one, it costs no more than the budget, and no offer that the money left would buy separates another pair. Either way, each of its monitors separates a pair that no other of them does.
+- That check reads the pairs and the priced list themselves, and not the tables that the choice was made from. It's proved to pass no other choice. It's also proved to give just the pairs that the choice leaves, each once, and just which of those nothing on the list separates (src/audit.stet, src/propose.stet, src/budget.stet).
 - Each fault has a name, a recovery and a signature, with just one response for each monitor. The types `Design` and `Signatures` hold that.
 
 **Only tested:**
 - A proposal that's called the cheapest costs no more than any other choice that does as well. That's tried against every subset of up to 10 offers, and against an exact answer for up to 140 offers when there are few pairs. test/cheapest.py tries up to 22 offers with many pairs, on real threads.
-- The search always makes a choice that passes the check. It's the one that the plain search in src/plain_proposal.tests makes, wherever the work runs out and however the cores take turns. test/review.py tries real threads, with 20,000 faults.
-- Reading the files and refusing their mistakes. That includes cutting a file into pieces, matching a sample's columns to monitors and an offer's rows to faults, and that the SIMD reader agrees with the careful one.
-- Printing the reports, with their counts, totals and exit codes. That includes that `pairs` prints every block of 512 faults, and `diagnose` every sample. src/main.tests compares each command's whole output with a plain model's, on generated files.
+- A choice that's called the best within a budget is the best, and with 12 offers or fewer it always is. That's tried against a search of every affordable subset, for up to 14 offers, or up to 70 when the budget buys only a few. test/budget.py tries up to 16 offers with many pairs, on real threads.
+- A search within a budget that stops early does as well as any one affordable offer, and as the proposal without a budget if the money covers that. test/budget.py tries 20,000 faults, and checks the time and that the choice doesn't depend on the cores.
+- The searches always make a choice that passes the check. Without a budget, it's the one that the plain search in src/plain_proposal.tests makes, wherever the work runs out and however the cores take turns. test/review.py tries real threads, with 20,000 faults.
+- Reading the files and refusing their mistakes. That includes cutting a file into pieces, matching a sample's columns to monitors and the rows of offers and weights to faults, and that the SIMD reader agrees with the careful one.
+- Printing the reports, with their counts, weights, totals and exit codes. That includes that `pairs` prints every block of 512 faults, and `diagnose` every sample. src/main.tests compares each command's whole output with a plain model's, on generated files.
 - That unusual lines, and monitors that turn out to be spare, add little time (test/growth.py).
 
 ## Speed
-These times are for one revision of a large design, on four cores with AVX-512 and with the files in the system's cache. It has 20,000 faults, 600 monitors (25 MB) and some 52,000 look-alike pairs. With only AVX2, `propose` takes about a fifth longer.
+These times are for one revision of a large design, on four cores with AVX-512 and with the files in the system's cache. It has 20,000 faults, 600 monitors (25 MB) and some 52,000 look-alike pairs. With only AVX2, `propose` without a budget takes about a fifth longer.
 
 | Command | Time | Memory |
 |-|-|-|
 | `pairs`, with the pairs listed | 7 ms | 10 MB |
 | `propose`, with 300 offers that each watch one subsystem | 12 ms | 12 MB |
 | `propose`, with 300 offers that overlap widely | 12 ms | 11 MB |
+| `propose --budget`, with either list, with or without weights | up to 0.3 s, or 0.7 s with only AVX2 | 15 MB |
 | `diagnose`, with 5,000 samples | 7 ms | 9 MB |
 
 To time it yourself, run `bench/invent.py /tmp/review` and then `bench/review.py /tmp/review 20 out/lookalike`. That prints totals for five revisions.
@@ -84,5 +108,6 @@ To time it yourself, run `bench/invent.py /tmp/review` and then `bench/review.py
 - **Reading** is done in pieces on all cores, 64 cells at a time (src/scan.stet). A row is slower if it has quotes, spaces around a cell or a name that isn't ASCII. A pipe, or a file with a mistake or a cell that runs over two lines, is read whole on one core, which takes about 0.2 s for 25 MB.
 - **Comparing** applies one monitor to 512 faults with each vector instruction (src/compare.stet).
 - **The search** for a cheaper proposal has a fixed limit on its work (src/cheapest.stet). It usually finishes for a few dozen offers. When it doesn't, the report says that a cheaper choice may exist.
+- **Within a budget,** every subset of up to 12 offers is tried (src/subsets.stet). A longer list gets a search with its own limit on work, which usually finishes for 20 offers, or if the budget buys only a few (src/knapsack.stet).
 
-Time grows with the number of look-alike pairs, and so does the memory of `propose`. With 22 million of them and 200 offers, `propose` took 450 MB, and 2.5 s on a machine about half as fast. `diagnose` keeps four bytes for each candidate of each sample, so it takes about 400 MB if all 20,000 faults fit all 5,000 samples.
+Time grows with the number of look-alike pairs, and so does the memory of `propose`. With 22 million of them and 200 offers, `propose` took 450 MB, and 2.5 s on a machine about half as fast. With a budget that took 10 s, and with weights too, 20 s and 730 MB. `diagnose` keeps four bytes for each candidate of each sample, so it takes about 400 MB if all 20,000 faults fit all 5,000 samples.

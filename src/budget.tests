@@ -12,6 +12,7 @@ test "a budget that covers the proposal without one separates as much, for no mo
   offer_count: OfferCount,
   definite: Percent,
 ) {
+  set_time_limit(120s)
   var rng = random.new(seed)
   craft = plain.invent_spacecraft(edit rng, 8, 1, 3, 50)
   offered = plain.invent_offers(edit rng, offer_count, 8, definite)

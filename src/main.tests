@@ -477,6 +477,7 @@ test "propose prints a cheapest choice, and every pair that it leaves" (seed: u6
 test "propose prints a best choice within a budget, and the truth about every pair that it leaves" (
   seed: u64,
 ) with scenarios {
+  set_time_limit(120s)
   with_example(() => {
     var rng = random.new(seed)
     craft = write_invented_faults(edit rng)

@@ -1,7 +1,7 @@
 # Notes
 
 ## Open questions
-There are none.
+- **Should a monitor get a `read` line if a candidate might do either on it?** The ticket for `--next` looks only at the candidates that trip it and those that keep it quiet. But one with a `?` survives both readings, so one half of the line would name a recovery that isn't its own. Say `a` trips `m` and needs `off_a`, `b` keeps it quiet and needs `off_b`, and `c` has `?` and needs `off_b`. "off_a if it trips" is wrong if the fault is `c`. That breaks rules 3 and 4, so for now such a monitor gets no line. A line that gave only the safe half would need new words.
 
 ## Rules that must always hold
 1. Two faults are told apart only when some monitor definitely trips for one and definitely stays quiet for the other.
@@ -14,6 +14,8 @@ There are none.
 8. I'm never asked to spend more than my budget.
 9. The best choice within a budget separates the most weight, counting each pair once, and among those costs the least. With 12 offers or fewer, I always get it.
 10. Even if the search within a budget stops early, no offer that the money left would buy separates another pair, and no affordable offer separates more weight by itself. If the budget covers the proposal that I'd get without one, every separable pair is separated, for no more than that costs.
+11. I'm only asked for a reading that the sample lacks.
+12. `--next` only adds `read` lines. Every other line, and the exit code, is the same as without it.
 
 ## Other rules
 - Names are compared exactly, once the spaces around them are dropped, so `Reset` and `reset` are different recoveries.
@@ -26,5 +28,6 @@ There are none.
 - The options are checked first, and then the faults, the priced list and the weights, in that order.
 - Only the first mistake is reported, and then nothing is printed on standard output. A file must be UTF-8, which is checked before anything else in it.
 - Pairs and candidates are listed in the order of the faults, with candidates grouped by recovery, and proposed monitors in the order of the priced list.
+- A `read` line names recoveries, so rules 3 and 4 cover it. A monitor gets one just when either reading would leave some candidates that all need one recovery, and the two recoveries differ.
 - A pair that two proposed monitors separate is counted for both. Those counts are of pairs, whatever they weigh.
 - The same files always give the same proposal, on any machine and with any number of cores.

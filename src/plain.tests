@@ -31,6 +31,32 @@ pub fn any_tells_apart(a: [Response], b: [Response]) -> Bool {
   false
 }
 
+pub fn fitting(faults: [Fault], readings: [Response]) -> List<Fault> {
+  faults.filter(fault => not any_tells_apart(fault.signature, readings))
+}
+
+// Returns each monitor to read, with the recovery to use if it trips and if it stays quiet.
+pub fn requests(craft: Spacecraft, readings: [Response]) -> List<(Size, Text, Text)> {
+  candidates = fitting(craft.faults, readings)
+  var found = List<(Size, Text, Text)>()
+  for monitor, reading in readings {
+    if reading != :either { continue }
+
+    // A candidate that might do either is on both sides.
+    tripping = recoveries_of(candidates.filter(fault => fault.signature[monitor] != :quiet))
+    quiet = recoveries_of(candidates.filter(fault => fault.signature[monitor] != :trips))
+    if tripping.size == 1 and quiet.size == 1 and tripping != quiet {
+      found.push((monitor, tripping[0], quiet[0]))
+    }
+  }
+
+  found
+}
+
+pub fn recoveries_of(faults: [Fault]) -> List<Text> {
+  Set.of(faults.map(fault => fault.recovery)).keys()
+}
+
 // Each response is definite with a chance of `definite_percent`.
 pub fn invent_responses(
   edit rng: random.Rng,
@@ -82,6 +108,28 @@ pub fn invent_families(
   })
 
   Spacecraft { monitors: craft.monitors, faults }
+}
+
+// The faults differ mostly by their recoveries, so one reading often settles a sample. One
+// response in about `noise` is drawn afresh.
+pub fn invent_rivals(
+  edit rng: random.Rng,
+  fault_count: Size,
+  monitor_count: Size,
+  recovery_count: Size,
+  noise: Int,
+) -> Spacecraft {
+  usual = invent_spacecraft(edit rng, recovery_count, monitor_count, 1, 100)
+  faults = List.filled_by(fault_count, at => {
+    recovery = rng.below(recovery_count)
+    signature = usual.faults[recovery].signature.map(response => {
+      if rng.below(noise) == 0 { Response.all[rng.below(3)] } else { response }
+    })
+
+    Fault { name: "f{at}", recovery: "r{recovery}", signature }
+  })
+
+  Spacecraft { monitors: usual.monitors, faults }
 }
 
 // The prices are small, so that ties and free monitors are common.

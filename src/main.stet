@@ -11,6 +11,7 @@ import ./offers { Price, PricedList }
 import ./pairs { Group, PairSet }
 import ./propose
 import ./report { PairLines }
+import ./requests { FaultRows }
 import ./samples { Candidates }
 import ./sheets
 import ./signatures { Signatures }
@@ -24,9 +25,9 @@ const names_per_piece = 1000
 data Options { command: Command }
 
 type Command =
-  | pairs(faults: cli.File, Listing)                     // list the faults that could look alike
-  | propose(faults: cli.File, offers: cli.File, Buying)  // pick extra monitors from a priced list
-  | diagnose(faults: cli.File, alarms: cli.File)         // diagnose samples of alarms
+  | pairs(faults: cli.File, Listing)                      // list the faults that could look alike
+  | propose(faults: cli.File, offers: cli.File, Buying)   // pick extra monitors from a priced list
+  | diagnose(faults: cli.File, alarms: cli.File, Asking)  // diagnose samples of alarms
 
 data Listing {
   summary: Bool,  // count the look-alike pairs without listing them
@@ -37,6 +38,10 @@ data Buying {
   budget: Budget?,     // the most to spend, written as a price is
   weights: cli.File?,  // a CSV file that says which faults matter most, for use with --budget
 } where weights is none or budget is not none, "--weights needs a --budget"
+
+data Asking {
+  next: Bool,  // say which missing reading would settle a sample
+}
 
 Options is cli.Cli { command as "COMMAND" }
 Buying is cli.Cli { budget as "--budget AMOUNT", weights as "--weights WEIGHTS" }
@@ -156,18 +161,21 @@ fn print_proposal(
   left.count() == 0
 }
 
-fn diagnose_samples(faults_file: cli.File, alarms_file: cli.File) -> Bool {
+fn diagnose_samples(faults_file: cli.File, alarms_file: cli.File, asking: Asking) -> Bool {
   design = named(faults_file, path => load.read_design(path))
   catalog = design.catalog
   alarms = named(alarms_file, path => load.read_samples(path, catalog))
   candidates = Candidates(design, alarms)
+  rows = if asking.next { FaultRows(design.signatures) } else { none }
   var is_clear = false
   io.with_stdout(_ => {
     is_clear = cores.fold(
       candidates.runs(names_per_piece),
       :in_order,
       true,
-      ((from, to)) => report.diagnosis_lines(catalog, alarms.names.names, candidates, from, to),
+      ((from, to)) => report.diagnosis_lines(
+        catalog, alarms.names.names, candidates, rows, from, to,
+      ),
       (edit all_clear, take piece) => {
         Stdout.write(piece.0)
         all_clear = all_clear and piece.1
@@ -182,7 +190,7 @@ fn run(command: Command) -> Bool {
   match command {
     :pairs(faults, listing) => list_pairs(faults, listing)
     :propose(faults, offers, buying) => propose_monitors(faults, offers, buying)
-    :diagnose(faults, alarms) => diagnose_samples(faults, alarms)
+    :diagnose(faults, alarms, asking) => diagnose_samples(faults, alarms, asking)
   }
 }
 

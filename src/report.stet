@@ -6,6 +6,7 @@ import ./names { Names }
 import ./offers { Price, PricedList }
 import ./pairs { Group }
 import ./propose { Proposal }
+import ./requests { FaultRows, Request }
 import ./samples { Candidates }
 
 const max_piece_bytes = 256 * 1024
@@ -108,11 +109,13 @@ pub fn weight_line(before: Int, after: Int) -> Text {
 }
 
 // Gives the advice for the samples from `from` up to `to`, each followed by its candidates, with a
-// line for each recovery that they need. Also returns whether all those samples get a recovery.
+// line for each recovery that they need. With `rows`, the readings that would settle a sample come
+// next. Also returns whether all those samples get a recovery.
 pub fn diagnosis_lines(
   catalog: Catalog,
   sample_names: Names,
   found: Candidates,
+  rows: FaultRows?,
   from: Size,
   to: Size,
 ) -> (List<u8>, Bool) {
@@ -132,6 +135,9 @@ pub fn diagnosis_lines(
         text.extend(": no recommendation, since the candidates disagree\n")
         sorter.sort(catalog.recoveries.numbers, candidates)
         add_candidates(edit text, catalog, sorter.sorted)
+        if rows is some(faults) {
+          add_requests(edit text, catalog, faults.requests(catalog.recoveries, candidates))
+        }
       }
       :no_candidates => text.extend(": no recommendation, since no listed fault fits\n")
     }
@@ -156,6 +162,18 @@ fn add_candidates(edit text: List<u8>, catalog: Catalog, candidates: [u32]) {
       text.extend(catalog.recoveries.known.get(recovery))
       text.extend(")\n")
     }
+  }
+}
+
+fn add_requests(edit text: List<u8>, catalog: Catalog, requests: [Request]) {
+  for request in requests {
+    text.extend("  read ")
+    text.extend(catalog.monitors[request.monitor])
+    text.extend(": ")
+    text.extend(catalog.recoveries.name_for(request.if_trips))
+    text.extend(" if it trips, ")
+    text.extend(catalog.recoveries.name_for(request.if_quiet))
+    text.extend(" if it stays quiet\n")
   }
 }
 

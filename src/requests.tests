@@ -1,9 +1,7 @@
 import random
-import ./design { Design }
 import ./diagnose { Sample }
-import ./faults { Fault, Response, Spacecraft }
+import ./faults { Fault, Spacecraft }
 import ./plain
-import ./samples { Candidates, Samples }
 
 type Few = Int where 1 <= it <= 12
 type MonitorCount = Int where 0 <= it <= 130

@@ -61,6 +61,9 @@ inline fn keep_only(edit words: [u64], kept: [u64]) {
 
 spec fn Row.opposes(self, other: Row, monitor: Int) -> Bool {
   opaque
+
+  claim if result { 0 <= monitor < 64 * max(@trips.size, @quiet.size) }
+
   (is_set(@trips, monitor) and is_set(other.quiet, monitor))
     or (is_set(@quiet, monitor) and is_set(other.trips, monitor))
 }
@@ -68,7 +71,13 @@ spec fn Row.opposes(self, other: Row, monitor: Int) -> Bool {
 // Returns the monitors that trip in one row and stay quiet in the other, in order.
 fn Row.opposing(self, other: Row) -> List<Size> {
   require @quiet.size == @trips.size
-  claim every monitor: Size { result.has(monitor) == @opposes(other, monitor) }
+  claim every monitor in result { @opposes(other, monitor) }
+  claim every monitor: Int {
+    if @opposes(other, monitor) {
+      any listed in result { listed == monitor }
+    }
+  }
+
   claim every at in 1..result.size { result[at - 1] < result[at] }
 
   var monitors = List<Size>()
@@ -142,6 +151,7 @@ pub spec fn FaultRows.settles(
   if_trips: Int,
   if_quiet: Int,
 ) -> Bool {
+  opaque
   is_among(candidates, if_trips)
     and is_among(candidates, if_quiet)
     and not need_the_same(recoveries, if_trips, if_quiet)
@@ -183,6 +193,73 @@ pub fn FaultRows.requests(self, recoveries: Recoveries, candidates: [u32]) -> Li
   }
 
   [own, other] = @shared_rows(numbers, candidates, first, rival)
+
+  // A monitor settles the sample just when the two shared rows oppose each other on it.
+  prove every monitor: Int {
+    (is_set(own.trips, monitor) and is_set(other.quiet, monitor))
+      == @settles(recoveries, candidates, monitor, first, rival)
+  }
+
+  // The same holds the other way round.
+  prove every monitor: Int {
+    (is_set(own.quiet, monitor) and is_set(other.trips, monitor))
+      == @settles(recoveries, candidates, monitor, rival, first)
+  }
+
+  proof any_two_rivals_will_do(self, recoveries, candidates, first, rival)
+  requests_between(own, other, first, rival)
+}
+
+// If a monitor settles a sample, any two candidates that disagree can stand for its recoveries.
+proof fn any_two_rivals_will_do(
+  rows: FaultRows,
+  recoveries: Recoveries,
+  candidates: [u32],
+  first: Int,
+  rival: Int,
+) {
+  require is_among(candidates, first), is_among(candidates, rival)
+  require not need_the_same(recoveries, first, rival)
+  claim every monitor: Int {
+    every a in candidates {
+      every b in candidates {
+        if rows.settles(recoveries, candidates, monitor, a, b) {
+          rows.settles(recoveries, candidates, monitor, first, rival)
+            or rows.settles(recoveries, candidates, monitor, rival, first)
+        }
+      }
+    }
+  }
+}
+
+// Returns a request for each monitor on which the rows oppose each other. `own` goes with the
+// recovery of `first`, and `other` with that of `rival`.
+fn requests_between(own: Row, other: Row, first: u32, rival: u32) -> List<Request> {
+  proved require every monitor: Int {
+    not (is_set(own.trips, monitor) and is_set(own.quiet, monitor))
+  }
+
+  claim every request in result {
+    if request.if_trips == first
+        and request.if_quiet == rival
+        and is_set(own.trips, request.monitor) {
+      is_set(other.quiet, request.monitor)
+    } else {
+      request.if_trips == rival
+        and request.if_quiet == first
+        and is_set(own.quiet, request.monitor)
+        and is_set(other.trips, request.monitor)
+    }
+  }
+
+  claim every monitor: Int {
+    if own.opposes(other, monitor) {
+      any request in result { request.monitor == monitor }
+    }
+  }
+
+  claim every at in 1..result.size { result[at - 1].monitor < result[at].monitor }
+
   own.opposing(other).map(monitor => if get_bit(own.trips, monitor) {
     Request { monitor, if_trips: first, if_quiet: rival }
   } else {

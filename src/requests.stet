@@ -152,6 +152,14 @@ pub spec fn FaultRows.settles(
   if_quiet: Int,
 ) -> Bool {
   opaque
+
+  claim if result {
+    is_among(candidates, if_trips)
+      and trips_at(@signature(if_trips), monitor)
+      and is_among(candidates, if_quiet)
+      and is_quiet_at(@signature(if_quiet), monitor)
+  }
+
   is_among(candidates, if_trips)
     and is_among(candidates, if_quiet)
     and not need_the_same(recoveries, if_trips, if_quiet)
@@ -334,6 +342,16 @@ pub proof fn only_missing_readings_are_asked_for(design: Design, alarms: Samples
         .requests(design.catalog.recoveries, found.for_sample(sample)) returns asked {
       every request in asked {
         alarms.readings.responses[sample].get(request.monitor) == Response.either
+      }
+    }
+  }
+
+  // A reading that the sample has would rule out the faults that respond the other way.
+  prove every signature in design.signatures.responses {
+    every monitor, reading in alarms.readings.responses[sample] {
+      if (reading is :quiet and trips_at(signature, monitor))
+          or (reading is :trips and is_quiet_at(signature, monitor)) {
+        are_apart(signature, alarms.readings.responses[sample])
       }
     }
   }

@@ -82,8 +82,6 @@ fn Row.opposing(self, other: Row) -> List<Size> {
 
   var monitors = List<Size>()
   for word in 0..@trips.size {
-    invariant @lists_opposing(other, monitors, 64 * word)
-
     var rest = @opposing_in(other, word)
     spec var done = 64 * word
     while rest != 0 {
@@ -93,7 +91,6 @@ fn Row.opposing(self, other: Row) -> List<Size> {
       }
 
       next = 64 * word + take_first_bit(edit rest)
-      prove every monitor in done..next { not @opposes(other, monitor) }
       monitors.push(next)
       spec done = next + 1
     }

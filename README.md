@@ -32,6 +32,22 @@ Build it with `stet release -o out/lookalike`.
 
 With `--summary`, `pairs` and `propose` count the pairs without listing them. The exit code is 0 if all is clear, 1 if look-alike pairs remain or a sample gets no recommendation, and 2 for an error. As with any Stet program, it's 101 for a bug, 102 if memory runs out and 141 if a pipe's reader closes it.
 
+## What to read next
+With `--next`, `diagnose` says which missing reading would settle a sample whose candidates disagree, and which recovery to use once you have it.
+
+    $ out/lookalike diagnose --next example/faults.csv example/dropouts.csv
+    orbit_7: no recommendation, since the candidates disagree
+      could be healthy (none)
+      could be a_halted (switch_off_a)
+      read a_heartbeat: switch_off_a if it trips, none if it stays quiet
+    orbit_8: no recommendation, since the candidates disagree
+      could be a_halted, a_bad_memory (switch_off_a)
+      could be b_bad_memory (switch_off_b)
+
+A monitor gets a line if the candidates that trip it all need one recovery, those that keep it quiet all need another, and no candidate might do either. That's why `orbit_8` gets none. `a_bad_memory` may leave `a_heartbeat` quiet too, so a quiet reading wouldn't show that B is at fault.
+
+The lines are in the order of the monitors in the faults file. Any one of them is enough, and combinations of readings aren't looked for. All the other lines and the exit code are the same as without the option.
+
 ## Within a budget
 `propose` normally separates every pair that the priced list can, whatever that costs. `--budget AMOUNT` is the most to spend, written as a price is, and `--weights WEIGHTS` says which faults matter most. It needs a budget.
 
@@ -74,6 +90,8 @@ The proofs are about the code that the commands run. They start at the rows that
 - The SIMD comparison, for both `pairs` and `propose`, finds just the pairs that aren't distinguishable and need different recoveries. None is missing, invented or repeated, and they're in the order of the faults (src/compare.stet).
 - A sample's candidates are just the listed faults that no reading contradicts, each once. A recovery is recommended just when there are candidates and all of them need it, by its name (src/samples.stet).
 - If one listed fault raised the alarms as its signature says, it stays a candidate and no other recovery is recommended, whichever readings are missing (src/samples.stet).
+- `--next` asks for a monitor just when it divides the candidates as described above, and gives the recovery that each side needs. The monitors are in order, and the sample lacks each one's reading (src/requests.stet).
+- If one listed fault raised the alarms as its signature says, the recovery that `--next` gives for a monitor's true reading is that fault's own (src/requests.stet).
 - Packing the rows changes no name, signature, reading or recovery. Two faults' recoveries get the same number just when they have the same name (src/signatures.stet, src/recoveries.stet).
 - A proposal names no monitor twice, and its total is the sum of their prices (src/propose.stet).
 - The offer that's found for a pair that's left is the cheapest that separates it, and the first on the list in a tie. None is found just when no offer separates it (src/offers.stet).
@@ -90,6 +108,7 @@ The proofs are about the code that the commands run. They start at the rows that
 - The searches always make a choice that passes the check. Without a budget, it's the one that the plain search in src/plain_proposal.tests makes, wherever the work runs out and however the cores take turns. test/review.py tries real threads, with 20,000 faults.
 - Reading the files and refusing their mistakes. That includes cutting a file into pieces, matching a sample's columns to monitors and the rows of offers and weights to faults, and that the SIMD reader agrees with the careful one.
 - Printing the reports, with their counts, weights, totals and exit codes. That includes that `pairs` prints every block of 512 faults, and `diagnose` every sample. src/main.tests compares each command's whole output with a plain model's, on generated files.
+- That `--next` prints its `read` lines under the right samples, and changes no other line or the exit code. src/main.tests compares runs with and without it, and test/next.py does so with 20,000 faults, and checks the time.
 - That unusual lines, and monitors that turn out to be spare, add little time (test/growth.py).
 
 ## Speed
@@ -102,12 +121,13 @@ These times are for one revision of a large design, on four cores with AVX-512 a
 | `propose`, with 300 offers that overlap widely | 12 ms | 11 MB |
 | `propose --budget`, with either list, with or without weights | up to 0.3 s, or 0.7 s with only AVX2 | 15 MB |
 | `diagnose`, with 5,000 samples | 7 ms | 9 MB |
+| `diagnose --next`, with 5,000 samples that each miss a quarter of their readings | 30 ms | 16 MB |
 
-To time it yourself, run `bench/invent.py /tmp/review` and then `bench/review.py /tmp/review 20 out/lookalike`. That prints totals for five revisions.
+To time it yourself, run `bench/invent.py /tmp/review` and then `bench/review.py /tmp/review 20 out/lookalike`. That prints totals for five revisions. test/next.py times `--next`.
 
 - **Reading** is done in pieces on all cores, 64 cells at a time (src/scan.stet). A row is slower if it has quotes, spaces around a cell or a name that isn't ASCII. A pipe, or a file with a mistake or a cell that runs over two lines, is read whole on one core, which takes about 0.2 s for 25 MB.
 - **Comparing** applies one monitor to 512 faults with each vector instruction (src/compare.stet).
 - **The search** for a cheaper proposal has a fixed limit on its work (src/cheapest.stet). It usually finishes for a few dozen offers. When it doesn't, the report says that a cheaper choice may exist.
 - **Within a budget,** every subset of up to 12 offers is tried (src/subsets.stet). A longer list gets a search with its own limit on work, which usually finishes for 20 offers, or if the budget buys only a few (src/knapsack.stet).
 
-Time grows with the number of look-alike pairs, and so does the memory of `propose`. With 22 million of them and 200 offers, `propose` took 450 MB, and 2.5 s on a machine about half as fast. With a budget that took 10 s, and with weights too, 20 s and 730 MB. `diagnose` keeps four bytes for each candidate of each sample, so it takes about 400 MB if all 20,000 faults fit all 5,000 samples.
+Time grows with the number of look-alike pairs, and so does the memory of `propose`. With 22 million of them and 200 offers, `propose` took 450 MB, and 2.5 s on a machine about half as fast. With a budget that took 10 s, and with weights too, 20 s and 730 MB. `diagnose` keeps four bytes for each candidate of each sample, so it takes about 400 MB if all 20,000 faults fit all 5,000 samples. That report is nearly 800 MB and takes 1.5 s, or 2 s with `--next`.

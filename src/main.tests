@@ -8,6 +8,7 @@ import ./plain
 const example_faults: [u8] = embed "../example/faults.csv"
 const example_offers: [u8] = embed "../example/offers.csv"
 const example_alarms: [u8] = embed "../example/alarms.csv"
+const example_dropouts: [u8] = embed "../example/dropouts.csv"
 const example_weights: [u8] = embed "../example/weights.csv"
 
 fn with_example(scene: fn()) {
@@ -138,6 +139,24 @@ test "diagnose exits with 0 if every sample gets a recovery" with scenarios {
       == CommandResult { stdout: "noon: recommend vent\n  could be b (vent)\n" }
     expect run_command("diagnose faults.csv one.csv")
       == refusal("one.csv:1: the monitor m isn't in the list of faults")
+  })
+}
+
+test "--next settles one of the example's dropouts, and not the other" with scenarios {
+  with_example(() => {
+    write_file("dropouts.csv", example_dropouts)
+    stdout = """
+      orbit_7: no recommendation, since the candidates disagree
+        could be healthy (none)
+        could be a_halted (switch_off_a)
+        read a_heartbeat: switch_off_a if it trips, none if it stays quiet
+      orbit_8: no recommendation, since the candidates disagree
+        could be a_halted, a_bad_memory (switch_off_a)
+        could be b_bad_memory (switch_off_b)
+
+      """
+    expect run_command("diagnose --next faults.csv dropouts.csv")
+      == CommandResult { exit_code: 1, stdout }
   })
 }
 

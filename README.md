@@ -83,32 +83,35 @@ All are CSV in UTF-8. The first three have a column for each monitor. A cell is 
 - **Names aren't quoted in reports,** so a fault called `leak, slow` reads like two candidates.
 
 ## How far to trust it
-The proofs are about the code that the commands run. They start at the rows that were read from a file, and stop before a report is printed. They cover runs that finish, and don't rule out a crash.
+The proofs are about the code that the commands run, but not about reading the files or printing the reports. They cover runs that finish, and don't rule out a crash.
 
-**Proved,** for any faults and samples:
+**Proved,** for any faults, samples and offers:
 - Two faults are distinguishable just when a monitor definitely trips for one and definitely stays quiet for the other. Such faults can never raise the same alarms, and any other two can (src/faults.stet).
 - The SIMD comparison, for both `pairs` and `propose`, finds just the pairs that aren't distinguishable and need different recoveries. None is missing, invented or repeated, and they're in the order of the faults (src/compare.stet).
-- A sample's candidates are just the listed faults that no reading contradicts, each once. A recovery is recommended just when there are candidates and all of them need it, by its name (src/samples.stet).
-- If one listed fault raised the alarms as its signature says, it stays a candidate and no other recovery is recommended, whichever readings are missing (src/samples.stet).
-- `--next` asks for a monitor just when it divides the candidates as described above, and gives the recovery that each side needs. The monitors are in order, and the sample lacks each one's reading (src/requests.stet).
-- If one listed fault raised the alarms as its signature says, the recovery that `--next` gives for a monitor's true reading is that fault's own (src/requests.stet).
-- Packing the rows changes no name, signature, reading or recovery. Two faults' recoveries get the same number just when they have the same name (src/signatures.stet, src/recoveries.stet).
+- A sample's candidates are just the listed faults that no reading contradicts, each once. A recovery is recommended just when there are candidates and all of them need it (src/samples.stet).
+- `--next` asks for just the monitors that [would settle a sample](#what-to-read-next), in order, with the recovery for each reading. It never asks for a reading that the sample has (src/requests.stet).
+- The real fault stays a candidate, whichever readings are missing. No recovery but its own is recommended, or given by `--next` for the true reading. This assumes that there's just one fault, that it's listed with the right signature, and that no reading is wrong (src/samples.stet, src/requests.stet).
+- Storing the faults and samples compactly changes none of their names, signatures, readings or recoveries, and never mixes up two recoveries (src/design.stet, src/load.stet, src/samples.stet, src/recoveries.stet).
 - A proposal names no monitor twice, and its total is the sum of their prices (src/propose.stet).
-- The offer that's found for a pair that's left is the cheapest that separates it, and the first on the list in a tie. None is found just when no offer separates it (src/offers.stet).
+- The pairs that a proposal leaves are just those that none of its monitors separates, each once. One is counted as inseparable just when nothing on the list separates it (src/propose.stet, src/budget.stet).
+- With a budget, the offer that's named for a pair that's left is the cheapest that separates it, and the first on the list in a tie. One is named whenever there is one (src/offers.stet).
 
 **Checked on every run.** If one of these fails, which would be a bug, the program stops and prints no report.
-- Without a budget, a proposal separates every pair that the priced list can. With one, it costs no more than the budget, and no offer that the money left would buy separates another pair. Either way, each of its monitors separates a pair that no other of them does.
-- That check reads the pairs and the priced list themselves, and not the tables that the choice was made from. It's proved to pass no other choice. It's also proved to give just the pairs that the choice leaves, each once, and just which of those nothing on the list separates (src/audit.stet, src/propose.stet, src/budget.stet).
-- Each fault has a name, a recovery and a signature, with just one response for each monitor. The types `Design` and `Signatures` hold that.
+- Without a budget, a proposal separates every pair that the priced list can.
+- With a budget, it costs no more than that, and no offer that the money left would buy separates another pair.
+- Each proposed monitor separates a pair that none of the others does.
+- Each fault has a name, a recovery and just one response for each monitor.
+
+The check of a proposal doesn't rely on the search that made it, and is proved never to pass one that breaks those rules (src/audit.stet, src/propose.stet).
 
 **Only tested:**
 - A proposal that's called the cheapest costs no more than any other choice that does as well. That's tried against every subset of up to 10 offers, and against an exact answer for up to 140 offers when there are few pairs. test/cheapest.py tries up to 22 offers with many pairs, on real threads.
 - A choice that's called the best within a budget is the best, and with 12 offers or fewer it always is. That's tried against a search of every affordable subset, for up to 14 offers, or up to 70 when the budget buys only a few. test/budget.py tries up to 16 offers with many pairs, on real threads.
 - A search within a budget that stops early does as well as any one affordable offer, and as the proposal without a budget if the money covers that. test/budget.py tries 20,000 faults, and checks the time and that the choice doesn't depend on the cores.
 - The searches always make a choice that passes the check. Without a budget, it's the one that the plain search in src/plain_proposal.tests makes, wherever the work runs out and however the cores take turns. test/review.py tries real threads, with 20,000 faults.
-- Reading the files and refusing their mistakes. That includes cutting a file into pieces, matching a sample's columns to monitors and the rows of offers and weights to faults, and that the SIMD reader agrees with the careful one.
+- Reading the files and refusing their mistakes. That includes cutting a file into pieces and joining them in order, keeping each monitor's name with its column, matching a sample's columns to monitors and the rows of offers and weights to faults, and that the SIMD reader agrees with the careful one.
 - Printing the reports, with their counts, weights, totals and exit codes. That includes that `pairs` prints every block of 512 faults, and `diagnose` every sample. src/main.tests compares each command's whole output with a plain model's, on generated files.
-- That `--next` prints its `read` lines under the right samples, and changes no other line or the exit code. src/main.tests compares runs with and without it, and test/next.py does so with 20,000 faults, and checks the time.
+- That `--next` prints its `read` lines under the right samples, with the right monitors' names, and changes no other line or the exit code. src/main.tests compares runs with and without it, and test/next.py does so with 20,000 faults, and checks the time.
 - That unusual lines, and monitors that turn out to be spare, add little time (test/growth.py).
 
 ## Speed

@@ -1,7 +1,7 @@
 # Notes
 
 ## Open questions
-- **Should a monitor get a `read` line if a candidate might do either on it?** The ticket for `--next` looks only at the candidates that trip it and those that keep it quiet. But one with a `?` survives both readings, so one half of the line would name a recovery that isn't its own. Say `a` trips `m` and needs `off_a`, `b` keeps it quiet and needs `off_b`, and `c` has `?` and needs `off_b`. "off_a if it trips" is wrong if the fault is `c`. That breaks rules 3 and 4, so for now such a monitor gets no line. A line that gave only the safe half would need new words.
+None.
 
 ## Rules that must always hold
 1. Two faults are told apart only when some monitor definitely trips for one and definitely stays quiet for the other.
@@ -28,6 +28,6 @@
 - The options are checked first, and then the faults, the priced list and the weights, in that order.
 - Only the first mistake is reported, and then nothing is printed on standard output. A file must be UTF-8, which is checked before anything else in it.
 - Pairs and candidates are listed in the order of the faults, with candidates grouped by recovery, and proposed monitors in the order of the priced list.
-- A `read` line names recoveries, so rules 3 and 4 cover it. A monitor gets one just when either reading would leave some candidates that all need one recovery, and the two recoveries differ.
+- A `read` line names recoveries, so rules 3 and 4 cover it. A monitor gets one just when either reading would leave some candidates that all need one recovery, and the two recoveries differ. So it gets none if any candidate might do either on it, and there are no half lines.
 - A pair that two proposed monitors separate is counted for both. Those counts are of pairs, whatever they weigh.
 - The same files always give the same proposal, on any machine and with any number of cores.

@@ -298,6 +298,20 @@ test "a reading isn't asked for if a candidate would survive it either way" with
   })
 }
 
+test "no half line is given, even if one of the two readings would settle the sample"
+    with scenarios {
+  with_example(() => {
+    faults = "fault,recovery,m\na,off_a,1\nb,off_b,0\nc,off_a,?\n"
+    stdout = """
+      s: no recommendation, since the candidates disagree
+        could be a, c (off_a)
+        could be b (off_b)
+
+      """
+    expect diagnose_next(faults, "sample,m\ns,?\n") == CommandResult { exit_code: 1, stdout }
+  })
+}
+
 test "propose names the monitors to add and the pairs that are left" with scenarios {
   with_example(() => {
     summary = """

@@ -77,6 +77,10 @@ All are CSV in UTF-8. The first three have a column for each monitor. A cell is 
 | [Weights](example/weights.csv) | Exactly `fault,weight` | One or more faults, in any order, each with a weight in digits from 1 to 1000000. A fault with no row weighs 1. |
 
 ## Limits
+- **A file is taken as it stands.** Nothing marks its end, so one that was cut short, or is still being exported, can pass for whole with no warning. With only the first five lines of the example's faults, `pairs` finds no pairs, and `diagnose` recommends `switch_off_a` for `orbit_40`, though B could be at fault. Samples and weights can go missing in the same way. To guard against it:
+  - Export to a temporary name, and rename the file only once the export has succeeded. A pipe also looks finished if its writer fails.
+  - Before you rely on a report, run `pairs --summary`, and check its count of faults against your own list. `diagnose` prints no such count.
+  - After copying a file, compare its checksum with the original's.
 - **A healthy spacecraft is a candidate only if it's listed.** Otherwise a fault that might trip nothing fits an all-quiet sample, and may get its recovery recommended. List `healthy` with a recovery such as `none`, as the example does.
 - **Faults happen one at a time.** If two together raise the alarms of a third, the third's recovery is recommended. To prevent that, list the combination as a fault of its own.
 - **The search for the cheapest proposal has a fixed limit on its work.** On a long priced list it may stop early, and the report then says that a cheaper choice may exist. The search within a budget has a limit too.

@@ -58,6 +58,16 @@ test "a file that can't be used is named, and nothing is reported" with scenario
   })
 }
 
+test "a shortened file is taken as it stands, and its count of faults shows it" with scenarios {
+  with_example(() => {
+    write_file("short.csv", example_faults.utf8_lossy().lines()[..5].join("\n") + "\n")
+    expect run_command("pairs --summary short.csv")
+      == CommandResult { stdout: "4 faults, 5 monitors, 0 look-alike pairs\n" }
+    expect run_command("diagnose short.csv alarms.csv").stdout
+      .contains("orbit_40: recommend switch_off_a\n")
+  })
+}
+
 test "a name that was saved as Windows-1252 is refused with its line" with scenarios {
   with_example(() => {
     write_file("excel.csv", concat([

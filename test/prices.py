@@ -1,0 +1,87 @@
+#!/usr/bin/env python3
+"""Checks that neither the prices nor the order of the faults makes the built program, $PROGRAM, slow to propose.
+
+Each design is timed with its faults listed by unit and with widely spread prices, which leave no
+doubt about what to buy next. Any other prices and order may take only a few times as long, with a
+budget or without. It goes by processor time, so that a slow or busy machine makes no difference.
+It writes its files in the current folder.
+"""
+import os
+import random
+import resource
+import subprocess
+import sys
+from pathlib import Path
+
+rng = random.Random(1)
+
+# The cell of an offer for a unit. There are as many offers as units.
+WATCHES = {
+    "its own unit": lambda offer, unit: "01"[offer == unit],
+    "all but its own unit": lambda offer, unit: "10"[offer == unit],
+    "its own unit, with gaps": lambda offer, unit: "1" if offer == unit else "0?"[(offer + unit) % 9 == 0],
+    "a few neighbours": lambda offer, unit: "01"[0 <= unit - offer < 3],
+    "all the later units": lambda offer, unit: "01"[unit > offer],
+}
+
+# In hundredths.
+PRICES = {
+    "one price": lambda offer: 1000,
+    "nearly one price": lambda offer: 1_000_000 + offer % 7,
+    "a few prices": lambda offer: rng.choice([0, 1000, 1000, 2000]),
+}
+
+
+def write_csv(name, rows):
+    Path(name).write_text("".join(",".join(row) + "\n" for row in rows))
+
+
+def amount(cents):
+    return f"{cents // 100}.{cents % 100:02}"
+
+
+def times(faults, cells, units_per_alarm, prices, limits):
+    """Returns the seconds without a budget, and with weights and half the list's price. A run is stopped at its limit."""
+    alarms = range(len(prices) // units_per_alarm)
+    rows = ([name, f"r{unit}", *("01"[unit // units_per_alarm == alarm] for alarm in alarms)] for name, unit in faults)
+    write_csv("faults.csv", [["fault", "recovery", *(f"a{alarm}" for alarm in alarms)], *rows])
+    rows = ([name, cells[unit]] for name, unit in faults)
+    write_csv("offers.csv", [["fault", *(f"x{offer}" for offer in range(len(prices)))], ["price", *map(amount, prices)], *rows])
+    write_csv("weights.csv", [["fault", "weight"], *([name, "3"] for name, _ in faults)])
+
+    seconds = []
+    for options, limit in zip([[], ["--budget", amount(sum(prices) // 2), "--weights", "weights.csv"]], limits):
+        start = os.times().children_user
+        done = subprocess.run(
+            [os.environ["PROGRAM"], "propose", "--summary", *options, "faults.csv", "offers.csv"],
+            capture_output=True,
+            text=True,
+            preexec_fn=lambda: resource.setrlimit(resource.RLIMIT_CPU, (int(limit) + 2,) * 2),
+        )
+        seconds.append(os.times().children_user - start)
+        assert done.returncode in (0, 1) or seconds[-1] > limit, (done.returncode, done.stderr)
+    return seconds
+
+
+def check(watch, unit_count, faults_per_unit, units_per_alarm):
+    """Returns the titles of the runs that were too slow."""
+    units = range(unit_count)
+    faults = [(f"f{unit}_{at}", unit) for unit in units for at in range(faults_per_unit)]
+    cells = [",".join(WATCHES[watch](offer, unit) for offer in units) for unit in units]
+    usual = times(faults, cells, units_per_alarm, [int(1000 * 1.01**offer) for offer in units], [600, 600])
+    limits = [4 * seconds + 2 for seconds in usual]
+
+    too_slow = []
+    for pricing, price in PRICES.items():
+        rng.shuffle(faults)
+        took = times(faults, cells, units_per_alarm, [price(offer) for offer in units], limits)
+        for budget, seconds, before, limit in zip(["no budget", "a budget"], took, usual, limits):
+            title = f"{len(faults)} faults, offers that watch {watch}, {pricing}, {budget}"
+            print(f"{title}: {seconds:.2f} s, against {before:.2f} s")
+            if seconds > limit:
+                too_slow.append(title)
+    return too_slow
+
+
+too_slow = [title for watch in WATCHES for shape in [(1200, 1, 1200), (500, 12, 50)] for title in check(watch, *shape)]
+sys.exit("too slow:\n" + "\n".join(too_slow) if too_slow else 0)

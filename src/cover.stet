@@ -37,7 +37,7 @@ pub type Cover {
   pub readonly offers: List<u32>,  // For each column, its offer's position in the priced list.
   pub readonly costs: List<Int>,  // For each column, its price in hundredths.
   pub readonly highest_cost: Int,
-  list: Frozen<PricedList>,
+  pub readonly list: Frozen<PricedList>,
   max_table_bits: Int,
   layout: Layout,
   group_starts: List<Plane>,  // The first place of each group, unless each has a word.
@@ -336,6 +336,32 @@ simd fn Cover.remove_from(self, start: Size, column: Size, edit open: [Plane]) {
   }
 }
 
+// Removes the pairs that the column separates, and returns them.
+pub fn Cover.take_separated(self, column: Size, edit open: [Plane]) -> List<Group> {
+  if open.size <= planes_per_core { return @take_from(0, column, edit open) }
+  bounds = List.filled_by(open.size.ceil_div(planes_per_core) + 1, part => {
+    min(part * planes_per_core, open.size)
+  })
+
+  parallel
+    .map_parts(edit open, bounds, (at, edit part) => @take_from(bounds[at], column, edit part))
+    .flatten()
+}
+
+simd fn Cover.take_from(self, start: Size, column: Size, edit open: [Plane]) -> List<Group> {
+  var taken = List<Group>()
+  for at in 0..open.size {
+    if bits.is_clear(open[at]) { continue }
+    var separated = @separated(column, start + at)
+    bits.keep_only(edit separated, open[at])
+    if bits.is_clear(separated) { continue }
+    bits.remove_all(edit open[at], separated)
+    @add_groups(separated, start + at, edit taken)
+  }
+
+  taken
+}
+
 // Whether every pair that the column separates is one of these.
 pub simd fn Cover.separates_only(self, column: Size, pairs: [Plane]) -> Bool {
   for at, allowed in pairs {
@@ -382,20 +408,22 @@ pub inline fn Cover.pair_at(self, place: Size) -> Pair {
 
 pub fn Cover.pairs_at(self, places: [Plane]) -> PairSet {
   var groups = List<Group>()
-  for at, plane in places {
-    for k, word in plane {
-      if word == 0 { continue }
-      match @layout {
-        :needs(_) => panic("only the search narrows a cover this far, and it doesn't list pairs")
-        :groups(all, _) => groups.push(Group { ..all[at * plane_words + k], seconds: word })
-        :pairs(placed) => each_bit(word, bit => {
-          add_pair(edit groups, placed[at * plane_bits + 64 * k + bit])
-        })
-      }
+  for at, plane in places { @add_groups(plane, at, edit groups) }
+  PairSet { parts: [groups] }
+}
+
+// Adds the groups for some of the pairs in one plane of places.
+inline fn Cover.add_groups(self, pairs: Plane, at: Size, edit groups: List<Group>) {
+  for k, word in pairs {
+    if word == 0 { continue }
+    match @layout {
+      :needs(_) => panic("only the search narrows a cover this far, and it doesn't list pairs")
+      :groups(all, _) => groups.push(Group { ..all[at * plane_words + k], seconds: word })
+      :pairs(placed) => each_bit(word, bit => {
+        add_pair(edit groups, placed[at * plane_bits + 64 * k + bit])
+      })
     }
   }
-
-  PairSet { parts: [groups] }
 }
 
 fn add_pair(edit groups: List<Group>, pair: FaultPair) {

@@ -6,7 +6,8 @@
 // every machine gives the same answer.
 import ./bits { Plane }
 import ./cheapest { Outcome }
-import ./propose { Bid }
+import ./greedy { Bid, Gains }
+import ./propose
 import ./scales { Scales }
 
 // A few tenths of a second. Changing it, or how work is counted, changes some choices.
@@ -15,7 +16,7 @@ const default_max_work = 100_000_000
 // Handling a bid takes about as long as this many vector steps.
 const work_per_bid = 40
 
-// A choice that's being made. A bid's gain is a weight, and its turn is a size of `chosen`.
+// A choice that's being made. A bid's turn is a size of `chosen`.
 type Basket {
   chosen: List<Size> = [],
   cost: Int = 0,
@@ -24,16 +25,15 @@ type Basket {
   bids: Heap<Bid>,    // For the offers that might still be added.
 }
 
-fn Basket.is_beaten_by(self, weight: Int, cost: Int) -> Bool {
-  weight > @weight or (weight == @weight and cost < @cost)
-}
+data Choice { chosen: List<Size> = [], cost: Int = 0, weight: Int = 0 }
 
 type Search {
   scales: Scales,
   budget: Int,
-  most_weight: Int,  // What all the affordable offers together would separate.
+  most_weight: Int,     // What all the affordable offers together would separate.
+  by_offer: List<Int>,  // What each offer would separate by itself.
   empty: Basket,
-  best: Basket,
+  best: Choice = Choice {},
   work_to_weigh: Int,
   work_left: Int,
 }
@@ -57,37 +57,44 @@ pub fn choose(take scales: Scales, budget: Int, max_work: Int = default_max_work
 }
 
 fn Search.new(take scales: Scales, budget: Int, max_work: Int) -> Search {
+  by_offer = List.filled_by(scales.cover.offer_count(), offer => {
+    scales.weigh_separated(offer, scales.cover.everything)
+  })
+
   var bids = Heap<Bid>()
   for offer, cost in scales.cover.costs {
-    if cost > budget { continue }
-    gain = scales.weigh_separated(offer, scales.cover.everything)
-    if gain > 0 {
-      bids.push(Bid { column: offer, offer, cost, gain, turn: 0 }, Bid.is_better)
-    }
+    bid = Bid { offer, cost, gain: by_offer[offer], turn: 0 }
+    if cost <= budget and bid.gain > 0 { bids.push(bid, Bid.is_better) }
   }
 
   empty = Basket { open: scales.cover.everything, bids }
-  most_weight = scales.weigh(scales.cover.separated_by_any(bids.unordered().map(bid => bid.column)))
+  most_weight = scales.weigh(scales.cover.separated_by_any(bids.unordered().map(bid => bid.offer)))
   work_to_weigh = scales.work_to_weigh()
-  Search { scales, budget, most_weight, empty, best: empty, work_to_weigh, work_left: max_work }
+  Search { scales, budget, most_weight, by_offer, empty, work_to_weigh, work_left: max_work }
 }
 
-fn Search.consider(edit self, basket: Basket) {
-  if @best.is_beaten_by(basket.weight, basket.cost) { @best = basket }
+fn Search.consider(edit self, choice: Choice) {
+  if choice.weight > @best.weight or (choice.weight == @best.weight and choice.cost < @best.cost) {
+    @best = choice
+  }
 }
 
 // Adds to a choice for as long as the money left buys anything of use, and drops what's spare. That
 // may free more money, so it goes round again.
-fn Search.completed(edit self, take chosen: List<Size>) -> Basket {
+fn Search.completed(self, take chosen: List<Size>) -> Choice {
+  var gains = Gains(@scales.cover, @scales.weights, @by_offer)
+  for offer in chosen { _ = gains.add(offer) }
   loop {
-    var basket = copy @empty
-    for offer in chosen {
-      @add(edit basket, offer, @scales.weigh_separated(offer, basket.open))
+    var cost = chosen.sum(offer => @scales.cover.costs[offer])
+    while gains.leader(@budget - cost) is some(bid) {
+      chosen.push(bid.offer)
+      cost += bid.cost
+      _ = gains.add(bid.offer)
     }
 
-    while @take_leader(edit basket) is some(bid) { @add(edit basket, bid.offer, bid.gain) }
-    chosen = propose.without_spares(basket.chosen, @scales.cover)
-    if chosen.size == basket.chosen.size { return basket }
+    needed = propose.without_spares(chosen, @scales.cover)
+    if needed.size == chosen.size { return Choice { chosen, cost, weight: gains.gained } }
+    chosen = needed
   }
 }
 
@@ -107,7 +114,7 @@ fn Search.take_leader(edit self, edit basket: Basket) -> Bid? {
     if leader.cost > @budget - basket.cost { continue }
     if leader.turn == basket.chosen.size { return leader }
     @work_left -= @work_to_weigh
-    gain = @scales.weigh_separated(leader.column, basket.open)
+    gain = @scales.weigh_separated(leader.offer, basket.open)
     if gain > 0 {
       basket.bids.push(Bid { ..leader, gain, turn: basket.chosen.size }, Bid.is_better)
     }
@@ -117,7 +124,7 @@ fn Search.take_leader(edit self, edit basket: Basket) -> Bid? {
 // Tries every way of adding to the basket that might beat the best: first those with its leading
 // bid, and then those without.
 fn Search.explore(edit self, take basket: Basket) {
-  @consider(basket)
+  @consider(Choice { chosen: basket.chosen, cost: basket.cost, weight: basket.weight })
   loop {
     leaders = @take_leaders(edit basket)
     if not @might_improve(basket, leaders) { return }

@@ -1,8 +1,13 @@
 // The extra monitors that could be bought, and the pairs that each would separate.
+import parallel
 import ./bits { empty_plane, is_set, plane_bits }
-import ./faults { Response, is_quiet_at, trips_at }
+import ./faults { Pair, Response, is_quiet_at, trips_at }
 import ./pairs { Group }
 import ./signatures
+import ./weights { Weights }
+
+// Fewer groups of pairs than this aren't worth sharing among the cores.
+const groups_per_core = 512
 
 // In any one unit, such as dollars or grams.
 pub type Price = Decimal(2)
@@ -78,6 +83,8 @@ fn add_rows(edit responses: List<u64>, offered: [Offer], added: Size) {
 // Returns how many words a row has.
 pub inline fn PricedList.width(self) -> Size { signatures.row_width(@names.size) }
 
+pub fn PricedList.fault_count(self) -> Size { @responses.size / (2 * @width()) }
+
 // Whether the row that starts at this word of `responses` has the offer's bit.
 pub spec fn PricedList.has(self, start: Int, offer: Int) -> Bool {
   at = start + offer / 64
@@ -132,6 +139,48 @@ pub inline fn PricedList.separating(self, first: Size, second: Size, word: Size)
   (a, b) = (2 * width * first + word, 2 * width * second + word)
   opposed = (@responses[a] & @responses[b + width]) | (@responses[a + width] & @responses[b])
   opposed & bits.first_bits(@names.size - 64 * word)
+}
+
+// For each offer, returns the weight of the pairs in these groups that it separates.
+pub fn PricedList.weigh_each(self, groups: [Group], weights: Weights) -> List<Int> {
+  var totals = parallel.fold(
+    groups.size.ceil_div(groups_per_core),
+    16,
+    List.filled(64 * @width(), 0),
+    (edit sums, part) => {
+      @add_weights(groups.chunk_up_to(part, groups_per_core), weights, edit sums)
+    },
+    (edit sums, take later) => {
+      for offer, sum in later { sums[offer] += sum }
+    },
+  )
+
+  totals.truncate(@names.size)
+  totals
+}
+
+simd fn PricedList.add_weights(self, groups: [Group], weights: Weights, edit sums: [Int]) {
+  var need = List.filled(@width(), u64(0))
+  for group in groups {
+    bits.each_bit(group.seconds, bit => {
+      pair = Pair { first: group.first, second: 64 * Int(group.word) + bit }
+      weight = weights.of(pair)
+      @find_need(pair.first, pair.second, edit need)
+      for word, offers in need {
+        if offers == 0 { continue }
+        edit some_sums = sums.chunk(word, 64)
+
+        // A few are quicker one by one, and more are quicker in vectors.
+        if offers.count_ones() <= 4 {
+          bits.each_bit(offers, k => { some_sums[k] += weight })
+        } else {
+          for k in 0..64 {
+            some_sums[k] += if (offers >> k) & 1 == 1 { weight } else { 0 }
+          }
+        }
+      }
+    })
+  }
 }
 
 // Returns the cheapest offer that tells two faults apart, and the first on the list in a tie.

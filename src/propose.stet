@@ -4,8 +4,10 @@ import ./audit { is_separable }
 import ./bits { Plane, is_set }
 import ./cheapest { Outcome }
 import ./cover { Cover }
+import ./greedy { Gains }
 import ./offers { Price, PricedList }
 import ./pairs { PairSet }
+import ./weights { Weights }
 
 // The search for the cheapest choice gives up after this much work. Changing it, or how work is
 // counted, changes some proposals.
@@ -218,56 +220,19 @@ fn picks_in(row: [u64], pair_counts: [Int], offer_count: Size) -> List<Pick> {
 fn choose(whole: Frozen<Cover>, max_work: Int) -> (Outcome, List<Int>) {
   separable = whole.separated_by_any(List.filled_by(whole.offer_count(), at => Size(at)))
   pair_counts = parallel.filled_by(whole.offer_count(), at => whole.count_separated(at, separable))
-  first_try = without_spares(choose_by_value(whole, separable, pair_counts), whole)
+  first_try = without_spares(choose_by_value(whole, pair_counts), whole)
   var outcome = cheapest.improve(first_try, whole, separable, max_work)
   if outcome.chosen != first_try { outcome.chosen = without_spares(outcome.chosen, whole) }
   (outcome, pair_counts)
 }
 
-// `gain` is how many open pairs the column separated, if it was counted on `turn`, or else a bound.
-pub data Bid { column: Size, offer: Size, cost: Int, gain: Int, turn: Size? = none }
-
-// Of two bids with the same gain for their cost, the earlier offer is the better.
-pub fn Bid.is_better(self, other: Bid) -> Bool {
-  (mine, theirs) = (i128(@gain) * other.cost, i128(other.gain) * @cost)
-  mine > theirs or (mine == theirs and @offer < other.offer)
-}
-
-// Keeps choosing the monitor that separates the most remaining pairs for its price. No offer
-// separates more of the pairs than `gains` says.
-//
-// A monitor's gain can only fall as others are chosen, so an old count is an upper bound, and only
-// the one that's in the lead needs counting again.
-fn choose_by_value(cover: Cover, pairs: [Plane], take gains: List<Int>) -> List<Size> {
-  var bids = Heap<Bid>(), open = copy pairs, open_count = bits.count_all(pairs)
-  for column, offer in cover.offers {
-    bid = Bid { column, offer, cost: cover.costs[column], gain: gains[offer] }
-    if bid.gain > 0 { bids.push(bid, Bid.is_better) }
-  }
-
+// Keeps choosing the monitor that separates the most remaining pairs for its price.
+fn choose_by_value(whole: Frozen<Cover>, pair_counts: [Int]) -> List<Size> {
+  var gains = Gains(whole, Weights.equal(whole.list.fault_count()), pair_counts)
   var chosen = List<Size>()
-  while open_count > 0 {
-    leader = bids.pop(Bid.is_better) else panic("every pair has a monitor that separates it")
-    if leader.turn != chosen.size {
-      gain = cover.count_separated(leader.column, open)
-      gains[leader.offer] = gain
-      if gain > 0 {
-        bids.push(Bid { ..leader, gain, turn: chosen.size }, Bid.is_better)
-      }
-
-      continue
-    }
-
-    chosen.push(leader.offer)
-    cover.remove_separated(leader.column, edit open)
-    open_count -= leader.gain
-    gains[leader.offer] = 0
-
-    // Without a table, counting takes far longer than moving the pairs that are left.
-    if not cover.has_table() and open_count > 0 and cover.load_if_sparse(open) is not none {
-      (smaller, _) = cover.narrowed(open, cover.all_columns())
-      return chosen + choose_by_value(smaller, smaller.everything, gains)
-    }
+  while gains.leader() is some(bid) {
+    chosen.push(bid.offer)
+    _ = gains.add(bid.offer)
   }
 
   chosen

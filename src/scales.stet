@@ -12,11 +12,15 @@ const max_digits = 20
 
 // For each of the cover's planes of places, `digits` has its pairs' weights, from the lowest
 // digit.
-pub type Scales { pub readonly cover: Frozen<Cover>, digits: List<List<Plane>> }
+pub type Scales {
+  pub readonly cover: Frozen<Cover>,
+  pub readonly weights: Weights,
+  digits: List<List<Plane>>,
+}
 
 pub fn Scales.new(cover: Frozen<Cover>, weights: Weights) -> Scales {
   digits = parallel.filled_by(cover.everything.size, at => digits_at(at, cover, weights))
-  Scales { cover, digits }
+  Scales { cover, weights, digits }
 }
 
 fn digits_at(at: Size, cover: Cover, weights: Weights) -> List<Plane> {

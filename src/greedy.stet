@@ -1,0 +1,52 @@
+// Makes a good choice quickly, by adding the monitor that separates the most for its price, again
+// and again. In the cover that's used here, an offer's column is its position in the priced list.
+//
+// When a pair is separated, its weight is taken from the gain of each offer that separates it. So
+// each pair is handled once, whatever the prices. Counting only the leading offers again would be
+// far slower when many of them tie.
+import ./bits { Plane }
+import ./cover { Cover }
+import ./weights { Weights }
+
+// `gain` is the weight of the open pairs that the offer separates. In a search, it's only exact on
+// the `turn` when it was weighed, and is a bound after that.
+pub data Bid { offer: Size, cost: Int, gain: Int, turn: Size? = none }
+
+// Of two bids with the same gain for their cost, the earlier offer is the better.
+pub fn Bid.is_better(self, other: Bid) -> Bool {
+  (mine, theirs) = (i128(@gain) * other.cost, i128(other.gain) * @cost)
+  mine > theirs or (mine == theirs and @offer < other.offer)
+}
+
+pub type Gains {
+  whole: Frozen<Cover>,
+  weights: Weights,
+  open: List<Plane>,  // The pairs that the monitors added so far leave.
+  by_offer: List<Int>,
+  pub readonly gained: Int = 0,  // The weight that they separate.
+}
+
+// `by_offer` is the weight of all the pairs that each offer separates.
+pub fn Gains.new(whole: Frozen<Cover>, weights: Weights, by_offer: [Int]) -> Gains {
+  Gains { whole, weights, open: whole.everything, by_offer }
+}
+
+// Returns the best bid that gains anything and costs no more than `money`.
+pub fn Gains.leader(self, money: Int = Int.max_value()) -> Bid? {
+  var leader: Bid? = none
+  for offer, gain in @by_offer {
+    bid = Bid { offer, cost: @whole.costs[offer], gain }
+    if gain == 0 or bid.cost > money { continue }
+    if not (leader is some(best) and best.is_better(bid)) { leader = bid }
+  }
+
+  leader
+}
+
+// Adds a monitor, and returns how much of its gain each offer loses by that.
+pub fn Gains.add(edit self, offer: Size) -> List<Int> {
+  @gained += @by_offer[offer]
+  losses = @whole.list.weigh_each(@whole.take_separated(offer, edit @open), @weights)
+  for other, loss in losses { @by_offer[other] -= loss }
+  losses
+}

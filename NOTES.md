@@ -16,6 +16,7 @@ None.
 10. Even if the search within a budget stops early, no offer that the money left would buy separates another pair, and no affordable offer separates more weight by itself. If the budget covers the proposal that I'd get without one, every separable pair is separated, for no more than that costs.
 11. I'm only asked for a reading that the sample lacks.
 12. `--next` only adds `read` lines. Every other line, and the exit code, is the same as without it.
+13. Equal prices never turn a wait of seconds into minutes.
 
 ## Other rules
 - Names are compared exactly, once the spaces around them are dropped, so `Reset` and `reset` are different recoveries.

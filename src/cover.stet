@@ -18,13 +18,14 @@ pub const default_max_table_bits = 1 << 28
 const max_pairs_per_group = 16
 
 // Fewer planes of places than this aren't worth sharing among the cores.
-pub const planes_per_core = 2048
+pub const planes_per_core = 4 * plane_bits
 
 data FaultPair { first: u32, second: u32 }
 
 // In the first two, an offer's column is its position in the priced list.
 type Layout =
-  // There's no table. Each group has a word, and what a column separates is worked out as needed.
+  // There's no table. Each group has a word, and what a column separates is worked out as needed,
+  // in just the planes that it reaches.
   | groups(List<Group>, List<Separator>)
   // The pair at each place.
   | pairs(List<FaultPair>)
@@ -42,6 +43,10 @@ pub type Cover {
   layout: Layout,
   group_starts: List<Plane>,  // The first place of each group, unless each has a word.
   table: List<List<Plane>>,   // For each plane of places, what each column separates.
+
+  // Without a table, this has the planes that each column *reaches*, by separating a pair there. A
+  // monitor for one unit reaches few of them. They're in blocks of 512, with a bit for each.
+  reach: List<List<Plane>> = [],
 }
 
 pub fn Cover.new(pairs: PairSet, list: Frozen<PricedList>, max_table_bits: Int) -> Cover {
@@ -59,6 +64,10 @@ pub fn Cover.new(pairs: PairSet, list: Frozen<PricedList>, max_table_bits: Int) 
       everything[at / plane_words][at % plane_words] = group.seconds
     }
 
+    reach = parallel.filled_by(everything.size.ceil_div(plane_bits), block => {
+      reach_in(groups.chunk_up_to(block, plane_bits * plane_words), list)
+    })
+
     layout = Layout.groups(groups, list.separators())
     return Cover {
       everything,
@@ -70,6 +79,7 @@ pub fn Cover.new(pairs: PairSet, list: Frozen<PricedList>, max_table_bits: Int) 
       layout,
       group_starts: [],
       table: [],
+      reach,
     }
   }
 
@@ -129,8 +139,29 @@ simd fn columns_for(placed: [FaultPair], list: PricedList) -> List<Plane> {
     list.find_need(pair.first, pair.second, edit needs.chunk(at, width))
   }
 
-  var planes = List.filled(64 * width, empty_plane)
-  bits.to_planes(needs, width, edit planes)
+  columns_of(needs, list)
+}
+
+// For each column, returns the planes that it reaches, among those of one block's groups.
+simd fn reach_in(groups: [Group], list: PricedList) -> List<Plane> {
+  width = list.width()
+  var needs = List.filled(groups.size.ceil_div(plane_words) * width, u64(0))
+  var need = List.filled(width, u64(0))
+  for at, group in groups {
+    edit joined = needs.chunk(at / plane_words, width)
+    each_bit(group.seconds, bit => {
+      list.find_need(group.first, 64 * Int(group.word) + bit, edit need)
+      for k in 0..width { joined[k] |= need[k] }
+    })
+  }
+
+  columns_of(needs, list)
+}
+
+// Turns up to 512 rows, with a bit for each offer, into a plane for each offer.
+fn columns_of(rows: [u64], list: PricedList) -> List<Plane> {
+  var planes = List.filled(64 * list.width(), empty_plane)
+  bits.to_planes(rows, list.width(), edit planes)
   planes.truncate(list.names.size)
   planes
 }
@@ -276,6 +307,34 @@ pub inline fn Cover.find_needs(self, places: [Size], word: Size, edit needs: [u6
   }
 }
 
+// Whether the column might separate a pair in this plane of places.
+inline fn Cover.reaches(self, column: Size, at: Size) -> Bool {
+  @has_table() or bits.get_bit(@reach[at / plane_bits][column], at % plane_bits)
+}
+
+// Visits each plane where the column might separate a pair, among the `count` from `start`, which
+// must be whole blocks or end with the last plane. `visit` gets its position among those.
+pub inline fn Cover.each_reached<E>(
+  self,
+  column: Size,
+  start: Size,
+  count: Size,
+  visit: fn(Size) fails E,
+) {
+  require start % plane_bits == 0
+
+  if @has_table() {
+    for at in 0..count { visit(at) }
+    return
+  }
+
+  for block in 0..count.ceil_div(plane_bits) {
+    for k, word in @reach[start / plane_bits + block][column] {
+      each_bit(word, bit => visit(plane_bits * block + 64 * k + bit))
+    }
+  }
+}
+
 // Returns the pairs that a column separates, among those in one plane of places.
 pub inline fn Cover.separated(self, column: Size, at: Size) -> Plane {
   if @layout is :groups(groups, separators) {
@@ -301,21 +360,11 @@ pub fn Cover.count_separated(self, column: Size, open: [Plane]) -> Int {
 }
 
 simd fn Cover.count_from(self, start: Size, column: Size, open: [Plane]) -> Int {
-  if @layout is :groups(groups, separators) {
-    var count = 0
-    separator = separators[column]
-    for at, group in groups[start * plane_words..].first_items(open.size * plane_words) {
-      count += (open[at / plane_words][at % plane_words] & separator.separated(group)).count_ones()
-    }
-
-    return count
-  }
-
   var counts = [0; plane_words]
-  for at, pairs in open {
-    separated = @table[start + at][column]
-    for k in 0..plane_words { counts[k] += (pairs[k] & separated[k]).count_ones() }
-  }
+  @each_reached(column, start, open.size, at => {
+    separated = @separated(column, start + at)
+    for k in 0..plane_words { counts[k] += (open[at][k] & separated[k]).count_ones() }
+  })
 
   counts.sum()
 }
@@ -330,10 +379,10 @@ pub fn Cover.remove_separated(self, column: Size, edit open: [Plane]) {
 }
 
 simd fn Cover.remove_from(self, start: Size, column: Size, edit open: [Plane]) {
-  for at in 0..open.size {
+  @each_reached(column, start, open.size, at => {
     separated = @separated(column, start + at)
     for k in 0..plane_words { open[at][k] &= ~separated[k] }
-  }
+  })
 }
 
 // Removes the pairs that the column separates, and returns them.
@@ -350,14 +399,14 @@ pub fn Cover.take_separated(self, column: Size, edit open: [Plane]) -> List<Grou
 
 simd fn Cover.take_from(self, start: Size, column: Size, edit open: [Plane]) -> List<Group> {
   var taken = List<Group>()
-  for at in 0..open.size {
-    if bits.is_clear(open[at]) { continue }
+  @each_reached(column, start, open.size, at => {
+    if bits.is_clear(open[at]) { return }
     var separated = @separated(column, start + at)
     bits.keep_only(edit separated, open[at])
-    if bits.is_clear(separated) { continue }
+    if bits.is_clear(separated) { return }
     bits.remove_all(edit open[at], separated)
     @add_groups(separated, start + at, edit taken)
-  }
+  })
 
   taken
 }
@@ -365,6 +414,7 @@ simd fn Cover.take_from(self, start: Size, column: Size, edit open: [Plane]) -> 
 // Whether every pair that the column separates is one of these.
 pub simd fn Cover.separates_only(self, column: Size, pairs: [Plane]) -> Bool {
   for at, allowed in pairs {
+    if not @reaches(column, at) { continue }
     var others = @separated(column, at)
     for k in 0..plane_words { others[k] &= ~allowed[k] }
     if not bits.is_clear(others) { return false }
@@ -383,6 +433,7 @@ pub fn Cover.separated_by_any(self, columns: [Size]) -> List<Plane> {
 pub simd fn Cover.tally(self, columns: [Size], at: Size) -> (Plane, Plane) {
   var once = empty_plane, twice = empty_plane
   for column in columns {
+    if not @reaches(column, at) { continue }
     separated = @separated(column, at)
     for k in 0..plane_words {
       twice[k] |= once[k] & separated[k]

@@ -61,12 +61,12 @@ pub fn Scales.weigh_separated(self, column: Size, open: [Plane]) -> Int {
 
 simd fn Scales.weigh_from(self, start: Size, column: Size, open: [Plane]) -> Int {
   var total = 0
-  for at, pairs in open {
-    if bits.is_clear(pairs) { continue }
+  @cover.each_reached(column, start, open.size, at => {
+    if bits.is_clear(open[at]) { return }
     var separated = @cover.separated(column, start + at)
-    bits.keep_only(edit separated, pairs)
+    bits.keep_only(edit separated, open[at])
     if not bits.is_clear(separated) { total += weight_of(separated, @digits[start + at]) }
-  }
+  })
 
   total
 }

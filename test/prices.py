@@ -41,7 +41,7 @@ def amount(cents):
 
 
 def times(faults, cells, units_per_alarm, prices, limits):
-    """Returns the seconds without a budget, and with weights and half the list's price. A run is stopped at its limit."""
+    """Returns the seconds without a budget, and with weights and one that falls short. A run is stopped at its limit."""
     alarms = range(len(prices) // units_per_alarm)
     rows = ([name, f"r{unit}", *("01"[unit // units_per_alarm == alarm] for alarm in alarms)] for name, unit in faults)
     write_csv("faults.csv", [["fault", "recovery", *(f"a{alarm}" for alarm in alarms)], *rows])
@@ -50,7 +50,7 @@ def times(faults, cells, units_per_alarm, prices, limits):
     write_csv("weights.csv", [["fault", "weight"], *([name, "3"] for name, _ in faults)])
 
     seconds = []
-    for options, limit in zip([[], ["--budget", amount(sum(prices) // 2), "--weights", "weights.csv"]], limits):
+    for options, limit in zip([[], ["--budget", amount(sum(prices) // 4), "--weights", "weights.csv"]], limits):
         start = os.times().children_user
         done = subprocess.run(
             [os.environ["PROGRAM"], "propose", "--summary", *options, "faults.csv", "offers.csv"],

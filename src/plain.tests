@@ -146,6 +146,59 @@ pub fn invent_offers(
   })
 }
 
+// Each subsystem has its own alarm, and as many offers as `offer_counts` says, which respond alike
+// to all other faults. The faults and the offers are in no order.
+pub fn invent_subsystems(
+  edit rng: random.Rng,
+  offer_counts: [Size],
+  faults_each: Size,
+  definite_percent: Int,
+) -> (Spacecraft, List<Offer>) {
+  var homes = List.filled_by(offer_counts.size * faults_each, at => at / faults_each)
+  rng.shuffle(edit homes)
+  var craft = invent_spacecraft(edit rng, homes.size, offer_counts.size, 4, 0)
+  var offered = List<Offer>()
+  for system, count in offer_counts {
+    for at, home in homes {
+      craft.faults[at].signature[system] = if home == system { :trips } else { :quiet }
+    }
+
+    var own = invent_offers(edit rng, count, homes.size, definite_percent)
+    for edit offer in own {
+      offer.name.add("_{system}")
+      elsewhere = Response.all[rng.below(3)]
+      for at, home in homes {
+        if home != system { offer.responses[at] = elsewhere }
+      }
+    }
+
+    offered.append(own)
+  }
+
+  rng.shuffle(edit offered)
+  (craft, offered)
+}
+
+// Two offers are in the same cluster if some pair is separated by both, or if a chain of such
+// offers links them. One that separates nothing is in none.
+pub fn clusters(pairs: [Pair], offers: [Offer]) -> List<List<Size>> {
+  var found = List<List<Size>>()
+  for pair in pairs {
+    need = List.filled_by(offers.size, at => Size(at)).filter(at => {
+      tells_apart(offers[at].responses[pair.first], offers[at].responses[pair.second])
+    })
+
+    if need.is_empty() { continue }
+    var joined = need + found.filter(cluster => need.any(at => cluster.has(at))).flatten()
+    joined.sort()
+    joined.dedup()
+    found.retain(cluster => not joined.has(cluster[0]))
+    found.push(joined)
+  }
+
+  found
+}
+
 // Returns the pairs that would still look alike with the chosen monitors.
 pub fn left_after(pairs: [Pair], offers: [Offer], chosen: [Size]) -> List<Pair> {
   pairs.filter(pair => {

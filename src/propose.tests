@@ -180,3 +180,31 @@ test "a proposal from a long list is only called the cheapest if it is" {
 
   expect improved_count > 0
 }
+
+type SubsystemCount = Int where 1 <= it <= 4
+
+// A subsystem may fall into several clusters of offers, so they're found from the pairs.
+test "a cluster of 12 offers or fewer gets its cheapest choice, however little work is allowed" (
+  seed: u64,
+  subsystem_count: SubsystemCount,
+  definite: Percent,
+  max_work: Work,
+) {
+  set_time_limit(120s)
+  var rng = random.new(seed)
+  offer_counts = List.filled_by(subsystem_count, _ => Size([1, 3, 7, 12, 13, 40][rng.below(6)]))
+  (craft, offered) =
+    plain.invent_subsystems(edit rng, offer_counts, 4, max(definite, 100 - definite))
+  pairs = plain.lookalikes(craft)
+  clusters = plain.clusters(pairs, offered)
+
+  for work in [0, max_work] {
+    proposal = propose_from(craft, offered, work)
+    if clusters.all(cluster => cluster.size <= 12) { expect proposal.is_best }
+    for cluster in clusters {
+      if cluster.size > 12 and not proposal.is_best { continue }
+      total = proposal.chosen().filter(at => cluster.has(at)).sum(at => offered[at].price)
+      expect total == plain.least_total_for_few_pairs(pairs, cluster.map(at => offered[at]))
+    }
+  }
+}

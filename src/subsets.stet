@@ -17,32 +17,34 @@ pub fn best_within(
 ) -> List<Size> {
   require list.names.size <= max_offers
 
-  var weight_by_need = List.filled(1 << list.names.size, 0)
+  var weight_within = List.filled(1 << list.names.size, 0)
   lookalikes.for_each(pair => {
-    weight_by_need[Int(list.separating(pair.first, pair.second, 0))] += weights.of(pair)
+    weight_within[Int(list.separating(pair.first, pair.second, 0))] += weights.of(pair)
   })
 
-  // A subset with a spare monitor comes after the one without it, so it never takes the lead.
-  var best = 0, best_weight = 0, best_total = Price.units(0)
-  for subset in 1..weight_by_need.size {
-    total = offers_in(subset).sum(offer => list.prices[offer])
-    if total > budget { continue }
-    weight = weight_separated(subset, weight_by_need)
-    if weight > best_weight or (weight == best_weight and total < best_total) {
-      (best, best_weight, best_total) = (subset, weight, total)
+  // Each subset comes to have its price, and the weight of all the needs that lie within it.
+  var totals: List<Price> = [Price.units(0)]
+  for offer, price in list.prices {
+    totals.append(totals.map(total => total + price))
+    for subset in 0..weight_within.size {
+      if (subset >> offer) & 1 == 1 {
+        weight_within[subset] += weight_within[subset - (1 << offer)]
+      }
+    }
+  }
+
+  // A subset leaves the pairs whose needs lie within the other offers. One with a spare monitor
+  // comes after the one without it, so it never takes the lead.
+  all = totals.size - 1
+  var best = 0
+  for subset, total in totals {
+    if total <= budget
+        and (weight_within[all - subset], total) < (weight_within[all - best], totals[best]) {
+      best = subset
     }
   }
 
   offers_in(best)
-}
-
-fn weight_separated(subset: Int, weight_by_need: [Int]) -> Int {
-  var total = 0
-  for need, weight in weight_by_need {
-    total += if need & subset != 0 { weight } else { 0 }
-  }
-
-  total
 }
 
 fn offers_in(subset: Int) -> List<Size> {

@@ -17,6 +17,8 @@ None.
 11. I'm only asked for a reading that the sample lacks.
 12. `--next` only adds `read` lines. Every other line, and the exit code, is the same as without it.
 13. Equal prices never turn a wait of seconds into minutes.
+14. Without a budget, a group of 12 offers or fewer always gets its cheapest choice, and if every group is that small, the proposal is called the cheapest.
+15. If a proposal is called the cheapest and my budget covers it, the report with that budget separates the same pairs for the same total, and calls that the best choice.
 
 ## Other rules
 - Names are compared exactly, once the spaces around them are dropped, so `Reset` and `reset` are different recoveries.

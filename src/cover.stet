@@ -39,7 +39,7 @@ pub type Cover {
   pub readonly costs: List<Int>,  // For each column, its price in hundredths.
   pub readonly highest_cost: Int,
   pub readonly list: Frozen<PricedList>,
-  max_table_bits: Int,
+  pub readonly max_table_bits: Int,
   layout: Layout,
   group_starts: List<Plane>,  // The first place of each group, unless each has a word.
   table: List<List<Plane>>,   // For each plane of places, what each column separates.
@@ -463,26 +463,31 @@ pub fn Cover.pairs_at(self, places: [Plane]) -> PairSet {
   PairSet { parts: [groups] }
 }
 
+// Returns the pairs that at least one of the columns separates, looking only where they reach.
+pub fn Cover.pairs_separated(self, columns: [Size]) -> PairSet {
+  var reached = List.filled(@everything.size.ceil_div(64), u64(0)), groups = List<Group>()
+  for column in columns {
+    @each_reached(column, 0, @everything.size, at => bits.set_bit(edit reached, at))
+  }
+
+  for k, word in reached {
+    each_bit(word, bit => @add_groups(@tally(columns, 64 * k + bit).0, 64 * k + bit, edit groups))
+  }
+
+  PairSet { parts: [groups] }
+}
+
 // Adds the groups for some of the pairs in one plane of places.
-inline fn Cover.add_groups(self, pairs: Plane, at: Size, edit groups: List<Group>) {
-  for k, word in pairs {
+inline fn Cover.add_groups(self, plane: Plane, at: Size, edit groups: List<Group>) {
+  for k, word in plane {
     if word == 0 { continue }
     match @layout {
       :needs(_) => panic("only the search narrows a cover this far, and it doesn't list pairs")
       :groups(all, _) => groups.push(Group { ..all[at * plane_words + k], seconds: word })
       :pairs(placed) => each_bit(word, bit => {
-        add_pair(edit groups, placed[at * plane_bits + 64 * k + bit])
+        pair = placed[at * plane_bits + 64 * k + bit]
+        pairs.add_pair(edit groups, Pair { first: pair.first, second: pair.second })
       })
     }
   }
-}
-
-fn add_pair(edit groups: List<Group>, pair: FaultPair) {
-  group = Group { first: pair.first, word: pair.second / 64, seconds: u64(1) << (pair.second % 64) }
-  if edit groups.last() is some(last) and last.first == group.first and last.word == group.word {
-    last.seconds |= group.seconds
-    return
-  }
-
-  groups.push(group)
 }

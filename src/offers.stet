@@ -85,6 +85,24 @@ pub inline fn PricedList.width(self) -> Size { signatures.row_width(@names.size)
 
 pub fn PricedList.fault_count(self) -> Size { @responses.size / (2 * @width()) }
 
+// Returns a list of just these offers, with the responses to just these faults.
+pub fn PricedList.only(self, offered: [Size], kept: [Size]) -> PricedList {
+  width = signatures.row_width(offered.size)
+  var responses = List.filled(2 * width * kept.size, u64(0))
+  for row in 0..2 * kept.size {
+    old_row = @responses.chunk(2 * kept[row / 2] + row % 2, @width())
+    for at, offer in offered {
+      bits.set_bit_when(bits.get_bit(old_row, offer), edit responses.chunk(row, width), at)
+    }
+  }
+
+  PricedList {
+    names: offered.map(offer => @names[offer]),
+    prices: offered.map(offer => @prices[offer]),
+    responses,
+  }
+}
+
 // Whether the row that starts at this word of `responses` has the offer's bit.
 pub spec fn PricedList.has(self, start: Int, offer: Int) -> Bool {
   at = start + offer / 64

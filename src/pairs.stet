@@ -111,6 +111,18 @@ pub fn sorted(groups: [Group], start: Size, count: Size) -> List<Group> {
   by_fault.into_list()
 }
 
+// The pair must come after all those in the groups.
+pub fn add_pair(edit groups: List<Group>, pair: Pair) {
+  seconds = u64(1) << (pair.second % 64)
+  group = Group { first: u32(pair.first), word: u32(pair.second / 64), seconds }
+  if edit groups.last() is some(last) and last.first == group.first and last.word == group.word {
+    last.seconds |= seconds
+    return
+  }
+
+  groups.push(group)
+}
+
 pub fn count_in(groups: [Group]) -> Int { groups.sum(group => group.seconds.count_ones()) }
 
 pub fn PairSet.count(self) -> Int { @parts.sum(groups => count_in(groups)) }

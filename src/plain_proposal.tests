@@ -1,18 +1,24 @@
 // The plain way to propose monitors, a group of pairs at a time. The fast one must give the same
 // proposal wherever the work runs out, so it has to take the same steps and count them the same.
 import ./cheapest { Outcome }
+import ./faults { Pair }
 import ./offers { Offer }
 import ./pairs { Group, PairSet }
+import ./plain
 import ./propose { Pick, Proposal }
 
-pub fn propose(found: PairSet, offered: [Offer], max_work: Int) -> Proposal {
+pub fn propose(found: PairSet, offered: [Offer], max_work: Int, max_small: Size) -> Proposal {
   lookalikes = Groups.of(found)
   separators = offered.map(offer => Separator(offer))
   everything = List.filled_by(offered.size, at => Size(at))
   separable = lookalikes.narrowed(group => ~unseparated(group, separators, everything))
   first_try = without_spares(choose_by_value(separable, separators), separable, separators)
-  (outcome, _) = improve(first_try, separable, separators, max_work)
-  chosen = without_spares(outcome.chosen, separable, separators)
+  var outcome = improve(first_try, separable, separators, max_work).0
+  var chosen = without_spares(outcome.chosen, separable, separators)
+  if not outcome.is_best {
+    outcome = improve_by_cluster(chosen, found.list(), offered, max_work, max_small)
+    chosen = without_spares(outcome.chosen, separable, separators)
+  }
 
   left = lookalikes.narrowed(group => unseparated(group, separators, chosen))
   if left.count() + separable.count() != lookalikes.count() {
@@ -27,6 +33,69 @@ pub fn propose(found: PairSet, offered: [Offer], max_work: Int) -> Proposal {
     is_best: outcome.is_best,
     left: PairSet { parts: [left.groups] },
   }
+}
+
+// Each small cluster gets its cheapest choice, and the large ones share the work equally.
+fn improve_by_cluster(
+  known: [Size],
+  all_pairs: [Pair],
+  offered: [Offer],
+  max_work: Int,
+  max_small: Size,
+) -> Outcome {
+  clusters = plain.clusters(all_pairs, offered)
+  large_count = clusters.count(cluster => cluster.size > max_small)
+  if clusters.size == 1 and large_count == 1 { return Outcome { chosen: known, is_best: false } }
+
+  var chosen = List<Size>(), is_best = true
+  for cluster in clusters {
+    own_pairs = all_pairs.filter(pair => plain.left_after([pair], offered, cluster).is_empty())
+    if cluster.size <= max_small {
+      chosen.append(first_cheapest(cluster, own_pairs, offered))
+      continue
+    }
+
+    // The search's steps depend on how the pairs are packed, so the faults are numbered afresh.
+    var kept = own_pairs.flat_map(pair => [pair.first, pair.second].map(at => at)).sorted()
+    kept.dedup()
+    var words = Map<(Size, Size), u64>()
+    for pair in own_pairs {
+      first = kept.partition_point(at => at < pair.first)
+      second = kept.partition_point(at => at < pair.second)
+      words.get_or_insert((first, second / 64), 0) |= u64(1) << (second % 64)
+    }
+
+    groups = words.entry_list().map(entry => {
+      Group { first: u32(entry.key.0), word: u32(entry.key.1), seconds: entry.value }
+    })
+
+    separators = cluster.map(at => {
+      Separator(Offer { ..offered[at], responses: kept.map(fault => offered[at].responses[fault]) })
+    })
+
+    own = List.filled_by(cluster.size, at => Size(at)).filter(at => known.has(cluster[at]))
+    (outcome, _) = improve(own, Groups { groups }, separators, max_work / large_count)
+    chosen.append(outcome.chosen.map(at => cluster[at]))
+    is_best = is_best and outcome.is_best
+  }
+
+  Outcome { chosen: chosen.sorted(), is_best }
+}
+
+// Goes through the cluster's subsets by counting in binary.
+fn first_cheapest(cluster: [Size], own_pairs: [Pair], offered: [Offer]) -> List<Size> {
+  var best: List<Size>? = none
+  for subset in 0..1 << cluster.size {
+    chosen = List
+      .filled_by(cluster.size, at => Size(at))
+      .filter(at => (subset >> at) & 1 == 1)
+      .map(at => cluster[at])
+    total = chosen.sum(at => offered[at].price)
+    if best is some(found) and found.sum(at => offered[at].price) <= total { continue }
+    if own_pairs.all(pair => plain.left_after([pair], offered, chosen).is_empty()) { best = chosen }
+  }
+
+  best else panic("the whole cluster is one of the choices")
 }
 
 // Keeps choosing the monitor that separates the most remaining pairs for its price.

@@ -1,16 +1,19 @@
 // Picks extra monitors that separate every look-alike pair that the priced list can.
+import graph { UnionFind }
 import parallel
 import ./audit { is_separable }
 import ./bits { Plane, is_set }
 import ./cheapest { Outcome }
+import ./clusters { SmallSize }
 import ./cover { Cover }
 import ./greedy { Gains }
 import ./offers { Price, PricedList }
 import ./pairs { PairSet }
+import ./subsets
 import ./weights { Weights }
 
-// The search for the cheapest choice gives up after this much work. Changing it, or how work is
-// counted, changes some proposals.
+// The search of the whole list gives up after this much work, and its large clusters then share as
+// much again. Changing it, or how work is counted, changes some proposals.
 const default_max_work = 200_000_000
 
 // `offer` is a position in the priced list. `pair_count` includes pairs that other picks separate
@@ -32,6 +35,7 @@ pub fn propose(
   list: Frozen<PricedList>,
   max_work: Int = default_max_work,
   max_table_bits: Int = cover.default_max_table_bits,
+  max_small: SmallSize = subsets.max_offers,
 ) -> Proposal {
   // The proposed monitors separate every pair that the priced list can.
   claim every first: Int {
@@ -85,7 +89,8 @@ pub fn propose(
     }
   }
 
-  (outcome, pair_counts) = choose(Frozen.of(Cover(lookalikes, list, max_table_bits)), max_work)
+  whole = Frozen.of(Cover(lookalikes, list, max_table_bits))
+  (outcome, pair_counts) = choose(whole, max_work, max_small)
   Proposal.of(outcome, pair_counts, lookalikes, list, none)
 }
 
@@ -217,25 +222,42 @@ fn picks_in(row: [u64], pair_counts: [Int], offer_count: Size) -> List<Pick> {
 
 // Also returns how many pairs each offer separates. In this cover, an offer's column is its
 // position in the priced list.
-fn choose(whole: Frozen<Cover>, max_work: Int) -> (Outcome, List<Int>) {
+fn choose(whole: Frozen<Cover>, max_work: Int, max_small: SmallSize) -> (Outcome, List<Int>) {
   separable = whole.separated_by_any(List.filled_by(whole.offer_count(), at => Size(at)))
   pair_counts = parallel.filled_by(whole.offer_count(), at => whole.count_separated(at, separable))
-  first_try = without_spares(choose_by_value(whole, pair_counts), whole)
+  (bargains, linked) = choose_by_value(whole, pair_counts)
+  first_try = without_spares(bargains, whole)
   var outcome = cheapest.improve(first_try, whole, separable, max_work)
   if outcome.chosen != first_try { outcome.chosen = without_spares(outcome.chosen, whole) }
+
+  // A list that's one large cluster would only get the same search again.
+  if outcome.is_best or (linked.size == 1 and linked[0].size > max_small) {
+    return (outcome, pair_counts)
+  }
+
+  known = outcome.chosen.sorted()
+  outcome = clusters.improve(known, linked, whole, max_small, max_work)
+  if outcome.chosen != known { outcome.chosen = without_spares(outcome.chosen, whole) }
   (outcome, pair_counts)
 }
 
 // Keeps choosing the monitor that separates the most remaining pairs for its price.
-fn choose_by_value(whole: Frozen<Cover>, pair_counts: [Int]) -> List<Size> {
+//
+// Also returns the clusters of the offers that separate anything. Each pair that can be separated
+// is taken by one choice, and then the offers that separate it lose gain. So linking each choice to
+// the offers that lose by it links just those that share pairs.
+fn choose_by_value(whole: Frozen<Cover>, pair_counts: [Int]) -> (List<Size>, List<List<Size>>) {
   var gains = Gains(whole, Weights.equal(whole.list.fault_count()), pair_counts)
-  var chosen = List<Size>()
+  var chosen = List<Size>(), links = UnionFind()
   while gains.leader() is some(bid) {
     chosen.push(bid.offer)
-    _ = gains.add(bid.offer)
+    for offer, loss in gains.add(bid.offer) {
+      if loss > 0 { _ = links.union(bid.offer, offer) }
+    }
   }
 
-  chosen
+  of_use = List.filled_by(pair_counts.size, at => Size(at)).filter(at => pair_counts[at] > 0)
+  (chosen, of_use.group_by(offer => links.find(offer)).values())
 }
 
 // Drops each monitor whose pairs the others all separate, starting with the most expensive.

@@ -1,0 +1,82 @@
+// Looks for a cheaper choice of monitors, one cluster of offers at a time.
+//
+// Two offers are in the same *cluster* if some look-alike pair is separated by both, or if a chain
+// of such offers links them. README.md calls that a group. No pair is shared by two clusters, so
+// the cheapest choice for the whole list is the cheapest from each.
+import parallel
+import ./cheapest { Outcome }
+import ./cover { Cover }
+import ./faults { Pair }
+import ./offers { PricedList }
+import ./pairs { Group, PairSet }
+import ./subsets
+import ./weights { Weights }
+import ./bits
+
+pub type SmallSize = Int where 0 <= it <= subsets.max_offers
+
+// The monitors in `known` must separate every pair that the list can, and the result is no dearer.
+// Its monitors are in the list's order, and some may be spare.
+//
+// A cluster of up to `max_small` offers has every subset tried. The larger ones share `max_work`
+// equally, so that having many of them doesn't multiply the time.
+pub fn improve(
+  known: [Size],
+  clusters: [List<Size>],
+  whole: Cover,
+  max_small: SmallSize,
+  max_work: Int,
+) -> Outcome {
+  large_count = clusters.count(cluster => cluster.size > max_small)
+  known_row = whole.list.row_for(known)
+  var chosen = List<Size>(), is_best = true
+  for number, (separable, list) in parallel.map(clusters, cluster => by_itself(cluster, whole)) {
+    cluster = clusters[number]
+    outcome = if cluster.size <= max_small {
+      cheapest_subset(separable, list)
+    } else {
+      own = List
+        .filled_by(cluster.size, at => Size(at))
+        .filter(at => bits.get_bit(known_row, cluster[at]))
+      part = Frozen.of(Cover(separable, Frozen.of(list), whole.max_table_bits))
+      cheapest.improve(own, part, part.everything, max_work / large_count)
+    }
+
+    chosen.append(outcome.chosen.map(at => cluster[at]))
+    is_best = is_best and outcome.is_best
+  }
+
+  Outcome { chosen: chosen.sorted(), is_best }
+}
+
+// With money for the whole list, the best choice is the cheapest that separates all the pairs.
+fn cheapest_subset(separable: PairSet, list: PricedList) -> Outcome {
+  weights = Weights.equal(list.fault_count())
+  Outcome {
+    chosen: subsets.best_within(list.prices.sum(), separable, list, weights),
+    is_best: true,
+  }
+}
+
+// Returns the pairs that a cluster separates, and a list of just its offers. Both leave out the
+// faults that are in none of those pairs, and number the rest afresh.
+fn by_itself(cluster: [Size], whole: Cover) -> (PairSet, PricedList) {
+  separable = whole.pairs_separated(cluster)
+  var is_paired = List.filled(whole.list.fault_count(), false)
+  separable.for_each(pair => {
+    (is_paired[pair.first], is_paired[pair.second]) = (true, true)
+  })
+
+  var kept = List<Size>(), numbers = List<Size>.filled(is_paired.size, 0)
+  for fault, is_kept in is_paired {
+    numbers[fault] = kept.size
+    if is_kept { kept.push(fault) }
+  }
+
+  var groups = List<Group>()
+  separable.for_each(pair => {
+    pairs.add_pair(edit groups, Pair { first: numbers[pair.first], second: numbers[pair.second] })
+  })
+
+  (PairSet { parts: [groups] }, whole.list.only(cluster, kept))
+}

@@ -1,0 +1,91 @@
+#!/usr/bin/env python3
+"""Checks what the built program, $PROGRAM, proposes for many separate subsystems.
+
+The other tests of clusters are small and run on one core. These have hundreds of clusters, or too
+many pairs for a table, with the faults and the offers in no order. It writes its files in the
+current folder.
+"""
+import os
+import random
+import subprocess
+from itertools import combinations
+from pathlib import Path
+
+rng = random.Random(1)
+
+
+def write_csv(name, rows):
+    Path(name).write_text("".join(",".join(map(str, row)) + "\n" for row in rows))
+
+
+class Subsystem:
+    """Its faults all look alike, and each has its own recovery. A set of its offers has a bit for each."""
+
+    def __init__(self, fault_count, offer_count):
+        self.prices = [rng.randint(1, 10) * 10 for _ in range(offer_count)]
+        self.rows = [rng.choices("10?", [4, 5, 1], k=offer_count) for _ in range(fault_count)]
+
+    def price(self, choice):
+        return sum(price for offer, price in enumerate(self.prices) if choice >> offer & 1)
+
+    def least_total(self):
+        needs = {
+            sum(1 << offer for offer, cells in enumerate(zip(a, b)) if cells in [("1", "0"), ("0", "1")])
+            for a, b in combinations(self.rows, 2)
+        } - {0}
+        return min(self.price(choice) for choice in range(1 << len(self.prices)) if all(need & choice for need in needs))
+
+
+def write_design(systems):
+    faults = [(number, at) for number, system in enumerate(systems) for at in range(len(system.rows))]
+    offers = [(number, at) for number, system in enumerate(systems) for at in range(len(system.prices))]
+    rng.shuffle(faults)
+    rng.shuffle(offers)
+    alarms = range(len(systems))
+    rows = ([f"f{home}_{at}", f"r{home}_{at}", *("01"[home == alarm] for alarm in alarms)] for home, at in faults)
+    write_csv("faults.csv", [["fault", "recovery", *alarms], *rows])
+    rows = (
+        [f"f{home}_{at}", *(systems[home].rows[at][offer] if number == home else "0" for number, offer in offers)]
+        for home, at in faults
+    )
+    head = [["fault", *(f"{number}_{at}" for number, at in offers)], ["price", *(systems[number].prices[at] for number, at in offers)]]
+    write_csv("offers.csv", [*head, *rows])
+
+
+def propose(*options, cores=None):
+    command = [os.environ["PROGRAM"], "propose", "--summary", *options, "faults.csv", "offers.csv"]
+    done = subprocess.run(command, env=os.environ | ({"STET_CORES": str(cores)} if cores else {}), capture_output=True, text=True)
+    assert done.returncode in (0, 1) and done.stderr == "", (done.returncode, done.stderr)
+    return done.stdout.splitlines()
+
+
+def check(title, small, large):
+    systems = small + large
+    write_design(systems)
+    start = os.times().children_user
+    lines = propose(cores=1)
+    took = os.times().children_user - start
+    print(f"{title}: {took:.2f} s")
+    assert took < 5, "it should take under a second, and this allows for a slow machine"
+    assert propose() == lines
+
+    choices = [0] * len(systems)
+    for line in lines[:-2]:
+        number, offer = map(int, line.split()[1].split("_"))
+        choices[number] |= 1 << offer
+    assert [system.price(choice) for system, choice in zip(small, choices)] == [system.least_total() for system in small]
+
+    total = sum(system.price(choice) for system, choice in zip(systems, choices))
+    assert lines[-2].endswith(f" {total}.00 in all, " + ("but a cheaper choice may exist" if large else "the cheapest choice"))
+    if not large:
+        within = propose("--budget", str(total))
+        assert within[:-1] == [*lines[:-2], lines[-2].replace("cheapest choice", f"best choice within {total}.00")]
+
+
+def small_ones(count):
+    return [Subsystem(rng.randint(2, 8), rng.randint(6, 12)) for _ in range(count)]
+
+
+check("300 small subsystems", small_ones(300), [])
+check("small ones beside a huge one", small_ones(40), [Subsystem(1500, 200)])
+check("small ones beside 40 hard ones", small_ones(20), [Subsystem(40, 80) for _ in range(40)])

@@ -1,8 +1,9 @@
 import random
 import ./compare
 import ./design { Design }
-import ./faults { Pair }
+import ./faults { Pair, Response }
 import ./offers { Offer, PricedList }
+import ./pairs { Group }
 import ./plain
 import ./weights { Weight }
 
@@ -41,4 +42,13 @@ test "each gain stays the weight of the open pairs that the offer separates, wit
     expect gains.by_offer == plain_gains(after, offered, by_fault)
     expect gains.gained == plain.weight_of(before, by_fault) - plain.weight_of(after, by_fault)
   }
+}
+
+test "the heaviest weights add up exactly, over several batches of full groups" {
+  set_time_limit(120s)
+  responses = List.filled(200, Response.trips) + List.filled(120, Response.quiet)
+  list = PricedList.of([Offer { name: "x", price: 1, responses }], 320)
+  groups = List.filled_by(200, first => Group { first: u32(first), word: 4, seconds: ~u64(0) })
+  expect list.weigh_each(groups, Weights { by_fault: List.filled(320, 1_000_000) })
+    == [200 * 64 * 1_000_000]
 }

@@ -45,22 +45,23 @@ pub fn choose(take scales: Scales, budget: Int, max_work: Int = default_max_work
   var search = Search(scales, budget, max_work)
 
   // Bargains can use up the money that one dear offer would have done more with, so the heaviest
-  // offer gets a start of its own.
+  // offer gets a start of its own, unless it's the best bargain too.
   search.consider(search.completed([]))
-  if search.empty.bids.unordered().max_by(bid => bid.gain) is some(heaviest) {
+  if search.empty.bids.unordered().max_by(bid => bid.gain) is some(heaviest)
+      and search.empty.bids.peek() != heaviest {
     search.consider(search.completed([heaviest.offer]))
   }
 
+  first_try = search.best
   var is_best = true
   search.explore(search.empty) catch OutOfWork(_) { is_best = false }
-  Outcome { chosen: search.completed(search.best.chosen).chosen, is_best }
+  best = if search.best == first_try { first_try } else { search.completed(search.best.chosen) }
+  Outcome { chosen: best.chosen, is_best }
 }
 
 fn Search.new(take scales: Scales, budget: Int, max_work: Int) -> Search {
-  by_offer = List.filled_by(scales.cover.offer_count(), offer => {
-    scales.weigh_separated(offer, scales.cover.everything)
-  })
-
+  all_pairs = scales.cover.pairs_at(scales.cover.everything)
+  by_offer = scales.cover.list.weigh_each(all_pairs.parts.flatten(), scales.weights)
   var bids = Heap<Bid>()
   for offer, cost in scales.cover.costs {
     bid = Bid { offer, cost, gain: by_offer[offer], turn: 0 }
@@ -106,13 +107,14 @@ fn Search.add(self, edit basket: Basket, offer: Size, gain: Int) {
 }
 
 // Removes the affordable bid that gains the most for its price. A gain can only fall as the basket
-// fills, so only the one that's in the lead needs weighing again.
+// fills, so only the one that's in the lead needs weighing again. With many ties that's all of
+// them, so once the work has run out, old gains stand as bounds.
 fn Search.take_leader(edit self, edit basket: Basket) -> Bid? {
   loop {
     leader = try basket.bids.pop(Bid.is_better)
     @work_left -= work_per_bid
     if leader.cost > @budget - basket.cost { continue }
-    if leader.turn == basket.chosen.size { return leader }
+    if leader.turn == basket.chosen.size or @work_left < 0 { return leader }
     @work_left -= @work_to_weigh
     gain = @scales.weigh_separated(leader.offer, basket.open)
     if gain > 0 {

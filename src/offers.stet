@@ -6,8 +6,8 @@ import ./pairs { Group }
 import ./signatures
 import ./weights { Weights }
 
-// Fewer groups of pairs than this aren't worth sharing among the cores.
-const groups_per_core = 512
+// The weights of this many groups' pairs fit in 32 bits, so their sums need no test for overflow.
+const groups_per_batch = 64
 
 // In any one unit, such as dollars or grams.
 pub type Price = Decimal(2)
@@ -162,11 +162,11 @@ pub inline fn PricedList.separating(self, first: Size, second: Size, word: Size)
 // For each offer, returns the weight of the pairs in these groups that it separates.
 pub fn PricedList.weigh_each(self, groups: [Group], weights: Weights) -> List<Int> {
   var totals = parallel.fold(
-    groups.size.ceil_div(groups_per_core),
+    groups.size.ceil_div(groups_per_batch),
     16,
     List.filled(64 * @width(), 0),
-    (edit sums, part) => {
-      @add_weights(groups.chunk_up_to(part, groups_per_core), weights, edit sums)
+    (edit sums, batch) => {
+      @add_weights(groups.chunk_up_to(batch, groups_per_batch), weights, edit sums)
     },
     (edit sums, take later) => {
       for offer, sum in later { sums[offer] += sum }
@@ -178,26 +178,30 @@ pub fn PricedList.weigh_each(self, groups: [Group], weights: Weights) -> List<In
 }
 
 simd fn PricedList.add_weights(self, groups: [Group], weights: Weights, edit sums: [Int]) {
-  var need = List.filled(@width(), u64(0))
+  require groups.size <= groups_per_batch
+
+  var need = List.filled(@width(), u64(0)), lanes = List.filled(2 * @width(), [u32(0); 32])
   for group in groups {
     bits.each_bit(group.seconds, bit => {
       pair = Pair { first: group.first, second: 64 * Int(group.word) + bit }
-      weight = weights.of(pair)
+      weight = u32(weights.of(pair))
       @find_need(pair.first, pair.second, edit need)
       for word, offers in need {
         if offers == 0 { continue }
-        edit some_sums = sums.chunk(word, 64)
-
-        // A few are quicker one by one, and more are quicker in vectors.
-        if offers.count_ones() <= 4 {
-          bits.each_bit(offers, k => { some_sums[k] += weight })
-        } else {
-          for k in 0..64 {
-            some_sums[k] += if (offers >> k) & 1 == 1 { weight } else { 0 }
+        for half in 0..2 {
+          some_offers = u32.wrap(offers >> (32 * half))
+          edit amounts = lanes[2 * word + half]
+          for k in 0..32 {
+            amounts[k] +%= if (some_offers >> k) & 1 == 1 { weight } else { 0 }
           }
         }
       }
     })
+  }
+
+  for band, amounts in lanes {
+    edit some_sums = sums.chunk(band, 32)
+    for k in 0..32 { some_sums[k] += amounts[k] }
   }
 }
 

@@ -48,6 +48,11 @@ A monitor gets a line if the candidates that trip it all need one recovery, thos
 
 The lines are in the order of the monitors in the faults file. Any one of them is enough, and combinations of readings aren't looked for. All the other lines and the exit code are the same as without the option.
 
+## The cheapest choice
+Two offers are in the same *group* if some look-alike pair is separated by both, or if a chain of such offers links them. Separate subsystems make separate groups, so there's no need to split your files. Without a budget:
+- Each group of 12 offers or fewer gets its cheapest choice, however many groups there are and however large the others are. If every group is that small, the proposal is called the cheapest choice.
+- The search of a larger group may stop early, and the report then says that a cheaper choice may exist.
+
 ## Within a budget
 `propose` normally separates every pair that the priced list can, whatever that costs. `--budget AMOUNT` is the most to spend, written as a price is, and `--weights WEIGHTS` says which faults matter most. It needs a budget.
 
@@ -61,7 +66,7 @@ The lines are in the order of the monitors in the faults file. Any one of them i
 
 A pair weighs as much as the heavier of its two faults. The best choice separates the most weight, counting each pair once, and among those costs the least. No chosen monitor is spare, even a free one. A pair that's left names the cheapest offer that would separate it, if there is one.
 
-With more than 12 offers the search may stop early, and the report then says that a better choice may exist. Even so:
+If the proposal without a budget is called the cheapest and the budget covers it, you get the same pairs separated for the same total, and that's called the best choice. Otherwise, with more than 12 offers the search may stop early, and the report then says that a better choice may exist. Even so:
 - No offer that the money left would buy separates another pair.
 - No affordable offer separates more weight by itself.
 - If the budget covers the proposal that you'd get without one, every separable pair is separated, for no more than that costs.
@@ -83,7 +88,7 @@ All are CSV in UTF-8. The first three have a column for each monitor. A cell is 
   - After copying a file, compare its checksum with the original's.
 - **A healthy spacecraft is a candidate only if it's listed.** Otherwise a fault that might trip nothing fits an all-quiet sample, and may get its recovery recommended. List `healthy` with a recovery such as `none`, as the example does.
 - **Faults happen one at a time.** If two together raise the alarms of a third, the third's recovery is recommended. To prevent that, list the combination as a fault of its own.
-- **The search for the cheapest proposal has a fixed limit on its work.** On a long priced list it may stop early, and the report then says that a cheaper choice may exist. The search within a budget has a limit too.
+- **The search for the cheapest proposal has a fixed limit on its work.** For a group of more than 12 offers it may stop early, and the report then says that a cheaper choice may exist. Such groups share the limit, so one may get a cheaper choice by itself than among many. The search within a budget has a limit too, and doesn't go group by group.
 - **Names aren't quoted in reports,** so a fault called `leak, slow` reads like two candidates.
 
 ## How far to trust it
@@ -110,13 +115,14 @@ The check of a proposal doesn't rely on the search that made it, and is proved n
 
 **Only tested:**
 - A proposal that's called the cheapest costs no more than any other choice that does as well. That's tried against every subset of up to 10 offers, and against an exact answer for up to 140 offers when there are few pairs. test/cheapest.py tries up to 22 offers with many pairs, on real threads.
+- Each group of 12 offers or fewer gets its cheapest choice, and so does a larger one if the proposal is called the cheapest. That's tried on generated subsystems against an exact answer, however little work the search is allowed. test/clusters.py tries 300 groups, small groups beside large ones, and that a budget which covers the cheapest proposal gets the same one.
 - A choice that's called the best within a budget is the best, and with 12 offers or fewer it always is. That's tried against a search of every affordable subset, for up to 14 offers, or up to 70 when the budget buys only a few. test/budget.py tries up to 16 offers with many pairs, on real threads.
 - A search within a budget that stops early does as well as any one affordable offer, and as the proposal without a budget if the money covers that. test/budget.py tries 20,000 faults, and checks the time and that the choice doesn't depend on the cores.
 - The searches always make a choice that passes the check. Without a budget, it's the one that the plain search in src/plain_proposal.tests makes, wherever the work runs out and however the cores take turns. test/review.py tries real threads, with 20,000 faults.
 - Reading the files and refusing their mistakes. That includes cutting a file into pieces and joining them in order, keeping each monitor's name with its column, matching a sample's columns to monitors and the rows of offers and weights to faults, and that the SIMD reader agrees with the careful one.
 - Printing the reports, with their counts, weights, totals and exit codes. That includes that `pairs` prints every block of 512 faults, and `diagnose` every sample. src/main.tests compares each command's whole output with a plain model's, on generated files.
 - That `--next` prints its `read` lines under the right samples, with the right monitors' names, and changes no other line or the exit code. src/main.tests compares runs with and without it, and test/next.py does so with 20,000 faults, and checks the time.
-- That unusual lines, and monitors that turn out to be spare, add little time (test/growth.py).
+- That unusual lines, and monitors that turn out to be spare, add little time (test/growth.py). So do equal prices, and faults in no order (test/prices.py, test/units.py).
 
 ## Speed
 These times are for one revision of a large design, on four cores with AVX-512 and with the files in the system's cache. It has 20,000 faults, 600 monitors (25 MB) and some 52,000 look-alike pairs. With only AVX2, `propose` without a budget takes about a fifth longer.
@@ -124,8 +130,8 @@ These times are for one revision of a large design, on four cores with AVX-512 a
 | Command | Time | Memory |
 |-|-|-|
 | `pairs`, with the pairs listed | 7 ms | 10 MB |
-| `propose`, with 300 offers that each watch one subsystem | 12 ms | 12 MB |
-| `propose`, with 300 offers that overlap widely | 12 ms | 11 MB |
+| `propose`, with 300 offers that each watch one subsystem | about 14 ms | 12 MB |
+| `propose`, with 300 offers that overlap widely | about 13 ms | 11 MB |
 | `propose --budget`, with either list, with or without weights | up to 0.3 s, or 0.7 s with only AVX2 | 15 MB |
 | `diagnose`, with 5,000 samples | 7 ms | 9 MB |
 | `diagnose --next`, with 5,000 samples that each miss a quarter of their readings | 30 ms | 16 MB |
@@ -134,7 +140,10 @@ To time it yourself, run `bench/invent.py /tmp/review` and then `bench/review.py
 
 - **Reading** is done in pieces on all cores, 64 cells at a time (src/scan.stet). A row is slower if it has quotes, spaces around a cell or a name that isn't ASCII. A pipe, or a file with a mistake or a cell that runs over two lines, is read whole on one core, which takes about 0.2 s for 25 MB.
 - **Comparing** applies one monitor to 512 faults with each vector instruction (src/compare.stet).
-- **The search** for a cheaper proposal has a fixed limit on its work (src/cheapest.stet). It usually finishes for a few dozen offers. When it doesn't, the report says that a cheaper choice may exist.
+- **The first choice** keeps taking the best bargain, and handles each pair once, whatever the prices (src/greedy.stet).
+- **The search** for a cheaper proposal has a fixed limit on its work (src/cheapest.stet). It usually finishes for a few dozen offers. When it doesn't, its choice is improved group by group, by trying every subset of a small group, and with as much work again for the large ones (src/clusters.stet).
 - **Within a budget,** every subset of up to 12 offers is tried (src/subsets.stet). A longer list gets a search with its own limit on work, which usually finishes for 20 offers, or if the budget buys only a few (src/knapsack.stet).
 
-Time grows with the number of look-alike pairs, and so does the memory of `propose`. With 22 million of them and 200 offers, `propose` took 450 MB, and 2.5 s on a machine about half as fast. With a budget that took 10 s, and with weights too, 20 s and 730 MB. `diagnose` keeps four bytes for each candidate of each sample, so it takes about 400 MB if all 20,000 faults fit all 5,000 samples. That report is nearly 800 MB and takes 1.5 s, or 2 s with `--next`.
+Time grows with the number of look-alike pairs, and so does the memory of `propose`. These times are from a machine about half as fast. With 22 million pairs and 200 offers, `propose` took 2 s and 440 MB, or 4.5 s and 770 MB with a budget and weights. With a monitor for each unit, at any prices, 2,000 units took under a second. 20,000 faults in 1,000 units, in no order, took 3 to 4 s, or 5 to 6 s with a budget.
+
+`diagnose` keeps four bytes for each candidate of each sample, so it takes about 400 MB if all 20,000 faults fit all 5,000 samples. That report is nearly 800 MB and takes 1.5 s, or 2 s with `--next`.

@@ -4,6 +4,7 @@
 // of such offers links them. README.md calls that a group. No pair is shared by two clusters, so
 // the cheapest choice for the whole list is the cheapest from each.
 import parallel
+import ./bits
 import ./cheapest { Outcome }
 import ./cover { Cover }
 import ./faults { Pair }
@@ -11,7 +12,6 @@ import ./offers { PricedList }
 import ./pairs { Group, PairSet }
 import ./subsets
 import ./weights { Weights }
-import ./bits
 
 pub type SmallSize = Int where 0 <= it <= subsets.max_offers
 

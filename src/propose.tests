@@ -131,6 +131,7 @@ test "the proposal is the plain version's, wherever the work runs out" (
   definite: Percent,
   work_per_offer: Work,
 ) {
+  set_time_limit(120s)
   var rng = random.new(seed)
   craft = plain.invent_spacecraft(edit rng, fault_count, rng.below(8), 3, 90)
   offered = plain.invent_offers(edit rng, offer_count, fault_count, definite)

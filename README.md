@@ -49,9 +49,9 @@ A monitor gets a line if the candidates that trip it all need one recovery, thos
 The lines are in the order of the monitors in the faults file. Any one of them is enough, and combinations of readings aren't looked for. All the other lines and the exit code are the same as without the option.
 
 ## The cheapest choice
-Two offers are in the same *group* if some look-alike pair is separated by both, or if a chain of such offers links them. Separate subsystems make separate groups, so there's no need to split your files. Without a budget:
-- Each group of 12 offers or fewer gets its cheapest choice, however many groups there are and however large the others are. If every group is that small, the proposal is called the cheapest choice.
-- The search of a larger group may stop early, and the report then says that a cheaper choice may exist.
+Two offers are in the same *cluster* if some look-alike pair is separated by both, or if a chain of such offers links them. Separate subsystems make separate clusters, so there's no need to split your files. Without a budget:
+- Each cluster of 12 offers or fewer gets its cheapest choice, however many clusters there are and however large the others are. If every cluster is that small, the proposal is called the cheapest choice.
+- The search of a larger cluster may stop early, and the report then says that a cheaper choice may exist.
 
 ## Within a budget
 `propose` normally separates every pair that the priced list can, whatever that costs. `--budget AMOUNT` is the most to spend, written as a price is, and `--weights WEIGHTS` says which faults matter most. It needs a budget.
@@ -88,7 +88,7 @@ All are CSV in UTF-8. The first three have a column for each monitor. A cell is 
   - After copying a file, compare its checksum with the original's.
 - **A healthy spacecraft is a candidate only if it's listed.** Otherwise a fault that might trip nothing fits an all-quiet sample, and may get its recovery recommended. List `healthy` with a recovery such as `none`, as the example does.
 - **Faults happen one at a time.** If two together raise the alarms of a third, the third's recovery is recommended. To prevent that, list the combination as a fault of its own.
-- **The search for the cheapest proposal has a fixed limit on its work.** For a group of more than 12 offers it may stop early, and the report then says that a cheaper choice may exist. Such groups share the limit, so one may get a cheaper choice by itself than among many. The search within a budget has a limit too, and doesn't go group by group.
+- **The search for the cheapest proposal has a fixed limit on its work.** For a cluster of more than 12 offers it may stop early, and the report then says that a cheaper choice may exist. Such clusters share the limit, so one may get a cheaper choice by itself than among many. The search within a budget has a limit too, and doesn't go cluster by cluster.
 - **Names aren't quoted in reports,** so a fault called `leak, slow` reads like two candidates.
 
 ## How far to trust it
@@ -115,7 +115,7 @@ The check of a proposal doesn't rely on the search that made it, and is proved n
 
 **Only tested:**
 - A proposal that's called the cheapest costs no more than any other choice that does as well. That's tried against every subset of up to 10 offers, and against an exact answer for up to 140 offers when there are few pairs. test/cheapest.py tries up to 22 offers with many pairs, on real threads.
-- Each group of 12 offers or fewer gets its cheapest choice, and so does a larger one if the proposal is called the cheapest. That's tried on generated subsystems against an exact answer, however little work the search is allowed. test/clusters.py tries 300 groups, small groups beside large ones, and that a budget which covers the cheapest proposal gets the same one.
+- Each cluster of 12 offers or fewer gets its cheapest choice, and so does a larger one if the proposal is called the cheapest. That's tried on generated subsystems against an exact answer, however little work the search is allowed. test/clusters.py tries 300 clusters, small clusters beside large ones, and that a budget which covers the cheapest proposal gets the same one.
 - A choice that's called the best within a budget is the best, and with 12 offers or fewer it always is. That's tried against a search of every affordable subset, for up to 14 offers, or up to 70 when the budget buys only a few. test/budget.py tries up to 16 offers with many pairs, on real threads.
 - A search within a budget that stops early does as well as any one affordable offer, and as the proposal without a budget if the money covers that. test/budget.py tries 20,000 faults, and checks the time and that the choice doesn't depend on the cores.
 - The searches always make a choice that passes the check. Without a budget, it's the one that the plain search in src/plain_proposal.tests makes, wherever the work runs out and however the cores take turns. test/review.py tries real threads, with 20,000 faults.
@@ -141,7 +141,7 @@ To time it yourself, run `bench/invent.py /tmp/review` and then `bench/review.py
 - **Reading** is done in pieces on all cores, 64 cells at a time (src/scan.stet). A row is slower if it has quotes, spaces around a cell or a name that isn't ASCII. A pipe, or a file with a mistake or a cell that runs over two lines, is read whole on one core, which takes about 0.2 s for 25 MB.
 - **Comparing** applies one monitor to 512 faults with each vector instruction (src/compare.stet).
 - **The first choice** keeps taking the best bargain, and handles each pair once, whatever the prices (src/greedy.stet).
-- **The search** for a cheaper proposal has a fixed limit on its work (src/cheapest.stet). It usually finishes for a few dozen offers. When it doesn't, its choice is improved group by group, by trying every subset of a small group, and with as much work again for the large ones (src/clusters.stet).
+- **The search** for a cheaper proposal has a fixed limit on its work (src/cheapest.stet). It usually finishes for a few dozen offers. When it doesn't, its choice is improved cluster by cluster, by trying every subset of a small cluster, and with as much work again for the large ones (src/clusters.stet).
 - **Within a budget,** every subset of up to 12 offers is tried (src/subsets.stet). A longer list gets a search with its own limit on work, which usually finishes for 20 offers, or if the budget buys only a few (src/knapsack.stet).
 
 Time grows with the number of look-alike pairs, and so does the memory of `propose`. These times are from a machine about half as fast. With 22 million pairs and 200 offers, `propose` took 2 s and 440 MB, or 4.5 s and 770 MB with a budget and weights. With a monitor for each unit, at any prices, 2,000 units took under a second. 20,000 faults in 1,000 units, in no order, took 3 to 4 s, or 5 to 6 s with a budget.

@@ -1,8 +1,8 @@
 // Looks for a cheaper choice of monitors, one cluster of offers at a time.
 //
 // Two offers are in the same *cluster* if some look-alike pair is separated by both, or if a chain
-// of such offers links them. README.md calls that a group. No pair is shared by two clusters, so
-// the cheapest choice for the whole list is the cheapest from each.
+// of such offers links them. No pair is shared by two clusters, so the cheapest choice for the
+// whole list is the cheapest from each.
 import parallel
 import ./bits
 import ./cheapest { Outcome }

@@ -48,3 +48,12 @@ test "diagnose exits with 0 if every sample gets a recovery" with scenarios {
       == refusal("one.csv:1: the monitor m isn't in the list of faults")
   })
 }
+
+test "a monitor with no column is refused, and isn't taken as a missing reading" with scenarios {
+  with_empty_disk(() => {
+    write_file("faults.csv", "fault,recovery,hot,slow\nhealthy,none,0,0\ncpu_stuck,reset,?,1\n")
+    write_file("alarms.csv", "sample,hot\ndawn,0\n")
+    expect run_command("diagnose faults.csv alarms.csv")
+      == refusal("alarms.csv:1: the monitor slow has no column")
+  })
+}

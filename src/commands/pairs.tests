@@ -25,3 +25,50 @@ test "faults that share a recovery may look alike" with scenarios {
       == CommandResult { stdout: "2 faults, 1 monitor, 0 look-alike pairs\n" }
   })
 }
+
+test "recoveries that differ only in case are different" with scenarios {
+  with_empty_disk(() => {
+    faults = """
+      fault,recovery,hot,slow
+      healthy,none,0,0
+      cpu_stuck,reset,?,1
+      cpu_loop,reset,0,1
+      bus_jam,Reset,1,?
+      heater_on,cut_heater,?,0
+
+      """
+    write_file("faults.csv", faults)
+    stdout = """
+      healthy (none) could look like heater_on (cut_heater)
+      cpu_stuck (reset) could look like bus_jam (Reset)
+      bus_jam (Reset) could look like heater_on (cut_heater)
+      5 faults, 2 monitors, 3 look-alike pairs
+
+      """
+    expect run_command("pairs faults.csv") == CommandResult { exit_code: 1, stdout }
+  })
+}
+
+test "a spreadsheet's names are printed without their quotes and spaces" with scenarios {
+  with_empty_disk(() => {
+    faults = "\u{feff}fault,recovery,hot\r\n\"leak, slow\", close_valve ,\"1\"\r\n,,\r\n"
+      + "over 80°C,vent, ? \r\nhealthy,none,0"
+    write_file("faults.csv", faults)
+    stdout = """
+      leak, slow (close_valve) could look like over 80°C (vent)
+      over 80°C (vent) could look like healthy (none)
+      3 faults, 1 monitor, 2 look-alike pairs
+
+      """
+    expect run_command("pairs faults.csv") == CommandResult { exit_code: 1, stdout }
+  })
+}
+
+test "with no monitors, all faults that need different recoveries look alike" with scenarios {
+  with_empty_disk(() => {
+    rows = List.filled_by(70, at => "f{at},r{at % 2}\n")
+    write_file("faults.csv", "fault,recovery\n" + rows.join(""))
+    expect run_command("pairs --summary faults.csv")
+      == CommandResult { exit_code: 1, stdout: "70 faults, 0 monitors, 1,225 look-alike pairs\n" }
+  })
+}

@@ -1,6 +1,6 @@
 // Cases of `propose` that were worked out by hand.
 import server/scenarios { CommandResult, run_command, write_file }
-import ../main { csv_line, with_empty_disk, with_example }
+import ../main { csv_line, refusal, with_empty_disk, with_example }
 
 test "propose names the monitors to add and the pairs that are left" with scenarios {
   with_example(() => {
@@ -33,6 +33,68 @@ test "propose exits with 0 if no pair would be left" with scenarios {
     expect run_command("propose alike.csv x.csv") == CommandResult { stdout }
     expect run_command("propose apart.csv x.csv")
       == CommandResult { stdout: "no monitors are proposed\n0 look-alike pairs before, 0 after\n" }
+  })
+}
+
+test "not even a free monitor is proposed if no faults look alike" with scenarios {
+  with_empty_disk(() => {
+    write_file("faults.csv", "fault,recovery,alarm\npump,use_spare_pump,1\nhealthy,none,0\n")
+    write_file("offers.csv", "fault,flow\nprice,0\npump,1\nhealthy,0\n")
+    expect run_command("propose faults.csv offers.csv")
+      == CommandResult { stdout: "no monitors are proposed\n0 look-alike pairs before, 0 after\n" }
+  })
+}
+
+const one_alarm = """
+  fault,recovery,alarm
+  pump,use_spare_pump,1
+  valve,close_valve,1
+  leak,isolate,1
+  sensor,ignore,?
+
+  """
+
+test "a pair that two proposed monitors separate is counted for both" with scenarios {
+  with_empty_disk(() => {
+    write_file("faults.csv", one_alarm)
+    offers = """
+      fault,flow,position,camera
+      price,12.5,8,30
+      sensor,?,?,?
+      leak,0,0,1
+      pump,1,0,0
+      valve,0,1,0
+
+      """
+    write_file("offers.csv", offers)
+    stdout = """
+      add flow for 12.50, which separates 2 pairs
+      add position for 8.00, which separates 2 pairs
+      2 monitors for 20.50 in all, the cheapest choice
+      6 look-alike pairs before, 3 after, which nothing on the list separates
+
+      """
+    expect run_command("propose --summary faults.csv offers.csv")
+      == CommandResult { exit_code: 1, stdout }
+  })
+}
+
+test "a priced list that leaves out a fault is refused" with scenarios {
+  with_empty_disk(() => {
+    write_file("faults.csv", one_alarm)
+    write_file("offers.csv", "fault,flow\nprice,5\npump,1\nvalve,0\nsensor,0\n")
+    expect run_command("propose faults.csv offers.csv")
+      == refusal("offers.csv:5: the fault leak has no row")
+  })
+}
+
+test "a mistake in the faults is reported before any in the priced list" with scenarios {
+  with_empty_disk(() => {
+    faults = "fault,recovery,alarm\npump,use_spare_pump,1\n\nvalve,close_valve,1\npump,isolate,0\n"
+    write_file("faults.csv", faults)
+    write_file("offers.csv", "fault,alarm\nprice,-5\n")
+    expect run_command("propose faults.csv offers.csv")
+      == refusal("faults.csv:5: the fault pump is listed twice")
   })
 }
 

@@ -9,6 +9,7 @@ import ./bits { Plane, each_bit, empty_plane, plane_bits, plane_words }
 import ./faults { Pair }
 import ./offers { PricedList, Separator }
 import ./pairs { Group, PairSet }
+import ./shares
 import ./signatures
 
 // A table of 32 MB. More pairs than that are left in their groups.
@@ -16,9 +17,6 @@ pub const default_max_table_bits = 1 << 28
 
 // Groups that are fuller than this, on average, are quicker to test than to put in a table.
 const max_pairs_per_group = 16
-
-// Fewer planes of places than this aren't worth sharing among the cores.
-pub const planes_per_core = 4 * plane_bits
 
 data FaultPair { first: u32, second: u32 }
 
@@ -351,12 +349,7 @@ fn separated_in(groups: [Group], separator: Separator) -> Plane {
 }
 
 pub fn Cover.count_separated(self, column: Size, open: [Plane]) -> Int {
-  if open.size <= planes_per_core { return @count_from(0, column, open) }
-  parallel
-    .filled_by(open.size.ceil_div(planes_per_core), part => {
-      @count_from(part * planes_per_core, column, open.chunk_up_to(part, planes_per_core))
-    })
-    .sum()
+  shares.sum(open, (start, share) => @count_from(start, column, share))
 }
 
 simd fn Cover.count_from(self, start: Size, column: Size, open: [Plane]) -> Int {
@@ -371,11 +364,7 @@ simd fn Cover.count_from(self, start: Size, column: Size, open: [Plane]) -> Int 
 
 // Removes the pairs that the column separates.
 pub fn Cover.remove_separated(self, column: Size, edit open: [Plane]) {
-  if open.size <= planes_per_core { return @remove_from(0, column, edit open) }
-  open.parallel_chunks(
-    planes_per_core,
-    (start, edit part) => @remove_from(start, column, edit part),
-  )
+  shares.change(edit open, (start, edit share) => @remove_from(start, column, edit share), _ => {})
 }
 
 simd fn Cover.remove_from(self, start: Size, column: Size, edit open: [Plane]) {
@@ -387,14 +376,11 @@ simd fn Cover.remove_from(self, start: Size, column: Size, edit open: [Plane]) {
 
 // Removes the pairs that the column separates, and returns them.
 pub fn Cover.take_separated(self, column: Size, edit open: [Plane]) -> List<Group> {
-  if open.size <= planes_per_core { return @take_from(0, column, edit open) }
-  bounds = List.filled_by(open.size.ceil_div(planes_per_core) + 1, part => {
-    min(part * planes_per_core, open.size)
-  })
-
-  parallel
-    .map_parts(edit open, bounds, (at, edit part) => @take_from(bounds[at], column, edit part))
-    .flatten()
+  shares.change(
+    edit open,
+    (start, edit share) => @take_from(start, column, edit share),
+    taken => taken.flatten(),
+  )
 }
 
 simd fn Cover.take_from(self, start: Size, column: Size, edit open: [Plane]) -> List<Group> {

@@ -4,7 +4,8 @@
 // counts of bits. Without weights, it's one.
 import parallel
 import ./bits { Plane, empty_plane, plane_bits, plane_words }
-import ./cover { Cover, planes_per_core }
+import ./cover { Cover }
+import ./shares
 import ./weights { Weights }
 
 // The heaviest weight is under 2 to this power.
@@ -51,12 +52,7 @@ pub fn Scales.weigh(self, pairs: [Plane]) -> Int {
 }
 
 pub fn Scales.weigh_separated(self, column: Size, open: [Plane]) -> Int {
-  if open.size <= planes_per_core { return @weigh_from(0, column, open) }
-  parallel
-    .filled_by(open.size.ceil_div(planes_per_core), part => {
-      @weigh_from(part * planes_per_core, column, open.chunk_up_to(part, planes_per_core))
-    })
-    .sum()
+  shares.sum(open, (start, share) => @weigh_from(start, column, share))
 }
 
 simd fn Scales.weigh_from(self, start: Size, column: Size, open: [Plane]) -> Int {

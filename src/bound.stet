@@ -3,7 +3,7 @@
 //
 // It looks at a sample of the pairs. A pair's *need* is the untried columns that separate it.
 import ./bits { Plane, each_bit, empty_plane, plane_words }
-import ./cover { Cover }
+import ./matrix { Matrix }
 
 // The sample has the first pair from each of this many groups, evenly spread.
 pub const sample_size = 64
@@ -26,12 +26,12 @@ pub type Needs {
 pub fn Needs.new() -> Needs { Needs {} }
 
 // Begins a step, and returns how many groups have an open pair.
-pub simd fn Needs.count_groups(edit self, cover: Cover, open: [Plane]) -> Size {
+pub simd fn Needs.count_groups(edit self, matrix: Matrix, open: [Plane]) -> Size {
   @leaders.truncate(open.size)
   @leaders.grow_to(open.size, empty_plane)
   var counts = [0; plane_words]
   for at, pairs in open {
-    leaders = cover.leaders(pairs, at)
+    leaders = matrix.leaders(pairs, at)
     @leaders[at] = leaders
     for k in 0..plane_words { counts[k] += leaders[k].count_ones() }
   }
@@ -42,22 +42,22 @@ pub simd fn Needs.count_groups(edit self, cover: Cover, open: [Plane]) -> Size {
 
 // Returns the columns of the sample's first smallest need, from the cheapest. Returns none if
 // meeting all the needs must cost `budget` or more.
-pub simd fn Needs.options(edit self, cover: Cover, untried: [u64], budget: Int) -> List<Size>? {
+pub simd fn Needs.options(edit self, matrix: Matrix, untried: [u64], budget: Int) -> List<Size>? {
   count = min(@group_count, sample_size)
   if @group_count <= sample_size { @place_all() } else { @place_sample() }
 
   // A key is a need's size and then its place in the sample, so the least is the first smallest.
   step_bits = u64(count - 1).bit_width()
-  affordable = cover.affordable_columns(budget)
-  var keys = try @gather(cover, count, untried, affordable)
+  affordable = matrix.affordable_columns(budget)
+  var keys = try @gather(matrix, count, untried, affordable)
   for step in 0..sample_size {
     keys[step] = if step < count { (keys[step] << step_bits) | u32(step) } else { no_key }
   }
 
   step_mask = u32(bits.first_bits(step_bits))
   smallest = least(keys) & step_mask
-  costs = cover.costs[..affordable]
-  might_fit = if cover.highest_cost < budget / count {
+  costs = matrix.costs[..affordable]
+  might_fit = if matrix.highest_cost < budget / count {
     true  // No need pays more than that.
   } else if u32.of(budget) is some(small_budget) {
     might_fit_in_lanes(@bands, keys, step_mask, costs, small_budget, edit @unpaid)
@@ -72,7 +72,7 @@ pub simd fn Needs.options(edit self, cover: Cover, untried: [u64], budget: Int) 
     each_bit(@bands[band][smallest], bit => options.push(band_columns * band + bit))
   }
 
-  if not cover.is_by_cost() { options.sort_by(column => cover.costs[column]) }
+  if not matrix.is_by_cost() { options.sort_by(column => matrix.costs[column]) }
   options
 }
 
@@ -117,7 +117,7 @@ inline fn Needs.place_sample(edit self) {
 // the first `affordable` columns.
 inline fn Needs.gather(
   edit self,
-  cover: Cover,
+  matrix: Matrix,
   count: Size,
   untried: [u64],
   affordable: Size,
@@ -125,7 +125,7 @@ inline fn Needs.gather(
   @bands.grow_to(2 * untried.size, [0; sample_size])
   var sizes = [u32(0); sample_size], found = [u64(0); sample_size], cheap = [u32(0); sample_size]
   for word, columns in untried {
-    cover.find_needs(@places[..count], word, edit found)
+    matrix.find_needs(@places[..count], word, edit found)
     for half in 0..2 {
       band = 2 * word + half
       band_untried = u32.wrap(columns >> (32 * half))

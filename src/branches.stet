@@ -5,19 +5,19 @@
 // so that other cores can share that.
 import ./bits { Plane, clear_bit, plane_words }
 import ./bound { Needs, sample_size }
-import ./cover { Cover }
+import ./matrix { Matrix }
 
 // Each step keeps its own copy of the open pairs. Charging more for that bounds the memory too.
 const work_per_copied_group = 8
 
-// Making a smaller cover takes about as long as passing over this many words of pairs.
+// Making a smaller matrix takes about as long as passing over this many words of pairs.
 fn words_to_narrow(load: Int) -> Int { 48 * load + 3000 }
 
 pub data Choice { offers: List<u32>, cost: Int }
 
 // A step that has options still to try.
 type Fork {
-  cover: Frozen<Cover>,
+  matrix: Frozen<Matrix>,
   chosen: Choice,
   open: List<Plane>,  // The pairs that the chosen monitors leave.
   group_count: Size,
@@ -49,14 +49,15 @@ type Explorer {
   chosen: List<u32>,
   report: Report = Report {},
   is_stopping: Bool = false,
-  words_to_spare: Int = 0,  // What may be spent on smaller covers. It grows as large ones are used.
+  // What may be spent on smaller matrices. It grows as large ones are used.
+  words_to_spare: Int = 0,
   needs: Needs = Needs(),
 }
 
 type OutOfWork {}
 
 // Begins the search. The best cost must be more than 0.
-pub fn explore_from_start(whole: Frozen<Cover>, pairs: [Plane], terms: Terms) -> Report {
+pub fn explore_from_start(whole: Frozen<Matrix>, pairs: [Plane], terms: Terms) -> Report {
   var explorer = Explorer { terms, chosen: [] }, open = copy pairs
   explorer.step(whole, edit open, whole.all_columns(), 0) catch OutOfWork(_) {}
   take explorer.report
@@ -70,7 +71,7 @@ pub fn Branches.explore(self, terms: Terms) -> Report {
   options = fork.options[@from..@to]
   explorer.try_each(
     options,
-    fork.cover,
+    fork.matrix,
     edit open,
     fork.group_count,
     untried,
@@ -80,35 +81,35 @@ pub fn Branches.explore(self, terms: Terms) -> Report {
 }
 
 // `cost` is what the chosen monitors cost, which is less than the best. This uses up `open`.
-fn Explorer.step(edit self, cover: Frozen<Cover>, edit open: [Plane], untried: [u64], cost: Int) {
-  group_count = @needs.count_groups(cover, open)
+fn Explorer.step(edit self, matrix: Frozen<Matrix>, edit open: [Plane], untried: [u64], cost: Int) {
+  group_count = @needs.count_groups(matrix, open)
   if group_count == 0 {
     @report.better = Choice { offers: @chosen, cost }
     @is_stopping = true
     return
   }
 
-  @spend(min(group_count, sample_size) * cover.offer_count())
+  @spend(min(group_count, sample_size) * matrix.offer_count)
   @words_to_spare += open.size * plane_words
-  options = @needs.options(cover, untried, @terms.best_cost - cost) else return
+  options = @needs.options(matrix, untried, @terms.best_cost - cost) else return
 
   if words_to_narrow(group_count) <= @words_to_spare
-      and cover.load_if_sparse(open) is some(load)
+      and matrix.load_if_sparse(open) is some(load)
       and words_to_narrow(load) <= @words_to_spare {
     @words_to_spare -= words_to_narrow(load)
-    (smaller, still_untried) = cover.narrowed(open, untried)
-    columns = options.map(column => smaller.column_of(cover.offers[column]))
-    var everything = copy smaller.everything
+    (smaller, still_untried) = matrix.narrowed(open, untried)
+    columns = options.map(column => smaller.column_of(matrix.offers[column], matrix.costs[column]))
+    var everything = smaller.all_pairs()
     @try_each(columns, Frozen.of(smaller), edit everything, group_count, still_untried, cost)
   } else {
-    @try_each(options, cover, edit open, group_count, copy untried, cost)
+    @try_each(options, matrix, edit open, group_count, copy untried, cost)
   }
 }
 
 fn Explorer.try_each(
   edit self,
   options: [Size],
-  cover: Frozen<Cover>,
+  matrix: Frozen<Matrix>,
   edit open: [Plane],
   group_count: Size,
   take untried: List<u64>,
@@ -117,11 +118,11 @@ fn Explorer.try_each(
   var left = List<Plane>()
   work_before = @report.work
   for at, column in options {
-    is_affordable = cost + cover.costs[column] < @terms.best_cost
+    is_affordable = cost + matrix.costs[column] < @terms.best_cost
     if is_affordable and @report.work - work_before > @terms.work_to_share { @is_stopping = true }
     if @is_stopping {
       chosen = Choice { offers: @chosen, cost }
-      fork = Fork { cover, chosen, open, group_count, untried, options: options[at..] }
+      fork = Fork { matrix, chosen, open, group_count, untried, options: options[at..] }
       @report.rest.push(Branches { fork: Frozen.of(fork), from: 0, to: options.size - at })
       return
     }
@@ -129,15 +130,15 @@ fn Explorer.try_each(
     @spend(group_count * work_per_copied_group)
     if not is_affordable { continue }
     clear_bit(edit untried, column)
-    @chosen.push(cover.offers[column])
+    @chosen.push(matrix.offers[column])
     if at + 1 == options.size {
-      cover.remove_separated(column, edit open)
-      @step(cover, edit open, untried, cost + cover.costs[column])
+      matrix.remove_separated(column, edit open)
+      @step(matrix, edit open, untried, cost + matrix.costs[column])
     } else {
       left.clear()
       left.extend(open)
-      cover.remove_separated(column, edit left)
-      @step(cover, edit left, untried, cost + cover.costs[column])
+      matrix.remove_separated(column, edit left)
+      @step(matrix, edit left, untried, cost + matrix.costs[column])
     }
 
     _ = @chosen.pop()

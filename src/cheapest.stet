@@ -7,6 +7,7 @@ import parallel
 import ./bits { Plane }
 import ./branches { Branches, Choice, Report, Terms }
 import ./cover { Cover }
+import ./matrix { Matrix }
 
 // About a tenth of a millisecond's work.
 const default_work_to_share = 2_000_000
@@ -60,7 +61,7 @@ fn Agenda.new(
   var agenda = Agenda { best, work_left: max_work, work_to_share }
   if agenda.best.cost == 0 { return agenda }
 
-  report = branches.explore_from_start(whole, pairs, agenda.terms(max_work))
+  report = branches.explore_from_start(Frozen.of(Matrix.of(whole)), pairs, agenda.terms(max_work))
   agenda.insert(0, report.rest, 0)
   agenda.count(report.work, report.better)
   agenda

@@ -1,5 +1,5 @@
 // Makes a good choice quickly, by adding the monitor that separates the most for its price, again
-// and again. In the cover that's used here, an offer's column is its position in the priced list.
+// and again.
 //
 // When a pair is separated, its weight is taken from the gain of each offer that separates it. So
 // each pair is handled once, whatever the prices. Counting only the leading offers again would be

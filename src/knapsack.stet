@@ -1,5 +1,4 @@
-// Chooses monitors within a budget from a long priced list. In the cover that's used here, an
-// offer's column is its position in that list.
+// Chooses monitors within a budget from a long priced list.
 //
 // It makes a good choice quickly, and then searches for a better one by branch and bound. That can
 // take exponential time, so it has a limit on its work. Work is counted and not timed, so that

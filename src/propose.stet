@@ -220,8 +220,7 @@ fn picks_in(row: [u64], pair_counts: [Int], offer_count: Size) -> List<Pick> {
   picks
 }
 
-// Also returns how many pairs each offer separates. In this cover, an offer's column is its
-// position in the priced list.
+// Also returns how many pairs each offer separates.
 fn choose(whole: Frozen<Cover>, max_work: Int, max_small: SmallSize) -> (Outcome, List<Int>) {
   separable = whole.separated_by_any(List.filled_by(whole.offer_count(), at => Size(at)))
   pair_counts = parallel.filled_by(whole.offer_count(), at => whole.count_separated(at, separable))

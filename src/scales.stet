@@ -51,15 +51,15 @@ pub fn Scales.weigh(self, pairs: [Plane]) -> Int {
   total
 }
 
-pub fn Scales.weigh_separated(self, column: Size, open: [Plane]) -> Int {
-  shares.sum(open, (start, share) => @weigh_from(start, column, share))
+pub fn Scales.weigh_separated(self, offer: Size, open: [Plane]) -> Int {
+  shares.sum(open, (start, share) => @weigh_from(start, offer, share))
 }
 
-simd fn Scales.weigh_from(self, start: Size, column: Size, open: [Plane]) -> Int {
+simd fn Scales.weigh_from(self, start: Size, offer: Size, open: [Plane]) -> Int {
   var total = 0
-  @cover.each_reached(column, start, open.size, at => {
+  @cover.each_reached(offer, start, open.size, at => {
     if bits.is_clear(open[at]) { return }
-    var separated = @cover.separated(column, start + at)
+    var separated = @cover.separated(offer, start + at)
     bits.keep_only(edit separated, open[at])
     if not bits.is_clear(separated) { total += weight_of(separated, @digits[start + at]) }
   })

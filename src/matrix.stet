@@ -67,10 +67,12 @@ pub inline fn Matrix.affordable_columns(self, budget: Int) -> Size {
 
 // Returns the first of each group's pairs, among those in one plane of places.
 pub inline fn Matrix.leaders(self, pairs: Plane, at: Size) -> Plane {
-  match @columns {
-    :by_offer(cover) => leaders_of(pairs, cover.group_starts_in(at))
-    :by_cost(shortlist) => leaders_of(pairs, shortlist.places.group_starts[at])
+  group_starts = match @columns {
+    :by_offer(cover) => cover.group_starts_in(at)
+    :by_cost(shortlist) => shortlist.places.group_starts[at]
   }
+
+  leaders_of(pairs, group_starts)
 }
 
 // For each of the places, finds which of the 64 columns in one word separate its pair.

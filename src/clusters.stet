@@ -1,19 +1,38 @@
-// Looks for a cheaper choice of monitors, one cluster of offers at a time.
+// Finds the clusters of offers, and looks for a cheaper choice of monitors in one at a time.
 //
 // Two offers are in the same *cluster* if some look-alike pair is separated by both, or if a chain
 // of such offers links them. No pair is shared by two clusters, so the cheapest choice for the
 // whole list is the cheapest from each.
+import graph { UnionFind }
 import parallel
 import ./bits
 import ./cheapest { Outcome }
 import ./cover { Cover }
 import ./faults { Pair }
+import ./greedy { Step }
 import ./offers { PricedList }
 import ./pairs { Group, PairSet }
 import ./subsets
 import ./weights { Weights }
 
 pub type SmallSize = Int where 0 <= it <= subsets.max_offers
+
+// Returns the clusters of the offers that separate anything, in the list's order.
+//
+// It takes the steps of the greedy choice, to save another pass over the pairs. Each pair that can
+// be separated is taken by one step, and the offers that separate it are then among that step's
+// rivals. So linking each step to its rivals links just the offers that share pairs.
+pub fn find(steps: [Step], pair_counts: [Int]) -> List<List<Size>> {
+  var links = UnionFind()
+  for step in steps {
+    for word, rivals in step.rivals {
+      bits.each_bit(rivals, bit => { _ = links.union(step.offer, 64 * word + bit) })
+    }
+  }
+
+  of_use = List.filled_by(pair_counts.size, at => Size(at)).filter(at => pair_counts[at] > 0)
+  of_use.group_by(offer => links.find(offer)).values()
+}
 
 // The monitors in `known` must separate every pair that the list can, and the result is no dearer.
 // Its monitors are in the list's order, and some may be spare.

@@ -50,3 +50,24 @@ pub fn Gains.add(edit self, offer: Size) -> List<Int> {
   for other, loss in losses { @by_offer[other] -= loss }
   losses
 }
+
+// A monitor that's chosen. `rivals` has a bit for each offer that separates any of the pairs that
+// this one was the first to, including itself.
+pub data Step { offer: Size, rivals: List<u64> }
+
+// Keeps choosing the monitor that separates the most remaining pairs for its price, until none
+// separates any. `pair_counts` is how many each offer separates by itself.
+pub fn choose_by_value(whole: Frozen<Cover>, pair_counts: [Int]) -> List<Step> {
+  var gains = Gains(whole, Weights.equal(whole.list.fault_count()), pair_counts)
+  var steps = List<Step>()
+  while gains.leader() is some(bid) {
+    var rivals = List.filled(whole.list.width(), u64(0))
+    for offer, loss in gains.add(bid.offer) {
+      if loss > 0 { bits.set_bit(edit rivals, offer) }
+    }
+
+    steps.push(Step { offer: bid.offer, rivals })
+  }
+
+  steps
+}

@@ -6,8 +6,8 @@
 import ./bits { Plane }
 import ./cheapest { Outcome }
 import ./greedy { Bid, Gains }
-import ./propose
 import ./scales { Scales }
+import ./spares { without_spares }
 
 // A few tenths of a second. Changing it, or how work is counted, changes some choices.
 const default_max_work = 100_000_000
@@ -92,7 +92,7 @@ fn Search.completed(self, take chosen: List<Size>) -> Choice {
       _ = gains.add(bid.offer)
     }
 
-    needed = propose.without_spares(chosen, @scales.cover)
+    needed = without_spares(chosen, @scales.cover)
     if needed.size == chosen.size { return Choice { chosen, cost, weight: gains.gained } }
     chosen = needed
   }

@@ -1,16 +1,15 @@
 // Picks extra monitors that separate every look-alike pair that the priced list can.
-import graph { UnionFind }
 import parallel
 import ./audit { is_separable }
-import ./bits { Plane, is_set }
+import ./bits { is_set }
 import ./cheapest { Outcome }
 import ./clusters { SmallSize }
 import ./cover { Cover }
-import ./greedy { Gains }
+import ./greedy
 import ./offers { Price, PricedList }
 import ./pairs { PairSet }
+import ./spares { without_spares }
 import ./subsets
-import ./weights { Weights }
 
 // The search of the whole list gives up after this much work, and its large clusters then share as
 // much again. Changing it, or how work is counted, changes some proposals.
@@ -220,72 +219,23 @@ fn picks_in(row: [u64], pair_counts: [Int], offer_count: Size) -> List<Pick> {
   picks
 }
 
-// Also returns how many pairs each offer separates.
+// Makes a good choice quickly, and then searches for a cheaper one: first in the whole list, and if
+// that stops early, in each cluster. Also returns how many pairs each offer separates.
 fn choose(whole: Frozen<Cover>, max_work: Int, max_small: SmallSize) -> (Outcome, List<Int>) {
   separable = whole.separated_by_any(List.filled_by(whole.offer_count(), at => Size(at)))
   pair_counts = parallel.filled_by(whole.offer_count(), at => whole.count_separated(at, separable))
-  (bargains, linked) = choose_by_value(whole, pair_counts)
-  first_try = without_spares(bargains, whole)
+  steps = greedy.choose_by_value(whole, pair_counts)
+  first_try = without_spares(steps.map(step => step.offer), whole)
   var outcome = cheapest.improve(first_try, whole, separable, max_work)
   if outcome.chosen != first_try { outcome.chosen = without_spares(outcome.chosen, whole) }
+  if outcome.is_best { return (outcome, pair_counts) }
 
   // A list that's one large cluster would only get the same search again.
-  if outcome.is_best or (linked.size == 1 and linked[0].size > max_small) {
-    return (outcome, pair_counts)
-  }
+  linked = clusters.find(steps, pair_counts)
+  if linked.size == 1 and linked[0].size > max_small { return (outcome, pair_counts) }
 
   known = outcome.chosen.sorted()
   outcome = clusters.improve(known, linked, whole, max_small, max_work)
   if outcome.chosen != known { outcome.chosen = without_spares(outcome.chosen, whole) }
   (outcome, pair_counts)
-}
-
-// Keeps choosing the monitor that separates the most remaining pairs for its price.
-//
-// Also returns the clusters of the offers that separate anything. Each pair that can be separated
-// is taken by one choice, and then the offers that separate it lose gain. So linking each choice to
-// the offers that lose by it links just those that share pairs.
-fn choose_by_value(whole: Frozen<Cover>, pair_counts: [Int]) -> (List<Size>, List<List<Size>>) {
-  var gains = Gains(whole, Weights.equal(whole.list.fault_count()), pair_counts)
-  var chosen = List<Size>(), links = UnionFind()
-  while gains.leader() is some(bid) {
-    chosen.push(bid.offer)
-    for offer, loss in gains.add(bid.offer) {
-      if loss > 0 { _ = links.union(bid.offer, offer) }
-    }
-  }
-
-  of_use = List.filled_by(pair_counts.size, at => Size(at)).filter(at => pair_counts[at] > 0)
-  (chosen, of_use.group_by(offer => links.find(offer)).values())
-}
-
-// Drops each monitor whose pairs the others all separate, starting with the most expensive.
-pub fn without_spares(chosen: [Size], whole: Cover) -> List<Size> {
-  twice = parallel.filled_by(whole.everything.size, at => whole.tally(chosen, at).1)
-  doubtful = chosen.filter(offer => whole.separates_only(offer, twice))
-  if doubtful.is_empty() { return chosen }
-
-  open = left_by(except(chosen, doubtful), twice, whole)
-  except(chosen, spares_among(doubtful.sorted_by(offer => -whole.costs[offer]), open, whole))
-}
-
-// Between them, the monitors separate all the open pairs. Each in turn is spare if the later ones,
-// and the earlier ones that were kept, still do. Taking them by halves saves applying all the
-// others again for each.
-fn spares_among(monitors: [Size], take open: List<Plane>, whole: Cover) -> List<Size> {
-  if bits.count_all(open) == 0 { return monitors }
-  if monitors.size == 1 { return [] }
-
-  (earlier, later) = (monitors[..monitors.size / 2], monitors[monitors.size / 2..])
-  spares = spares_among(earlier, left_by(later, copy open, whole), whole)
-  spares + spares_among(later, left_by(except(earlier, spares), open, whole), whole)
-}
-
-fn left_by(monitors: [Size], take open: List<Plane>, whole: Cover) -> List<Plane> {
-  for monitor in monitors { whole.remove_separated(monitor, edit open) }
-  open
-}
-
-fn except(monitors: [Size], dropped: [Size]) -> List<Size> {
-  monitors.filter(monitor => not dropped.has(monitor))
 }

@@ -5,7 +5,8 @@ import ./cover { Cover }
 import ./knapsack
 import ./offers { Price, PricedList }
 import ./pairs { PairSet }
-import ./propose { Proposal }
+import ./proposal { Proposal }
+import ./propose
 import ./scales { Scales }
 import ./subsets
 import ./weights { Weights }
@@ -21,50 +22,13 @@ pub fn spend(
   weights: Weights,
 ) -> Purchase {
   // The monitors that I'm asked to buy cost no more than my budget.
-  claim every pick in result.proposal.picks { pick.offer < list.prices.size }
-  claim result.proposal.total == result.proposal.picks.sum(pick => list.prices[pick.offer])
   claim result.proposal.total <= budget
+  claim result.proposal.adds_up(list)
 
-  // Each separates a pair that none of the others does, and none is named twice.
-  claim every offer: Int {
-    if result.proposal.has(offer) {
-      any first: Int {
-        any second: Int {
-          lookalikes.has(first, second) and result.proposal.relies_on(offer, list, first, second)
-        }
-      }
-    }
-  }
-
-  claim every later in 0..result.proposal.picks.size {
-    every earlier in 0..later {
-      result.proposal.picks[earlier].offer < result.proposal.picks[later].offer
-    }
-  }
-
-  // I'm told about just the pairs that they leave, each once.
-  claim every first: Int {
-    every second: Int {
-      result.proposal.left.has(first, second)
-        == (lookalikes.has(first, second) and not result.proposal.separates(list, first, second))
-    }
-  }
-
-  claim if pairs.are_parts_in_order(lookalikes.parts) {
-    pairs.are_parts_in_order(result.proposal.left.parts)
-      and pairs.are_parts_in_order(result.inseparable.parts)
-  }
-
-  // No offer that the money left would buy separates one of those.
-  claim every first: Int {
-    every second: Int {
-      every offer in 0..list.names.size {
-        if result.proposal.left.has(first, second) and list.separates(offer, first, second) {
-          result.proposal.total + list.prices[offer] > budget
-        }
-      }
-    }
-  }
+  claim result.proposal.has_no_repeat()
+  claim result.proposal.has_no_spare(lookalikes, list)
+  claim result.proposal.tells_what_is_left(lookalikes, list)
+  claim result.proposal.leaves_no_money_idle(list, budget)
 
   // A pair is called inseparable just when it's left and nothing on the list separates it.
   claim every first: Int {
@@ -72,6 +36,10 @@ pub fn spend(
       result.inseparable.has(first, second)
         == (result.proposal.left.has(first, second) and not is_separable(list, first, second))
     }
+  }
+
+  claim if pairs.are_parts_in_order(lookalikes.parts) {
+    pairs.are_parts_in_order(result.inseparable.parts)
   }
 
   claim if list.names.size <= 12 { result.proposal.is_best }

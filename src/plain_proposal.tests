@@ -5,7 +5,7 @@ import ./faults { Pair }
 import ./offers { Offer }
 import ./pairs { Group, PairSet }
 import ./plain
-import ./propose { Pick, Proposal }
+import ./proposal { Pick, Proposal }
 
 pub fn propose(found: PairSet, offered: [Offer], max_work: Int, max_small: Size) -> Proposal {
   lookalikes = Groups.of(found)

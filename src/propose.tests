@@ -2,7 +2,7 @@ import random
 import ./compare
 import ./design { Design }
 import ./faults { Spacecraft }
-import ./offers { Offer }
+import ./offers { Offer, Price }
 import ./plain
 import ./plain_proposal
 import ./sheets

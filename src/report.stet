@@ -5,7 +5,7 @@ import ./design { Catalog }
 import ./names { Names }
 import ./offers { Price, PricedList }
 import ./pairs { Group }
-import ./propose { Proposal }
+import ./proposal { Proposal }
 import ./requests { FaultRows, Request }
 import ./samples { Candidates }
 

@@ -28,6 +28,7 @@ pub fn spend(
   claim result.proposal.has_no_repeat()
   claim result.proposal.has_no_spare(lookalikes, list)
   claim result.proposal.tells_what_is_left(lookalikes, list)
+  claim result.proposal.left.keeps_order_of(lookalikes)
   claim result.proposal.leaves_no_money_idle(list, budget)
 
   // A pair is called inseparable just when it's left and nothing on the list separates it.
@@ -38,21 +39,19 @@ pub fn spend(
     }
   }
 
-  claim if pairs.are_parts_in_order(lookalikes.parts) {
-    pairs.are_parts_in_order(result.inseparable.parts)
-  }
+  claim result.inseparable.keeps_order_of(lookalikes)
 
+  // The choice from a short list is always called the best.
   claim if list.names.size <= 12 { result.proposal.is_best }
 
   // If the money covers all that the list can do, the best choice is the cheapest that does it all.
   unlimited = propose.propose(lookalikes, list)
-  is_short = list.names.size <= subsets.max_offers
-  if unlimited.total <= budget and (unlimited.is_best or not is_short) {
+  if unlimited.total <= budget {
     return Purchase { proposal: unlimited, inseparable: unlimited.left }
   }
 
   whole = Frozen.of(Cover(lookalikes, list, cover.default_max_table_bits))
-  outcome = if is_short {
+  outcome = if list.names.size <= subsets.max_offers {
     Outcome { chosen: subsets.best_within(budget, lookalikes, list, weights), is_best: true }
   } else {
     knapsack.choose(Scales(whole, weights), budget.units)

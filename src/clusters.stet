@@ -23,6 +23,8 @@ pub type SmallSize = Int where 0 <= it <= subsets.max_offers
 // be separated is taken by one step, and the offers that separate it are then among that step's
 // rivals. So linking each step to its rivals links just the offers that share pairs.
 pub fn find(steps: [Step], pair_counts: [Int]) -> List<List<Size>> {
+  claim every cluster in result { cluster.size <= pair_counts.size }
+
   var links = UnionFind()
   for step in steps {
     for word, rivals in step.rivals {
@@ -31,7 +33,8 @@ pub fn find(steps: [Step], pair_counts: [Int]) -> List<List<Size>> {
   }
 
   of_use = List.filled_by(pair_counts.size, at => Size(at)).filter(at => pair_counts[at] > 0)
-  of_use.group_by(offer => links.find(offer)).values()
+  labels = links.labels(pair_counts.size)
+  of_use.group_by(offer => labels[offer]).values()
 }
 
 // The monitors in `known` must separate every pair that the list can, and the result is no dearer.
@@ -46,6 +49,8 @@ pub fn improve(
   max_small: SmallSize,
   max_work: Int,
 ) -> Outcome {
+  claim if clusters.all(cluster => cluster.size <= max_small) { result.is_best }
+
   large_count = clusters.count(cluster => cluster.size > max_small)
   known_row = whole.list.row_for(known)
   var chosen = List<Size>(), is_best = true

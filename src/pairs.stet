@@ -54,6 +54,11 @@ pub spec fn are_parts_in_order(parts: [List<Group>]) -> Bool {
   }
 }
 
+// These pairs are in order if the others are, so none is repeated.
+pub spec fn PairSet.keeps_order_of(self, others: PairSet) -> Bool {
+  if are_parts_in_order(others.parts) { are_parts_in_order(@parts) }
+}
+
 pub proof fn joining_keeps_groups(parts: [List<Group>]) {
   claim every group in joined(parts) {
     any part in parts { part.has(group) }

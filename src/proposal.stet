@@ -3,7 +3,7 @@ import ./audit
 import ./bits { is_set }
 import ./cheapest { Outcome }
 import ./offers { Price, PricedList }
-import ./pairs { PairSet, are_parts_in_order }
+import ./pairs { PairSet }
 
 // `offer` is a position in the priced list. `pair_count` includes pairs that other picks separate
 // too.
@@ -60,15 +60,14 @@ pub spec fn Proposal.has_no_spare(self, lookalikes: PairSet, list: PricedList) -
   }
 }
 
-// The pairs that are left are just those that no proposed monitor separates. They stay in order, so
-// none is repeated.
+// The pairs that are left are just those that no proposed monitor separates.
 pub spec fn Proposal.tells_what_is_left(self, lookalikes: PairSet, list: PricedList) -> Bool {
-  (every first: Int {
+  every first: Int {
     every second: Int {
       @left.has(first, second)
         == (lookalikes.has(first, second) and not @separates(list, first, second))
     }
-  }) and if are_parts_in_order(lookalikes.parts) { are_parts_in_order(@left.parts) }
+  }
 }
 
 // No offer that the money left would buy separates a pair that's left. With no budget, that's any
@@ -99,6 +98,7 @@ pub fn Proposal.of(
   claim result.adds_up(list)
   claim result.has_no_spare(lookalikes, list)
   claim result.tells_what_is_left(lookalikes, list)
+  claim result.left.keeps_order_of(lookalikes)
   claim result.leaves_no_money_idle(list, budget)
 
   row = list.row_for(outcome.chosen)

@@ -15,8 +15,8 @@ import ./subsets
 // much again. Changing it, or how work is counted, changes some proposals.
 const default_max_work = 200_000_000
 
-// The proved claims hold because each choice is audited, and a bad one ends the program. That the
-// search makes a good one is only tested.
+// The claims on what's separated hold because each choice is audited, and a bad one ends the
+// program. That the search makes a good one is only tested.
 pub fn propose(
   lookalikes: PairSet,
   list: Frozen<PricedList>,
@@ -43,10 +43,13 @@ pub fn propose(
     }
   }
 
-  claim result.tells_what_is_left(lookalikes, list)
+  claim result.left.keeps_order_of(lookalikes)
   claim result.has_no_repeat()
   claim result.adds_up(list)
   claim result.has_no_spare(lookalikes, list)
+
+  // A short list has only small clusters, so its proposal is always called the cheapest.
+  claim if list.names.size <= max_small { result.is_best }
 
   // If it's called the cheapest, no subset that does as well costs less. That's tried for short
   // lists.
@@ -71,6 +74,8 @@ spec fn price_of(subset: Int, list: PricedList) -> Int {
 // Makes a good choice quickly, and then searches for a cheaper one: first in the whole list, and if
 // that stops early, in each cluster. Also returns how many pairs each offer separates.
 fn choose(whole: Frozen<Cover>, max_work: Int, max_small: SmallSize) -> (Outcome, List<Int>) {
+  claim if whole.offer_count() <= max_small { result.0.is_best }
+
   separable = whole.separated_by_any(List.filled_by(whole.offer_count(), at => Size(at)))
   pair_counts = parallel.filled_by(whole.offer_count(), at => whole.count_separated(at, separable))
   steps = greedy.choose_by_value(whole, pair_counts)

@@ -10,7 +10,7 @@ import ./load
 import ./offers { Price, PricedList }
 import ./pairs { Group, PairSet }
 import ./propose
-import ./report { PairLines }
+import ./report { PairLines, Piece }
 import ./requests { FaultRows }
 import ./samples { Candidates }
 import ./sheets
@@ -89,9 +89,9 @@ fn list_pairs(faults_file: cli.File, listing: Listing) -> Bool {
       (edit count, take found) => {
         (groups, first_piece) = found
         count += pairs.count_in(groups)
-        (text, done) = first_piece else return
-        Stdout.write(text)
-        print_pairs(catalog, lines, groups[done..])
+        piece = first_piece else return
+        Stdout.write(piece.text)
+        print_pieces(groups[piece.group_count..], rest => lines.piece(catalog, rest))
       },
     )
 
@@ -101,12 +101,12 @@ fn list_pairs(faults_file: cli.File, listing: Listing) -> Bool {
   pair_count == 0
 }
 
-fn print_pairs(catalog: Catalog, lines: PairLines, groups: [Group]) {
+fn print_pieces(groups: [Group], next_piece: fn([Group]) -> Piece) {
   var done: Size = 0
   while done < groups.size {
-    (text, count) = lines.piece(catalog, groups[done..])
-    Stdout.write(text)
-    done += count
+    piece = next_piece(groups[done..])
+    Stdout.write(piece.text)
+    done += piece.group_count
   }
 }
 
@@ -117,16 +117,32 @@ fn read_lookalikes(faults_file: cli.File) -> (Catalog, PairSet) {
   (take design.catalog, lookalikes)
 }
 
+fn read_offers(offers_file: cli.File, catalog: Catalog) -> Frozen<PricedList> {
+  Frozen.of(named(offers_file, path => load.read_priced_list(path, catalog)))
+}
+
 fn propose_monitors(faults_file: cli.File, offers_file: cli.File, buying: Buying) -> Bool {
   (catalog, lookalikes) = read_lookalikes(faults_file)
-  pair_count = lookalikes.count()
-  list = Frozen.of(named(offers_file, path => load.read_priced_list(path, catalog)))
-  limit = buying.budget?.amount else {
-    proposal = propose.propose(lookalikes, list)
-    head = report.proposal_text(pair_count, list, proposal)
-    return print_proposal(head, proposal.left, catalog, none, buying.summary)
-  }
+  list = read_offers(offers_file, catalog)
+  proposal = propose.propose(lookalikes, list)
+  io.with_stdout(add => {
+    add(report.proposal_text(lookalikes.count(), list, proposal))
+    if buying.summary { return }
+    lines = PairLines(catalog)
+    for groups in proposal.left.parts { print_pieces(groups, rest => lines.piece(catalog, rest)) }
+  })
 
+  proposal.left.count() == 0
+}
+
+fn spend_budget(
+  faults_file: cli.File,
+  offers_file: cli.File,
+  limit: Price,
+  buying: Buying,
+) -> Bool {
+  (catalog, lookalikes) = read_lookalikes(faults_file)
+  list = read_offers(offers_file, catalog)
   weighed = if buying.weights is some(file) {
     named(file, path => load.read_weights(path, catalog))
   } else {
@@ -135,27 +151,17 @@ fn propose_monitors(faults_file: cli.File, offers_file: cli.File, buying: Buying
 
   purchase = budget.spend(limit, lookalikes, list, weighed)
   left = purchase.proposal.left
-  var head = report.purchase_text(pair_count, list, purchase, limit)
-  if buying.weights is not none {
-    head.add(report.weight_line(weighed.total(lookalikes), weighed.total(left)))
-  }
-
-  print_proposal(head, left, catalog, list, buying.summary)
-}
-
-// `remedies` is the priced list, if it might still separate a pair that's left.
-fn print_proposal(
-  head: Str,
-  left: PairSet,
-  catalog: Catalog,
-  remedies: Frozen<PricedList>?,
-  is_summary: Bool,
-) -> Bool {
   io.with_stdout(add => {
-    add(head)
-    if is_summary { return }
-    lines = PairLines(catalog, remedies)
-    for groups in left.parts { print_pairs(catalog, lines, groups) }
+    add(report.purchase_text(lookalikes.count(), list, purchase, limit))
+    if buying.weights is not none {
+      add(report.weight_line(weighed.total(lookalikes), weighed.total(left)))
+    }
+
+    if buying.summary { return }
+    lines = PairLines(catalog)
+    for groups in left.parts {
+      print_pieces(groups, rest => lines.piece_with_remedies(catalog, rest, list))
+    }
   })
 
   left.count() == 0
@@ -189,7 +195,10 @@ fn diagnose_samples(faults_file: cli.File, alarms_file: cli.File, asking: Asking
 fn run(command: Command) -> Bool {
   match command {
     :pairs(faults, listing) => list_pairs(faults, listing)
-    :propose(faults, offers, buying) => propose_monitors(faults, offers, buying)
+    :propose(faults, offers, buying) => match buying.budget {
+      some(limit) => spend_budget(faults, offers, limit.amount, buying)
+      none => propose_monitors(faults, offers, buying)
+    }
     :diagnose(faults, alarms, asking) => diagnose_samples(faults, alarms, asking)
   }
 }

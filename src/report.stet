@@ -2,6 +2,7 @@
 import ./bits
 import ./budget { Purchase }
 import ./design { Catalog }
+import ./faults { Pair }
 import ./names { Names }
 import ./offers { Price, PricedList }
 import ./pairs { Group }
@@ -11,51 +12,72 @@ import ./samples { Candidates }
 
 const max_piece_bytes = 256 * 1024
 
-// `endings` has the end of a pair's line for each recovery. With a priced list, a line goes on to
-// name the cheapest offer that separates its pair.
-pub type PairLines { endings: Names, list: Frozen<PricedList>? }
+// Makes the lines that list pairs. `labels` has what follows a fault's name, for each recovery.
+pub type PairLines { labels: Names }
 
-pub fn PairLines.new(catalog: Catalog, list: Frozen<PricedList>? = none) -> PairLines {
-  var endings = Names()
+// The lines for as many groups as make one piece of a report, and how many that is.
+pub data Piece { text: List<u8>, group_count: Size }
+
+pub fn PairLines.new(catalog: Catalog) -> PairLines {
+  var labels = Names()
   for recovery in 0..catalog.recoveries.known.count() {
-    endings.push(concat([" (", catalog.recoveries.known.get(recovery), ")\n"]))
+    labels.push(concat([" (", catalog.recoveries.known.get(recovery), ")"]))
   }
 
-  PairLines { endings, list }
+  PairLines { labels }
 }
 
-// Returns the lines for as many of the groups as make one piece, and how many that is.
-pub fn PairLines.piece(self, catalog: Catalog, groups: [Group]) -> (List<u8>, Size) {
+pub fn PairLines.piece(self, catalog: Catalog, groups: [Group]) -> Piece {
+  @piece_with(catalog, groups, (edit _text, _pair) => {})
+}
+
+// Each line goes on to name the cheapest offer that separates its pair, if there is one.
+pub fn PairLines.piece_with_remedies(
+  self,
+  catalog: Catalog,
+  groups: [Group],
+  list: PricedList,
+) -> Piece {
+  @piece_with(catalog, groups, (edit text, pair) => {
+    offer = list.cheapest_separating(pair.first, pair.second) else return
+    text.extend(", which {list.names[offer]} would separate for {list.prices[offer]}")
+  })
+}
+
+// `add_remark` may add to the end of each line.
+inline fn PairLines.piece_with(
+  self,
+  catalog: Catalog,
+  groups: [Group],
+  add_remark: fn(edit List<u8>, Pair),
+) -> Piece {
   var text = List<u8>(), beginning = List<u8>(), done: Size = 0
   text.reserve(min(128 * groups.size, max_piece_bytes))
   while done < groups.size and text.size < max_piece_bytes {
     group = groups[done]
     if done == 0 or group.first != groups[done - 1].first {
       beginning.clear()
-      beginning.extend(catalog.names.get(group.first))
-      beginning.extend(@endings.get(catalog.recoveries.numbers[group.first]))
-      _ = beginning.pop()
+      @add_fault(edit beginning, catalog, group.first)
       beginning.extend(" could look like ")
     }
 
     bits.each_bit(group.seconds, bit => {
       second = 64 * Int(group.word) + bit
       text.extend(beginning)
-      text.extend(catalog.names.get(second))
-      text.extend(@endings.get(catalog.recoveries.numbers[second]))
-      if @list is some(list) { add_remedy(edit text, list, group.first, second) }
+      @add_fault(edit text, catalog, second)
+      add_remark(edit text, Pair { first: group.first, second })
+      text.push('\n')
     })
 
     done += 1
   }
 
-  (text, done)
+  Piece { text, group_count: done }
 }
 
-fn add_remedy(edit line: List<u8>, list: PricedList, first: Size, second: Size) {
-  offer = list.cheapest_separating(first, second) else return
-  _ = line.pop()
-  line.extend(", which {list.names[offer]} would separate for {list.prices[offer]}\n")
+inline fn PairLines.add_fault(self, edit text: List<u8>, catalog: Catalog, fault: Size) {
+  text.extend(catalog.names.get(fault))
+  text.extend(@labels.get(catalog.recoveries.numbers[fault]))
 }
 
 pub fn pair_summary(catalog: Catalog, pair_count: Int) -> Text {

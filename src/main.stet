@@ -10,7 +10,7 @@ import ./load
 import ./offers { Price, PricedList }
 import ./pairs { Group, PairSet }
 import ./propose
-import ./report { PairLines, Piece }
+import ./report { DiagnosisLines, PairLines, Piece }
 import ./requests { FaultRows }
 import ./samples { Candidates }
 import ./sheets
@@ -172,19 +172,32 @@ fn diagnose_samples(faults_file: cli.File, alarms_file: cli.File, asking: Asking
   catalog = design.catalog
   alarms = named(alarms_file, path => load.read_samples(path, catalog))
   candidates = Candidates(design, alarms)
-  rows = if asking.next { FaultRows(design.signatures) } else { none }
+  names = alarms.names.names
+  if asking.next {
+    rows = FaultRows(design.signatures)
+    print_diagnoses(candidates, run => {
+      report.diagnosis_lines_with_requests(catalog, names, candidates, run, rows)
+    })
+  } else {
+    print_diagnoses(candidates, run => report.diagnosis_lines(catalog, names, candidates, run))
+  }
+}
+
+// One run of samples is printed while the lines for later ones are made.
+fn print_diagnoses(
+  candidates: Candidates,
+  lines_for: concurrent fn((Size, Size)) -> DiagnosisLines,
+) -> Bool {
   var is_clear = false
   io.with_stdout(_ => {
     is_clear = cores.fold(
       candidates.runs(names_per_piece),
       :in_order,
       true,
-      ((from, to)) => report.diagnosis_lines(
-        catalog, alarms.names.names, candidates, rows, from, to,
-      ),
-      (edit all_clear, take piece) => {
-        Stdout.write(piece.0)
-        all_clear = all_clear and piece.1
+      lines_for,
+      (edit all_clear, take lines) => {
+        Stdout.write(lines.text)
+        all_clear = all_clear and lines.is_clear
       },
     )
   })
@@ -192,7 +205,7 @@ fn diagnose_samples(faults_file: cli.File, alarms_file: cli.File, asking: Asking
   is_clear
 }
 
-fn run(command: Command) -> Bool {
+fn carry_out(command: Command) -> Bool {
   match command {
     :pairs(faults, listing) => list_pairs(faults, listing)
     :propose(faults, offers, buying) => match buying.budget {
@@ -205,7 +218,7 @@ fn run(command: Command) -> Bool {
 
 fn main() -> u8 {
   options = cli.read<Options>("lookalike") catch e { return cli.report(e) }
-  is_clear = run(options.command) catch failure {
+  is_clear = carry_out(options.command) catch failure {
     message = match failure {
       BadFile(bad) => "{bad.name}:{bad.mistake.line}: {bad.mistake.message}"
       io.Error(e) => "{e.unquoted()}"

@@ -130,17 +130,42 @@ pub fn weight_line(before: Int, after: Int) -> Text {
   "weight {before.with_commas()} before, {after.with_commas()} after\n"
 }
 
-// Gives the advice for the samples from `from` up to `to`, each followed by its candidates, with a
-// line for each recovery that they need. With `rows`, the readings that would settle a sample come
-// next. Also returns whether all those samples get a recovery.
+// `is_clear` says whether every sample in these lines gets a recovery.
+pub data DiagnosisLines { text: List<u8>, is_clear: Bool }
+
+// Gives the advice for a run of samples. Each is followed by its candidates, with a line for each
+// recovery that they need.
 pub fn diagnosis_lines(
   catalog: Catalog,
   sample_names: Names,
   found: Candidates,
-  rows: FaultRows?,
-  from: Size,
-  to: Size,
-) -> (List<u8>, Bool) {
+  run: (Size, Size),
+) -> DiagnosisLines {
+  diagnosis_lines_with(catalog, sample_names, found, run, (edit _text, _candidates) => {})
+}
+
+// The same, and then the readings that would settle a sample whose candidates disagree.
+pub fn diagnosis_lines_with_requests(
+  catalog: Catalog,
+  sample_names: Names,
+  found: Candidates,
+  run: (Size, Size),
+  rows: FaultRows,
+) -> DiagnosisLines {
+  diagnosis_lines_with(catalog, sample_names, found, run, (edit text, candidates) => {
+    add_requests(edit text, catalog, rows.requests(catalog.recoveries, candidates))
+  })
+}
+
+// `follow_up` may add lines below candidates that disagree.
+inline fn diagnosis_lines_with(
+  catalog: Catalog,
+  sample_names: Names,
+  found: Candidates,
+  run: (Size, Size),
+  follow_up: fn(edit List<u8>, [u32]),
+) -> DiagnosisLines {
+  (from, to) = run
   var text = List<u8>(), is_clear = true, sorter = RecoverySorter(catalog)
   for sample in from..to {
     candidates = found.for_sample(sample)
@@ -157,9 +182,7 @@ pub fn diagnosis_lines(
         text.extend(": no recommendation, since the candidates disagree\n")
         sorter.sort(catalog.recoveries.numbers, candidates)
         add_candidates(edit text, catalog, sorter.sorted)
-        if rows is some(faults) {
-          add_requests(edit text, catalog, faults.requests(catalog.recoveries, candidates))
-        }
+        follow_up(edit text, candidates)
       }
       :no_candidates => text.extend(": no recommendation, since no listed fault fits\n")
     }
@@ -167,7 +190,7 @@ pub fn diagnosis_lines(
     if advice is not :recommend(_) { is_clear = false }
   }
 
-  (text, is_clear)
+  DiagnosisLines { text, is_clear }
 }
 
 // Adds a line for each run of candidates that need one recovery.

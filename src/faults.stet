@@ -13,6 +13,9 @@ pub data Fault { name: Text, recovery: Text, signature: List<Response> }
 pub data Spacecraft { monitors: List<Text>, faults: List<Fault> }
   where every fault in faults { fault.signature.size == monitors.size }
 
+// There's a reading for each fitted monitor, in the spacecraft's order.
+pub data Sample { name: Text, readings: List<Response> }
+
 // Two faults, by their positions in the list.
 pub data Pair { first: Size, second: Size }
 

@@ -1,7 +1,7 @@
 import random
-import ./diagnose { Sample }
-import ./faults { Fault, Spacecraft }
+import ./faults { Fault, Sample, Spacecraft }
 import ./plain
+import ./plain_diagnosis
 
 type Few = Int where 1 <= it <= 12
 type MonitorCount = Int where 0 <= it <= 130
@@ -79,7 +79,7 @@ test "the requests are the plain version's, and either reading then gets the pro
     for (reading, recovery) in [(Response.trips, if_trips), (Response.quiet, if_quiet)] {
       var completed = copy readings
       completed[monitor] = reading
-      expect diagnose.diagnose(craft, completed).advice == :recommend(recovery)
+      expect plain_diagnosis.diagnose(craft, completed).advice == :recommend(recovery)
     }
   }
 }

@@ -1,10 +1,9 @@
-// Diagnoses many samples at once, with SIMD.
+// Diagnoses many samples at once, with SIMD. This is what the `diagnose` command runs.
 import ./bits { take_first_bit }
 import ./buckets { Buckets }
 import ./compare
 import ./design { Design }
-import ./diagnose { Sample }
-import ./faults { are_apart, could_raise }
+import ./faults { Sample, are_apart, could_raise }
 import ./names { NameSet }
 import ./pairs { Group, PairSet, has_pair }
 import ./recoveries { Recoveries, numbers_match_names }

@@ -1,7 +1,7 @@
 import random
-import ./diagnose
 import ./faults { Response, Spacecraft }
 import ./plain
+import ./plain_diagnosis
 
 type Percent = Int where 0 <= it <= 100
 type Few = Int where 0 <= it <= 70
@@ -16,14 +16,14 @@ fn expect_plain_diagnoses(craft: Spacecraft, all_readings: [List<Response>]) {
   expect found.runs(5).flat_map(((from, to)) => copy listed[from..to]) == listed
   for at, readings in all_readings {
     candidates = found.for_sample(at)
-    advice: diagnose.Advice = match advise(design.catalog.recoveries, candidates) {
+    advice: plain_diagnosis.PlainAdvice = match advise(design.catalog.recoveries, candidates) {
       :recommend(recovery) => :recommend(recovery.utf8_lossy())
       :candidates_disagree => :candidates_disagree
       :no_candidates => :no_candidates
     }
 
-    expect diagnose.Diagnosis { candidates: candidates.map(fault => Size(fault)), advice }
-      == diagnose.diagnose(craft, readings)
+    expect plain_diagnosis.Diagnosis { candidates: candidates.map(fault => Size(fault)), advice }
+      == plain_diagnosis.diagnose(craft, readings)
   }
 }
 

@@ -1,8 +1,7 @@
 // Reads the engineer's CSV files, and refuses any mistake in them with its line.
 import csv
 import unicode
-import ./diagnose { Sample }
-import ./faults { Fault, Response, Spacecraft }
+import ./faults { Fault, Response, Sample, Spacecraft }
 import ./offers { Offer, Price }
 import ./weights { Weight, Weights }
 

@@ -1,16 +1,13 @@
-// Works out which faults could have raised a sample of alarms, and whether to recommend a recovery.
+// A plain model of diagnosis, which the program never runs. Only tests import it.
 //
-// This is the plain version. The command runs samples.stet, which has the same rules proved of it,
-// and the tests compare the two.
+// The `diagnose` command runs samples.stet. The same rules are proved of both, and samples.tests
+// compares them, so they must stay separate.
 import ./faults { Fault, Response, Spacecraft, are_distinguishable, could_raise }
 
-// There's a reading for each fitted monitor, in the spacecraft's order.
-pub data Sample { name: Text, readings: List<Response> }
-
-pub type Advice = recommend(Text) | candidates_disagree | no_candidates
+pub type PlainAdvice = recommend(Text) | candidates_disagree | no_candidates
 
 // The candidates are positions in the list of faults.
-pub data Diagnosis { candidates: List<Size>, advice: Advice }
+pub data Diagnosis { candidates: List<Size>, advice: PlainAdvice }
 
 pub fn diagnose(craft: Spacecraft, readings: [Response]) -> Diagnosis {
   require readings.size == craft.monitors.size
@@ -30,11 +27,11 @@ pub fn diagnose(craft: Spacecraft, readings: [Response]) -> Diagnosis {
     if not are_distinguishable(fault.signature, readings) { candidates.push(at) }
   }
 
-  advice = advise(craft.faults, candidates)
+  advice = plain_advice(craft.faults, candidates)
   Diagnosis { candidates, advice }
 }
 
-fn advise(all_faults: [Fault], candidates: [Size]) -> Advice {
+fn plain_advice(all_faults: [Fault], candidates: [Size]) -> PlainAdvice {
   require every at in candidates { at < all_faults.size }
   claim is_right(result, all_faults, candidates)
 
@@ -45,7 +42,7 @@ fn advise(all_faults: [Fault], candidates: [Size]) -> Advice {
 }
 
 // A recovery is recommended just when there are candidates and every one of them needs it.
-spec fn is_right(advice: Advice, all_faults: [Fault], candidates: [Size]) -> Bool {
+spec fn is_right(advice: PlainAdvice, all_faults: [Fault], candidates: [Size]) -> Bool {
   (every at in candidates { at < all_faults.size }) and match advice {
     :recommend(recovery) => candidates.size > 0
       and every at in candidates { all_faults[at].recovery == recovery }
@@ -59,7 +56,7 @@ spec fn is_right(advice: Advice, all_faults: [Fault], candidates: [Size]) -> Boo
 // The harm that must never happen. Say that the fault at `culprit` really left the monitors in
 // `tripped` tripped, and that any of the readings were lost. Nothing else's recovery is
 // recommended.
-pub proof fn the_wrong_recovery_is_never_recommended(
+pub proof fn the_model_never_recommends_the_wrong_recovery(
   craft: Spacecraft,
   culprit: Size,
   tripped: [Bool],

@@ -1,7 +1,11 @@
 #!/usr/bin/env python3
-"""Writes the files for a design review of one large spacecraft, the load that TICKET.md describes.
+"""Writes the files for a design review of one large spacecraft, the load that README.md gives times for.
 
     bench/invent.py FOLDER [REVISIONS]
+
+The spacecraft has 20,000 faults in 30 subsystems, 600 monitors and 5,000 samples of alarms. There
+are two priced lists of 300 offers, which each watch one subsystem in local.csv, and overlap widely
+in wide.csv.
 
 Each revision gets a numbered folder. Odd revisions list the faults by subsystem, and even ones in
 no order, since an engineer might do either. The first two have as many local offers for each

@@ -15,7 +15,8 @@ import ./pairs { Group, PairSet }
 import ./subsets
 import ./weights { Weights }
 
-pub type SmallSize = Int where 0 <= it <= subsets.max_offers
+// How many offers a cluster may have, and still have every subset of them tried.
+pub type SmallClusterSize = Int where 0 <= it <= subsets.max_offers
 
 // Returns the clusters of the offers that separate anything, in the list's order.
 //
@@ -40,23 +41,23 @@ pub fn find(steps: [Step], pair_counts: [Int]) -> List<List<Size>> {
 // The monitors in `known` must separate every pair that the list can, and the result is no dearer.
 // Its monitors are in the list's order, and some may be spare.
 //
-// A cluster of up to `max_small` offers has every subset tried. The larger ones share `max_work`
-// equally, so that having many of them doesn't multiply the time.
+// A cluster of up to `max_small_cluster` offers has every subset tried. The larger ones share
+// `max_work` equally, so that having many of them doesn't multiply the time.
 pub fn improve(
   known: [Size],
   clusters: [List<Size>],
   whole: Cover,
-  max_small: SmallSize,
+  max_small_cluster: SmallClusterSize,
   max_work: Int,
 ) -> Outcome {
-  claim if clusters.all(cluster => cluster.size <= max_small) { result.is_best }
+  claim if clusters.all(cluster => cluster.size <= max_small_cluster) { result.is_best }
 
-  large_count = clusters.count(cluster => cluster.size > max_small)
+  large_count = clusters.count(cluster => cluster.size > max_small_cluster)
   known_row = whole.list.row_for(known)
   var chosen = List<Size>(), is_best = true
   for number, (separable, list) in parallel.map(clusters, cluster => by_itself(cluster, whole)) {
     cluster = clusters[number]
-    outcome = if cluster.size <= max_small {
+    outcome = if cluster.size <= max_small_cluster {
       cheapest_subset(separable, list)
     } else {
       own = List

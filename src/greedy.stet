@@ -8,9 +8,8 @@ import ./bits { Plane }
 import ./cover { Cover }
 import ./weights { Weights }
 
-// `gain` is the weight of the open pairs that the offer separates. In a search, it's only exact on
-// the `turn` when it was weighed, and is a bound after that.
-pub data Bid { offer: Size, cost: Int, gain: Int, turn: Size? = none }
+// `gain` is the weight of the open pairs that the offer separates.
+pub data Bid { offer: Size, cost: Int, gain: Int }
 
 // Of two bids with the same gain for their cost, the earlier offer is the better.
 pub fn Bid.is_better(self, other: Bid) -> Bool {

@@ -15,16 +15,27 @@ const default_max_work = 100_000_000
 // Handling a bid takes about as long as this many vector steps.
 const work_per_bid = 40
 
-// A choice that's being made. A bid's turn is a size of `chosen`.
+// The bid was weighed when its basket had `turn` monitors. Once it has more, the gain is only an
+// upper bound.
+data DatedBid { bid: Bid, turn: Size }
+
+fn DatedBid.is_better(self, other: DatedBid) -> Bool { @bid.is_better(other.bid) }
+
+// A choice that's being made.
 type Basket {
   chosen: List<Size> = [],
   cost: Int = 0,
-  weight: Int = 0,    // What the chosen monitors separate.
-  open: List<Plane>,  // The pairs that they leave.
-  bids: Heap<Bid>,    // For the offers that might still be added.
+  weight: Int = 0,       // What the chosen monitors separate.
+  open: List<Plane>,     // The pairs that they leave.
+  bids: Heap<DatedBid>,  // For the offers that might still be added.
 }
 
-data Choice { chosen: List<Size> = [], cost: Int = 0, weight: Int = 0 }
+// The bid's gain must be exact for the basket as it is now.
+inline fn Basket.add_bid(edit self, bid: Bid) {
+  @bids.push(DatedBid { bid, turn: @chosen.size }, DatedBid.is_better)
+}
+
+data WeighedChoice { chosen: List<Size> = [], cost: Int = 0, weight: Int = 0 }
 
 type Search {
   scales: Scales,
@@ -32,7 +43,7 @@ type Search {
   most_weight: Int,     // What all the affordable offers together would separate.
   by_offer: List<Int>,  // What each offer would separate by itself.
   empty: Basket,
-  best: Choice = Choice {},
+  best: WeighedChoice = WeighedChoice {},
   work_to_weigh: Int,
   work_left: Int,
 }
@@ -46,9 +57,9 @@ pub fn choose(take scales: Scales, budget: Int, max_work: Int = default_max_work
   // Bargains can use up the money that one dear offer would have done more with, so the heaviest
   // offer gets a start of its own, unless it's the best bargain too.
   search.consider(search.completed([]))
-  if search.empty.bids.unordered().max_by(bid => bid.gain) is some(heaviest)
+  if search.empty.bids.unordered().max_by(dated => dated.bid.gain) is some(heaviest)
       and search.empty.bids.peek() != heaviest {
-    search.consider(search.completed([heaviest.offer]))
+    search.consider(search.completed([heaviest.bid.offer]))
   }
 
   first_try = search.best
@@ -61,19 +72,19 @@ pub fn choose(take scales: Scales, budget: Int, max_work: Int = default_max_work
 fn Search.new(take scales: Scales, budget: Int, max_work: Int) -> Search {
   all_pairs = scales.cover.pairs_at(scales.cover.everything)
   by_offer = scales.cover.list.weigh_each(all_pairs.parts.flatten(), scales.weights)
-  var bids = Heap<Bid>()
+  var empty = Basket { open: scales.cover.everything, bids: Heap() }
   for offer, cost in scales.cover.costs {
-    bid = Bid { offer, cost, gain: by_offer[offer], turn: 0 }
-    if cost <= budget and bid.gain > 0 { bids.push(bid, Bid.is_better) }
+    bid = Bid { offer, cost, gain: by_offer[offer] }
+    if cost <= budget and bid.gain > 0 { empty.add_bid(bid) }
   }
 
-  empty = Basket { open: scales.cover.everything, bids }
-  most_weight = scales.weigh(scales.cover.separated_by_any(bids.unordered().map(bid => bid.offer)))
+  affordable = empty.bids.unordered().map(dated => dated.bid.offer)
+  most_weight = scales.weigh(scales.cover.separated_by_any(affordable))
   work_to_weigh = scales.work_to_weigh()
   Search { scales, budget, most_weight, by_offer, empty, work_to_weigh, work_left: max_work }
 }
 
-fn Search.consider(edit self, choice: Choice) {
+fn Search.consider(edit self, choice: WeighedChoice) {
   if choice.weight > @best.weight or (choice.weight == @best.weight and choice.cost < @best.cost) {
     @best = choice
   }
@@ -81,7 +92,7 @@ fn Search.consider(edit self, choice: Choice) {
 
 // Adds to a choice for as long as the money left buys anything of use, and drops what's spare. That
 // may free more money, so it goes round again.
-fn Search.completed(self, take chosen: List<Size>) -> Choice {
+fn Search.completed(self, take chosen: List<Size>) -> WeighedChoice {
   var gains = Gains(@scales.cover, @scales.weights, @by_offer)
   for offer in chosen { _ = gains.add(offer) }
   loop {
@@ -93,7 +104,7 @@ fn Search.completed(self, take chosen: List<Size>) -> Choice {
     }
 
     needed = without_spares(chosen, @scales.cover)
-    if needed.size == chosen.size { return Choice { chosen, cost, weight: gains.gained } }
+    if needed.size == chosen.size { return WeighedChoice { chosen, cost, weight: gains.gained } }
     chosen = needed
   }
 }
@@ -110,27 +121,27 @@ fn Search.add(self, edit basket: Basket, offer: Size, gain: Int) {
 // them, so once the work has run out, old gains stand as bounds.
 fn Search.take_leader(edit self, edit basket: Basket) -> Bid? {
   loop {
-    leader = try basket.bids.pop(Bid.is_better)
+    DatedBid { bid: leader, turn } = try basket.bids.pop(DatedBid.is_better)
     @work_left -= work_per_bid
     if leader.cost > @budget - basket.cost { continue }
-    if leader.turn == basket.chosen.size or @work_left < 0 { return leader }
+    if turn == basket.chosen.size or @work_left < 0 { return leader }
     @work_left -= @work_to_weigh
     gain = @scales.weigh_separated(leader.offer, basket.open)
-    if gain > 0 {
-      basket.bids.push(Bid { ..leader, gain, turn: basket.chosen.size }, Bid.is_better)
-    }
+    if gain > 0 { basket.add_bid(Bid { ..leader, gain }) }
   }
 }
 
 // Tries every way of adding to the basket that might beat the best: first those with its leading
 // bid, and then those without.
 fn Search.explore(edit self, take basket: Basket) {
-  @consider(Choice { chosen: basket.chosen, cost: basket.cost, weight: basket.weight })
+  @consider(WeighedChoice { chosen: basket.chosen, cost: basket.cost, weight: basket.weight })
   loop {
     leaders = @take_leaders(edit basket)
     if not @might_improve(basket, leaders) { return }
     if @work_left < 0 { fail OutOfWork {} }
-    for bid in leaders[1..] { basket.bids.push(bid, Bid.is_better) }
+
+    // The work hasn't run out, so each leader's gain is exact.
+    for bid in leaders[1..] { basket.add_bid(bid) }
 
     // Charging for the copy bounds the memory too.
     @work_left -= @work_to_weigh + work_per_bid * basket.bids.size

@@ -7,7 +7,12 @@ import ./pairs { Group, PairSet }
 import ./plain
 import ./proposal { Pick, Proposal }
 
-pub fn propose(found: PairSet, offered: [Offer], max_work: Int, max_small: Size) -> Proposal {
+pub fn propose(
+  found: PairSet,
+  offered: [Offer],
+  max_work: Int,
+  max_small_cluster: Size,
+) -> Proposal {
   lookalikes = Groups.of(found)
   separators = offered.map(offer => Separator(offer))
   everything = List.filled_by(offered.size, at => Size(at))
@@ -16,7 +21,7 @@ pub fn propose(found: PairSet, offered: [Offer], max_work: Int, max_small: Size)
   var outcome = improve(first_try, separable, separators, max_work).0
   var chosen = without_spares(outcome.chosen, separable, separators)
   if not outcome.is_best {
-    outcome = improve_by_cluster(chosen, found.list(), offered, max_work, max_small)
+    outcome = improve_by_cluster(chosen, found.list(), offered, max_work, max_small_cluster)
     chosen = without_spares(outcome.chosen, separable, separators)
   }
 
@@ -41,16 +46,16 @@ fn improve_by_cluster(
   all_pairs: [Pair],
   offered: [Offer],
   max_work: Int,
-  max_small: Size,
+  max_small_cluster: Size,
 ) -> Outcome {
   clusters = plain.clusters(all_pairs, offered)
-  large_count = clusters.count(cluster => cluster.size > max_small)
+  large_count = clusters.count(cluster => cluster.size > max_small_cluster)
   if clusters.size == 1 and large_count == 1 { return Outcome { chosen: known, is_best: false } }
 
   var chosen = List<Size>(), is_best = true
   for cluster in clusters {
     own_pairs = all_pairs.filter(pair => plain.left_after([pair], offered, cluster).is_empty())
-    if cluster.size <= max_small {
+    if cluster.size <= max_small_cluster {
       chosen.append(first_cheapest(cluster, own_pairs, offered))
       continue
     }

@@ -2,7 +2,7 @@
 import parallel
 import ./audit { is_separable }
 import ./cheapest { Outcome }
-import ./clusters { SmallSize }
+import ./clusters { SmallClusterSize }
 import ./cover { Cover }
 import ./greedy
 import ./offers { PricedList }
@@ -22,7 +22,7 @@ pub fn propose(
   list: Frozen<PricedList>,
   max_work: Int = default_max_work,
   max_table_bits: Int = cover.default_max_table_bits,
-  max_small: SmallSize = subsets.max_offers,
+  max_small_cluster: SmallClusterSize = subsets.max_offers,
 ) -> Proposal {
   // The proposed monitors separate every pair that the priced list can.
   claim every first: Int {
@@ -49,7 +49,7 @@ pub fn propose(
   claim result.has_no_spare(lookalikes, list)
 
   // A short list has only small clusters, so its proposal is always called the cheapest.
-  claim if list.names.size <= max_small { result.is_best }
+  claim if list.names.size <= max_small_cluster { result.is_best }
 
   // If it's called the cheapest, no subset that does as well costs less. That's tried for short
   // lists.
@@ -61,7 +61,7 @@ pub fn propose(
   }
 
   whole = Frozen.of(Cover(lookalikes, list, max_table_bits))
-  (outcome, pair_counts) = choose(whole, max_work, max_small)
+  (outcome, pair_counts) = choose(whole, max_work, max_small_cluster)
   Proposal.of(outcome, pair_counts, lookalikes, list, none)
 }
 
@@ -73,8 +73,12 @@ spec fn price_of(subset: Int, list: PricedList) -> Int {
 
 // Makes a good choice quickly, and then searches for a cheaper one: first in the whole list, and if
 // that stops early, in each cluster. Also returns how many pairs each offer separates.
-fn choose(whole: Frozen<Cover>, max_work: Int, max_small: SmallSize) -> (Outcome, List<Int>) {
-  claim if whole.offer_count() <= max_small { result.0.is_best }
+fn choose(
+  whole: Frozen<Cover>,
+  max_work: Int,
+  max_small_cluster: SmallClusterSize,
+) -> (Outcome, List<Int>) {
+  claim if whole.offer_count() <= max_small_cluster { result.0.is_best }
 
   separable = whole.separated_by_any(List.filled_by(whole.offer_count(), at => Size(at)))
   pair_counts = parallel.filled_by(whole.offer_count(), at => whole.count_separated(at, separable))
@@ -86,10 +90,10 @@ fn choose(whole: Frozen<Cover>, max_work: Int, max_small: SmallSize) -> (Outcome
 
   // A list that's one large cluster would only get the same search again.
   linked = clusters.find(steps, pair_counts)
-  if linked.size == 1 and linked[0].size > max_small { return (outcome, pair_counts) }
+  if linked.size == 1 and linked[0].size > max_small_cluster { return (outcome, pair_counts) }
 
   known = outcome.chosen.sorted()
-  outcome = clusters.improve(known, linked, whole, max_small, max_work)
+  outcome = clusters.improve(known, linked, whole, max_small_cluster, max_work)
   if outcome.chosen != known { outcome.chosen = without_spares(outcome.chosen, whole) }
   (outcome, pair_counts)
 }

@@ -11,16 +11,16 @@ type Percent = Int where 0 <= it <= 100
 type Work = Int where 0 <= it <= 5000
 type OfferCount = Int where 0 <= it <= 8
 
-// With a `max_small` of 0, even a short list is left to the search that has a limit.
+// With a `max_small_cluster` of 0, even a short list is left to the search that has a limit.
 fn propose_from(
   craft: Spacecraft,
   offered: [Offer],
   max_work: Int = default_max_work,
-  max_small: SmallSize = subsets.max_offers,
+  max_small_cluster: SmallClusterSize = subsets.max_offers,
 ) -> Proposal {
   lookalikes = compare.find_lookalikes(Design.of(craft))
   list = Frozen.of(PricedList.of(offered, craft.faults.size))
-  propose(lookalikes, list, max_work, max_small: max_small)
+  propose(lookalikes, list, max_work, max_small_cluster: max_small_cluster)
 }
 
 fn Proposal.chosen(self) -> List<Size> { @picks.map(pick => pick.offer) }
@@ -29,7 +29,7 @@ fn Proposal.chosen(self) -> List<Size> { @picks.map(pick => pick.offer) }
 fn names_proposed(priced_list: Str, max_work: Int = 0) -> List<Text> {
   craft = sheets.read_spacecraft("fault,recovery\na,reset\nb,vent\nc,vent\nd,vent")
   offered = sheets.read_offers(priced_list, [], craft.faults.map(fault => fault.name))
-  propose_from(craft, offered, max_work, max_small: 0).chosen().map(at => offered[at].name)
+  propose_from(craft, offered, max_work, max_small_cluster: 0).chosen().map(at => offered[at].name)
 }
 
 test "a proposal separates all that can be, with nothing to spare" (
@@ -37,7 +37,7 @@ test "a proposal separates all that can be, with nothing to spare" (
   offer_count: OfferCount,
   definite: Percent,
   max_work: Work,
-  max_small: SmallSize,
+  max_small_cluster: SmallClusterSize,
 ) {
   var rng = random.new(seed)
   fault_count = if rng.below(8) == 0 { 70 } else { 2 + rng.below(12) }
@@ -46,7 +46,7 @@ test "a proposal separates all that can be, with nothing to spare" (
   pairs = plain.lookalikes(craft)
   inseparable = plain.left_after(pairs, offered, List.filled_by(offer_count, at => Size(at)))
 
-  proposal = propose_from(craft, offered, max_work, max_small)
+  proposal = propose_from(craft, offered, max_work, max_small_cluster)
   chosen = proposal.chosen()
   expect plain.left_after(pairs, offered, chosen) == inseparable
   expect proposal.left.list() == inseparable
@@ -86,7 +86,7 @@ test "a proposal is only called the cheapest if no subset of the list is cheaper
 
   finished = propose_from(craft, offered)
   expect finished.is_best and finished.total == least
-  hurried = propose_from(craft, offered, max_work, max_small: 0)
+  hurried = propose_from(craft, offered, max_work, max_small_cluster: 0)
   expect hurried.total == least or (hurried.total > least and not hurried.is_best)
 }
 
@@ -102,21 +102,28 @@ test "the search is exact when there are too many pairs to look at in one step" 
     var rng = random.new(u64(seed))
     craft = plain.invent_spacecraft(edit rng, 130, 6, 4, 100)
     offered = plain.invent_offers(edit rng, 10, 130, 100)
-    total = propose_from(craft, offered, max_small: 0).total
+    total = propose_from(craft, offered, max_small_cluster: 0).total
     expect total == plain.least_total(plain.lookalikes(craft), offered)
-    if total < propose_from(craft, offered, max_work: 0, max_small: 0).total { improved_count += 1 }
+    if total < propose_from(craft, offered, max_work: 0, max_small_cluster: 0).total {
+      improved_count += 1
+    }
   }
 
   expect improved_count > 0
 }
 
 // The smaller limits on a table leave the pairs in their groups, for all the search or for part.
-fn expect_plain_proposal(craft: Spacecraft, offered: [Offer], max_work: Int, max_small: SmallSize) {
+fn expect_plain_proposal(
+  craft: Spacecraft,
+  offered: [Offer],
+  max_work: Int,
+  max_small_cluster: SmallClusterSize,
+) {
   lookalikes = compare.find_lookalikes(Design.of(craft))
   list = Frozen.of(PricedList.of(offered, craft.faults.size))
-  expected = plain_proposal.propose(lookalikes, offered, max_work, max_small)
+  expected = plain_proposal.propose(lookalikes, offered, max_work, max_small_cluster)
   for max_table_bits in [0, 1 << 16, 1 << 19, cover.default_max_table_bits] {
-    proposal = propose(lookalikes, list, max_work, max_table_bits, max_small)
+    proposal = propose(lookalikes, list, max_work, max_table_bits, max_small_cluster)
     expect Proposal { ..proposal, left: PairSet { parts: [proposal.left.parts.flatten()] } }
       == expected
   }
@@ -141,14 +148,14 @@ test "the proposal is the plain version's, wherever the work runs out" (
 test "so is the proposal for separate subsystems" (
   seed: u64,
   max_work: Work,
-  max_small: SmallSize,
+  max_small_cluster: SmallClusterSize,
 ) {
   set_time_limit(120s)
   var rng = random.new(seed)
   offer_counts = List.filled_by(3, _ => Size([2, 6, 14, 66][rng.below(4)]))
   faults_each = if rng.below(8) == 0 { 24 } else { 5 }
   (craft, offered) = plain.invent_subsystems(edit rng, offer_counts, faults_each, 70)
-  expect_plain_proposal(craft, offered, 10 * max_work, max_small)
+  expect_plain_proposal(craft, offered, 10 * max_work, max_small_cluster)
 }
 
 // One step more or fewer would show here, even if it led to no better choice.
@@ -166,18 +173,18 @@ test "the search finishes on just the work that the plain version needs" {
   list = Frozen.of(PricedList.of(offered, fault_count))
 
   var too_little = 0, enough = 1 << 21
-  expect propose(lookalikes, list, enough, max_small: 0).is_best
+  expect propose(lookalikes, list, enough, max_small_cluster: 0).is_best
   while enough - too_little > 1 {
     work = (too_little + enough) / 2
-    if propose(lookalikes, list, work, max_small: 0).is_best {
+    if propose(lookalikes, list, work, max_small_cluster: 0).is_best {
       enough = work
     } else {
       too_little = work
     }
   }
 
-  expect_plain_proposal(craft, offered, too_little, max_small: 0)
-  expect_plain_proposal(craft, offered, enough, max_small: 0)
+  expect_plain_proposal(craft, offered, too_little, max_small_cluster: 0)
+  expect_plain_proposal(craft, offered, enough, max_small_cluster: 0)
 }
 
 // The plain search shares the fast one's bound, so this uses an answer that has no bound at all.

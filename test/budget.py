@@ -1,5 +1,5 @@
 #!/usr/bin/env python3
-"""Checks what the built program, $PROGRAM, proposes within a budget, against the ticket's words.
+"""Checks what the built program, $PROGRAM, proposes within a budget, against the rules in NOTES.md.
 
 The other tests are small and run on one core. These use the real instructions and threads, up to
 the size of a design review. It writes its files in the current folder.

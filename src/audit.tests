@@ -1,10 +1,6 @@
 import random
-import ./compare
-import ./design { Design }
+import ./fixtures { Many, Percent, packed }
 import ./plain
-
-type Percent = Int where 0 <= it <= 100
-type Many = Int where 0 <= it <= 140
 
 // The claims say that a bad choice is never accepted. This shows that a good one always is.
 test "a choice is accepted just when it does all that the list can, with nothing to spare" (
@@ -15,7 +11,7 @@ test "a choice is accepted just when it does all that the list can, with nothing
   var rng = random.new(seed)
   craft = plain.invent_spacecraft(edit rng, 6, 1, 3, 50)
   offered = plain.invent_offers(edit rng, offer_count, 6, definite)
-  (lookalikes, list) = (compare.find_lookalikes(Design.of(craft)), PricedList.of(offered, 6))
+  (lookalikes, list) = packed(craft, offered)
   all_pairs = plain.lookalikes(craft)
   var everything = List.filled_by(offer_count, at => Size(at))
   inseparable = plain.left_after(all_pairs, offered, everything)
@@ -43,7 +39,7 @@ test "a choice may leave pairs just when no affordable offer separates them" (
   var rng = random.new(seed)
   craft = plain.invent_spacecraft(edit rng, 6, 1, 3, 50)
   offered = plain.invent_offers(edit rng, offer_count, 6, definite)
-  (lookalikes, list) = (compare.find_lookalikes(Design.of(craft)), PricedList.of(offered, 6))
+  (lookalikes, list) = packed(craft, offered)
   all_pairs = plain.lookalikes(craft)
   everything = List.filled_by(offer_count, at => Size(at))
   useful = everything.filter(at => plain.left_after(all_pairs, offered, [at]) != all_pairs)

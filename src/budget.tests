@@ -1,9 +1,7 @@
 import random
-import ./compare
-import ./design { Design }
+import ./fixtures { Percent, packed }
 import ./plain
 
-type Percent = Int where 0 <= it <= 100
 type OfferCount = Int where 0 <= it <= 70
 
 // The budget is within a hundredth of the price, since that's where the answer changes.
@@ -17,8 +15,7 @@ test "a budget that covers the proposal without one separates as much, for no mo
   craft = plain.invent_spacecraft(edit rng, 8, 1, 3, 50)
   offered = plain.invent_offers(edit rng, offer_count, 8, definite)
   weighed = Weights { by_fault: plain.invent_weights(edit rng, 8) }
-  lookalikes = compare.find_lookalikes(Design.of(craft))
-  list = Frozen.of(PricedList.of(offered, 8))
+  (lookalikes, list) = packed(craft, offered)
   unlimited = propose.propose(lookalikes, list)
 
   for extra in -1..=1 {

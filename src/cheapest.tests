@@ -1,7 +1,5 @@
 import random
-import ./compare
-import ./design { Design }
-import ./offers { PricedList }
+import ./fixtures { cover_of }
 import ./plain
 import ./plain_proposal
 
@@ -20,9 +18,7 @@ test "the outcome is the plain version's, however the jobs overlap" (
   var rng = random.new(seed)
   craft = plain.invent_spacecraft(edit rng, 25, 1, 4, 50)
   offered = plain.invent_offers(edit rng, 16, 25, 90)
-  list = Frozen.of(PricedList.of(offered, 25))
-  lookalikes = compare.find_lookalikes(Design.of(craft))
-  whole = Frozen.of(Cover(lookalikes, list, cover.default_max_table_bits))
+  whole = cover_of(craft, offered)
   known = List.filled_by(offered.size, at => Size(at))
   pairs = whole.separated_by_any(known)
 

@@ -1,9 +1,7 @@
 import random
 import ./faults { Fault, Pair, Response, Spacecraft }
+import ./fixtures { Few, Percent }
 import ./plain
-
-type Percent = Int where 0 <= it <= 100
-type Few = Int where 0 <= it <= 70
 
 test "the pairs match a plain comparison" (
   seed: u64,

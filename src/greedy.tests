@@ -1,13 +1,11 @@
 import random
-import ./compare
-import ./design { Design }
 import ./faults { Pair, Response }
+import ./fixtures { Percent, cover_of }
 import ./offers { Offer, PricedList }
 import ./pairs { Group }
 import ./plain
 import ./weights { Weight }
 
-type Percent = Int where 0 <= it <= 100
 type FaultCount = Int where 0 <= it <= 80
 type OfferCount = Int where 1 <= it <= 70
 
@@ -33,10 +31,8 @@ test "each gain stays the weight of the open pairs that the offer separates, wit
   before = plain.lookalikes(craft)
   after = plain.left_after(before, offered, added)
 
-  lookalikes = compare.find_lookalikes(Design.of(craft))
-  list = Frozen.of(PricedList.of(offered, fault_count))
   for max_table_bits in [0, cover.default_max_table_bits] {
-    whole = Frozen.of(Cover(lookalikes, list, max_table_bits))
+    whole = cover_of(craft, offered, max_table_bits)
     var gains = Gains(whole, Weights { by_fault }, plain_gains(before, offered, by_fault))
     for offer in added { _ = gains.add(offer) }
     expect gains.by_offer == plain_gains(after, offered, by_fault)

@@ -1,18 +1,13 @@
 import random
-import ./compare
-import ./cover { Cover }
-import ./design { Design }
 import ./faults { Pair, Spacecraft }
-import ./offers { Offer, Price, PricedList }
+import ./fixtures { Cents, Many, Percent, cover_of }
+import ./offers { Offer, Price }
 import ./plain
 import ./sheets
 import ./weights { Weight, Weights }
 
-type Percent = Int where 0 <= it <= 100
-type Many = Int where 0 <= it <= 140
 type Work = Int where 0 <= it <= 50_000
 type OfferCount = Int where 0 <= it <= 14
-type Cents = Int where 0 <= it <= 1500
 
 data Problem { craft: Spacecraft, offered: List<Offer>, by_fault: List<Weight>, budget: Price }
 
@@ -33,9 +28,11 @@ fn Problem.invent(
 }
 
 fn Problem.solve(self, max_work: Int = default_max_work) -> Outcome {
-  list = Frozen.of(PricedList.of(@offered, @craft.faults.size))
-  whole = Cover(compare.find_lookalikes(Design.of(@craft)), list, cover.default_max_table_bits)
-  choose(Scales(Frozen.of(whole), Weights { by_fault: @by_fault }), @budget.units, max_work)
+  choose(
+    Scales(cover_of(@craft, @offered), Weights { by_fault: @by_fault }),
+    @budget.units,
+    max_work,
+  )
 }
 
 fn Problem.left_after(self, chosen: [Size]) -> List<Pair> {

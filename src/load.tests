@@ -2,12 +2,12 @@ import random
 import system { FakeDisk }
 import tasks
 import ./faults { Response }
+import ./fixtures { Few }
 import ./plain
 import ./signatures { Outline, Quad }
 
 with Fs, Disk, FileInfo, FileControl = FakeDisk.new()
 
-type Few = Int where 0 <= it <= 70
 type Rare = Int where 0 <= it <= 3
 type PieceBytes = Int where 1 <= it <= 2000
 

@@ -1,13 +1,11 @@
 import random
-import ./compare
-import ./design { Design }
 import ./faults { Spacecraft }
+import ./fixtures { Many, Percent, packed }
 import ./offers { Offer, Price }
 import ./plain
 import ./plain_proposal
 import ./sheets
 
-type Percent = Int where 0 <= it <= 100
 type Work = Int where 0 <= it <= 5000
 type OfferCount = Int where 0 <= it <= 8
 
@@ -18,8 +16,7 @@ fn propose_from(
   max_work: Int = default_max_work,
   max_small_cluster: SmallClusterSize = subsets.max_offers,
 ) -> Proposal {
-  lookalikes = compare.find_lookalikes(Design.of(craft))
-  list = Frozen.of(PricedList.of(offered, craft.faults.size))
+  (lookalikes, list) = packed(craft, offered)
   propose(lookalikes, list, max_work, max_small_cluster: max_small_cluster)
 }
 
@@ -119,8 +116,7 @@ fn expect_plain_proposal(
   max_work: Int,
   max_small_cluster: SmallClusterSize,
 ) {
-  lookalikes = compare.find_lookalikes(Design.of(craft))
-  list = Frozen.of(PricedList.of(offered, craft.faults.size))
+  (lookalikes, list) = packed(craft, offered)
   expected = plain_proposal.propose(lookalikes, offered, max_work, max_small_cluster)
   for max_table_bits in [0, 1 << 16, 1 << 19, cover.default_max_table_bits] {
     proposal = propose(lookalikes, list, max_work, max_table_bits, max_small_cluster)
@@ -128,8 +124,6 @@ fn expect_plain_proposal(
       == expected
   }
 }
-
-type Many = Int where 0 <= it <= 140
 
 test "the proposal is the plain version's, wherever the work runs out" (
   seed: u64,
@@ -169,8 +163,7 @@ test "the search finishes on just the work that the plain version needs" {
   offered = plain.invent_offers(edit rng, offer_count, fault_count, definite)
     .map(offer => { Offer { ..offer, price: offer.price * unit } })
 
-  lookalikes = compare.find_lookalikes(Design.of(craft))
-  list = Frozen.of(PricedList.of(offered, fault_count))
+  (lookalikes, list) = packed(craft, offered)
 
   var too_little = 0, enough = 1 << 21
   expect propose(lookalikes, list, enough, max_small_cluster: 0).is_best

@@ -1,10 +1,8 @@
 import random
 import ./faults { Response, Spacecraft }
+import ./fixtures { Few, Percent }
 import ./plain
 import ./plain_diagnosis
-
-type Percent = Int where 0 <= it <= 100
-type Few = Int where 0 <= it <= 70
 
 fn expect_plain_diagnoses(craft: Spacecraft, all_readings: [List<Response>]) {
   design = Design.of(craft)

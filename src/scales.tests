@@ -1,10 +1,6 @@
 import random
-import ./compare
-import ./design { Design }
-import ./offers { PricedList }
+import ./fixtures { Many, cover_of }
 import ./plain
-
-type Many = Int where 0 <= it <= 140
 
 test "the pairs weigh what they do one by one, with a table or without" (
   seed: u64,
@@ -18,10 +14,8 @@ test "the pairs weigh what they do one by one, with a table or without" (
     plain.left_after(plain.lookalikes(craft), offered, List.filled_by(count, at => Size(at)))
   })
 
-  lookalikes = compare.find_lookalikes(Design.of(craft))
-  list = Frozen.of(PricedList.of(offered, fault_count))
   for max_table_bits in [0, cover.default_max_table_bits] {
-    scales = Scales(Frozen.of(Cover(lookalikes, list, max_table_bits)), Weights { by_fault })
+    scales = Scales(cover_of(craft, offered, max_table_bits), Weights { by_fault })
     var open = copy scales.cover.everything
     for offer in 0..2 {
       (before, after) =

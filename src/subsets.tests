@@ -1,11 +1,8 @@
 import random
-import ./compare
-import ./design { Design }
+import ./fixtures { Cents, Percent, packed }
 import ./plain
 
-type Percent = Int where 0 <= it <= 100
 type OfferCount = Int where 0 <= it <= 12
-type Cents = Int where 0 <= it <= 1500
 
 test "the choice from a short list is the best, with nothing to spare" (
   seed: u64,
@@ -20,9 +17,8 @@ test "the choice from a short list is the best, with nothing to spare" (
   by_fault = plain.invent_weights(edit rng, fault_count)
   (all_pairs, budget) = (plain.lookalikes(craft), Price.units(cents))
 
-  lookalikes = compare.find_lookalikes(Design.of(craft))
-  chosen =
-    best_within(budget, lookalikes, PricedList.of(offered, fault_count), Weights { by_fault })
+  (lookalikes, list) = packed(craft, offered)
+  chosen = best_within(budget, lookalikes, list, Weights { by_fault })
   expect plain.rank_of(all_pairs, offered, by_fault, chosen)
     == plain.best_rank(all_pairs, offered, by_fault, budget)
 

@@ -10,7 +10,7 @@ import ./load
 import ./offers { Price, PricedList }
 import ./pairs { Group, PairSet }
 import ./propose
-import ./report { DiagnosisLines, PairLines, Piece }
+import ./report { DiagnosisLines, PairLines, PairPiece }
 import ./requests { FaultRows }
 import ./samples { Candidates }
 import ./sheets
@@ -101,7 +101,7 @@ fn list_pairs(faults_file: cli.File, listing: Listing) -> Bool {
   pair_count == 0
 }
 
-fn print_pieces(groups: [Group], next_piece: fn([Group]) -> Piece) {
+fn print_pieces(groups: [Group], next_piece: fn([Group]) -> PairPiece) {
   var done: Size = 0
   while done < groups.size {
     piece = next_piece(groups[done..])

@@ -16,7 +16,7 @@ const max_piece_bytes = 256 * 1024
 pub type PairLines { labels: Names }
 
 // The lines for as many groups as make one piece of a report, and how many that is.
-pub data Piece { text: List<u8>, group_count: Size }
+pub data PairPiece { text: List<u8>, group_count: Size }
 
 pub fn PairLines.new(catalog: Catalog) -> PairLines {
   var labels = Names()
@@ -27,7 +27,7 @@ pub fn PairLines.new(catalog: Catalog) -> PairLines {
   PairLines { labels }
 }
 
-pub fn PairLines.piece(self, catalog: Catalog, groups: [Group]) -> Piece {
+pub fn PairLines.piece(self, catalog: Catalog, groups: [Group]) -> PairPiece {
   @piece_with(catalog, groups, (edit _text, _pair) => {})
 }
 
@@ -37,7 +37,7 @@ pub fn PairLines.piece_with_remedies(
   catalog: Catalog,
   groups: [Group],
   list: PricedList,
-) -> Piece {
+) -> PairPiece {
   @piece_with(catalog, groups, (edit text, pair) => {
     offer = list.cheapest_separating(pair.first, pair.second) else return
     text.extend(", which {list.names[offer]} would separate for {list.prices[offer]}")
@@ -50,7 +50,7 @@ inline fn PairLines.piece_with(
   catalog: Catalog,
   groups: [Group],
   add_remark: fn(edit List<u8>, Pair),
-) -> Piece {
+) -> PairPiece {
   var text = List<u8>(), beginning = List<u8>(), done: Size = 0
   text.reserve(min(128 * groups.size, max_piece_bytes))
   while done < groups.size and text.size < max_piece_bytes {
@@ -72,7 +72,7 @@ inline fn PairLines.piece_with(
     done += 1
   }
 
-  Piece { text, group_count: done }
+  PairPiece { text, group_count: done }
 }
 
 inline fn PairLines.add_fault(self, edit text: List<u8>, catalog: Catalog, fault: Size) {

@@ -26,7 +26,7 @@ RECOVERIES = ["switch_off_a", "switch_off_b", "reset", "safe_mode"]
 
 def write_csv(path, rows):
     with open(path, "w") as file:
-        file.writelines(",".join(row) + "\n" for row in rows)
+        file.writelines(",".join(map(str, row)) + "\n" for row in rows)
 
 
 def invent_fault(rng, number):

@@ -2,28 +2,16 @@
 """Checks what the built program, $PROGRAM, proposes within a budget, against the rules in NOTES.md.
 
 The other tests are small and run on one core. These use the real instructions and threads, up to
-the size of a design review. It writes its files in the current folder.
+the size of a design review.
 """
 import csv
 import hashlib
-import os
 import random
-import subprocess
-import sys
 from collections import Counter
 from decimal import Decimal
 from pathlib import Path
 
-sys.dont_write_bytecode = True
-sys.path.append(str(Path(__file__).resolve().parent.parent / "bench"))
-import invent
-
-
-def run(*arguments, cores=None):
-    settings = {"STET_CORES": str(cores)} if cores else {}
-    done = subprocess.run([os.environ["PROGRAM"], *arguments], env=os.environ | settings, capture_output=True, text=True)
-    assert done.returncode in (0, 1) and done.stderr == "", (done.returncode, done.stderr)
-    return done.stdout.splitlines()
+from harness import invent, run, write_csv
 
 
 def bits_of(cells, symbol):
@@ -40,18 +28,18 @@ class Design:
         self.by_price = sorted(range(len(self.names)), key=self.prices.__getitem__)
         heaviest = rng.choice([3, 1_000_000, 1_000_000])
         weights = {row[0]: rng.randint(1, heaviest) for row in rows}
-        invent.write_csv("weights.csv", [["fault", "weight"], *([name, str(weight)] for name, weight in weights.items())])
+        write_csv("weights.csv", [["fault", "weight"], *([name, str(weight)] for name, weight in weights.items())])
 
         responses = {name: (bits_of(cells, "1"), bits_of(cells, "0")) for name, *cells in rows}
         self.pairs, self.weight_by_need = [], Counter()
-        for line in run("pairs", "faults.csv")[:-1]:  # test/large.py checks these.
+        for line in run("pairs", "faults.csv").lines[:-1]:  # test/large.py checks these.
             a, b = line.split()[0], line.split()[5]
             need = responses[a][0] & responses[b][1] | responses[a][1] & responses[b][0]
             self.pairs.append((line, need))
             self.weight_by_need[need] += max(weights[a], weights[b])
 
     def propose(self, budget, cores=None):
-        return run("propose", "faults.csv", self.offers_file, "--budget", str(budget), "--weights", "weights.csv", cores=cores)
+        return run("propose", "faults.csv", self.offers_file, "--budget", budget, "--weights", "weights.csv", cores=cores)
 
     def weight_left(self, choice):
         return sum(weight for need, weight in self.weight_by_need.items() if not need & choice)
@@ -99,14 +87,14 @@ class Design:
 def check_best(seed, fault_count, offer_count):
     """No monitors are fitted, so most pairs look alike."""
     rng = random.Random(seed)
-    invent.write_csv("faults.csv", [["fault", "recovery"], *([f"f{at}", f"r{at % 4}"] for at in range(fault_count))])
+    write_csv("faults.csv", [["fault", "recovery"], *([f"f{at}", f"r{at % 4}"] for at in range(fault_count))])
     names = [f"x{offer}" for offer in range(offer_count)]
     prices = [str(rng.randint(10, 20)) for _ in names]
     rows = ([f"f{at}", *rng.choices("10?", [2, 5, 3], k=offer_count)] for at in range(fault_count))
-    invent.write_csv("offers.csv", [["fault", *names], ["price", *prices], *rows])
+    write_csv("offers.csv", [["fault", *names], ["price", *prices], *rows])
 
     design, budget = Design("offers.csv", rng), rng.randint(20, 15 * offer_count)
-    lines = design.propose(budget)
+    lines = design.propose(budget).lines
     assert design.check(budget, lines) == design.best(budget), seed
     assert any(line.endswith(f"in all, the best choice within {budget}.00") for line in lines), seed
 
@@ -115,15 +103,15 @@ def check_crowded():
     """So many offers leave no room for a table, and there are enough groups of pairs for several cores."""
     rng = random.Random(1)
     rows = ([f"f{at}", f"r{at % 3}", *rng.choices("10", k=4)] for at in range(2500))
-    invent.write_csv("faults.csv", [["fault", "recovery", "a", "b", "c", "d"], *rows])
+    write_csv("faults.csv", [["fault", "recovery", "a", "b", "c", "d"], *rows])
     names = [f"x{offer}" for offer in range(2100)]
     prices = ["10" if offer < 20 else "1000" for offer in range(len(names))]
     rows = ([f"f{at}", *rng.choices("10?", [2, 5, 3], k=20), *"?" * (len(names) - 20)] for at in range(2500))
-    invent.write_csv("offers.csv", [["fault", *names], ["price", *prices], *rows])
+    write_csv("offers.csv", [["fault", *names], ["price", *prices], *rows])
     design = Design("offers.csv", rng)
-    lines = design.propose(75)
+    lines = design.propose(75).lines
     design.check(75, lines)
-    assert design.propose(75, cores=1) == lines
+    assert design.propose(75, cores=1).lines == lines
 
 
 def check_review():
@@ -131,18 +119,17 @@ def check_review():
     invent.write_revision(Path("."), 4)
     for offers_file, budget, digest in [("local.csv", 14_000, "7388cba3c792884b"), ("wide.csv", 500, "f83ab9681ce949fd")]:
         design = Design(offers_file, random.Random(5))
-        start = os.times().children_user
-        lines = design.propose(budget, cores=1)
-        took = os.times().children_user - start
-        print(f"{offers_file} within {budget}: {took:.2f} s")
-        assert took < 3, "it should take under a second, and this allows for a slow machine"
+        ran = design.propose(budget, cores=1)
+        lines = ran.lines
+        print(f"{offers_file} within {budget}: {ran.seconds:.2f} s")
+        assert ran.seconds < 3, "it should take under a second, and this allows for a slow machine"
         design.check(budget, lines)
         assert any(line.endswith(f"in all, but a better choice within {budget}.00 may exist") for line in lines)
-        assert design.propose(budget) == lines
+        assert design.propose(budget).lines == lines
         assert hashlib.sha256("\n".join(lines).encode()).hexdigest()[:16] == digest
 
-        unlimited = Decimal(next(line for line in run("propose", "faults.csv", offers_file) if " in all" in line).split()[3])
-        after, _ = design.check(unlimited, design.propose(unlimited))
+        unlimited = Decimal(next(line for line in run("propose", "faults.csv", offers_file).lines if " in all" in line).split()[3])
+        after, _ = design.check(unlimited, design.propose(unlimited).lines)
         assert after == design.weight_by_need[0], "the budget covers every separable pair"
 
 

@@ -2,13 +2,12 @@
 """Checks what the built program, $PROGRAM, calls the cheapest, by a search that has no lower bound.
 
 The other exact tests have few offers or few pairs, and run on one core. These lists have more of
-both, and are searched on real threads. It writes its files in the current folder.
+both, and are searched on real threads.
 """
-import os
 import random
-import subprocess
 from itertools import combinations
-from pathlib import Path
+
+from harness import run, write_csv
 
 
 def least_total(needs, prices, limit):
@@ -21,10 +20,6 @@ def least_total(needs, prices, limit):
             limit = price + least_total([need for need in needs if offer not in need], prices, limit - price)
         needs = [need - {offer} for need in needs]
     return limit
-
-
-def write_csv(name, rows):
-    Path(name).write_text("".join(",".join(map(str, row)) + "\n" for row in rows))
 
 
 def check(seed):
@@ -46,8 +41,7 @@ def check(seed):
         if a_recovery != b_recovery
     ]
     least = least_total([need for need in needs if need], prices, sum(prices))
-    command = [os.environ["PROGRAM"], "propose", "faults.csv", "offers.csv", "--summary"]
-    printed = subprocess.run(command, capture_output=True, text=True).stdout
+    printed = run("propose", "faults.csv", "offers.csv", "--summary").text
     assert f" for {least}.00 in all, the cheapest choice\n" in printed, (seed, least, printed)
 
 

@@ -2,20 +2,14 @@
 """Checks what the built program, $PROGRAM, proposes for many separate subsystems.
 
 The other tests of clusters are small and run on one core. These have hundreds of clusters, or too
-many pairs for a table, with the faults and the offers in no order. It writes its files in the
-current folder.
+many pairs for a table, with the faults and the offers in no order.
 """
-import os
 import random
-import subprocess
 from itertools import combinations
-from pathlib import Path
+
+from harness import run, write_csv
 
 rng = random.Random(1)
-
-
-def write_csv(name, rows):
-    Path(name).write_text("".join(",".join(map(str, row)) + "\n" for row in rows))
 
 
 class Subsystem:
@@ -53,21 +47,17 @@ def write_design(systems):
 
 
 def propose(*options, cores=None):
-    command = [os.environ["PROGRAM"], "propose", "--summary", *options, "faults.csv", "offers.csv"]
-    done = subprocess.run(command, env=os.environ | ({"STET_CORES": str(cores)} if cores else {}), capture_output=True, text=True)
-    assert done.returncode in (0, 1) and done.stderr == "", (done.returncode, done.stderr)
-    return done.stdout.splitlines()
+    return run("propose", "--summary", *options, "faults.csv", "offers.csv", cores=cores)
 
 
 def check(title, small, large):
     systems = small + large
     write_design(systems)
-    start = os.times().children_user
-    lines = propose(cores=1)
-    took = os.times().children_user - start
-    print(f"{title}: {took:.2f} s")
-    assert took < 5, "it should take under a second, and this allows for a slow machine"
-    assert propose() == lines
+    ran = propose(cores=1)
+    lines = ran.lines
+    print(f"{title}: {ran.seconds:.2f} s")
+    assert ran.seconds < 5, "it should take under a second, and this allows for a slow machine"
+    assert propose().lines == lines
 
     choices = [0] * len(systems)
     for line in lines[:-2]:
@@ -78,7 +68,7 @@ def check(title, small, large):
     total = sum(system.price(choice) for system, choice in zip(systems, choices))
     assert lines[-2].endswith(f" {total}.00 in all, " + ("but a cheaper choice may exist" if large else "the cheapest choice"))
     if not large:
-        within = propose("--budget", str(total))
+        within = propose("--budget", total).lines
         assert within[:-1] == [*lines[:-2], lines[-2].replace("cheapest choice", f"best choice within {total}.00")]
 
 

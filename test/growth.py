@@ -2,32 +2,28 @@
 """Checks that awkward files take the built program, $PROGRAM, little longer than ordinary ones.
 
 Each is compared with an ordinary run of the same size, by processor time, so that a slow or busy
-machine makes no difference. It writes its files in the current folder.
+machine makes no difference.
 """
-import os
-import subprocess
 import sys
 from pathlib import Path
+
+from harness import run
 
 too_slow = []
 
 
-def run(command, texts):
-    """Returns what's printed, and the processor's time in seconds."""
+def run_on(command, texts):
     paths = [Path(f"sheet{at}.csv") for at in range(len(texts))]
     for path, text in zip(paths, texts):
         path.write_bytes(text.encode())
-    start = os.times().children_user
-    done = subprocess.run([os.environ["PROGRAM"], command, *paths], capture_output=True, text=True)
-    assert (done.returncode, done.stderr) == (0, ""), (done.returncode, done.stderr)
-    return done.stdout, os.times().children_user - start
+    return run(command, *paths, exit_codes=[0])
 
 
 def compare(title, command, ordinary, awkward):
-    (expected, usual), (printed, took) = run(command, ordinary), run(command, awkward)
-    assert printed == expected, title
-    print(f"{title}: {took:.2f} s, against {usual:.2f} s")
-    if took > 20 * usual + 1:
+    usual, ran = run_on(command, ordinary), run_on(command, awkward)
+    assert ran.text == usual.text, title
+    print(f"{title}: {ran.seconds:.2f} s, against {usual.seconds:.2f} s")
+    if ran.seconds > 20 * usual.seconds + 1:
         too_slow.append(title)
 
 

@@ -2,14 +2,13 @@
 """Runs the built program, $PROGRAM, on thousands of faults, and checks it by plain comparison.
 
 The other tests run vector code a lane at a time, so this is what tries the real instructions.
-It writes its files in the current folder. To time another size, pass a number of faults.
+To time another size, pass a number of faults.
 """
-import os
 import random
-import subprocess
 import sys
-import time
 from collections import namedtuple
+
+from harness import run, write_csv
 
 FAULT_COUNT = int(sys.argv[1]) if len(sys.argv) > 1 else 5000
 MONITOR_COUNT = 300
@@ -39,18 +38,10 @@ def invent_faults():
     return faults
 
 
-def write_csv(name, rows):
-    with open(name, "w") as file:
-        file.writelines(",".join(row) + "\n" for row in rows)
-
-
-def run(*arguments):
-    start = time.monotonic()
-    done = subprocess.run([os.environ["PROGRAM"], *arguments], capture_output=True, text=True)
-    lines = done.stdout.splitlines()
-    print(f"{arguments[0]}: {len(lines)} lines in {time.monotonic() - start:.2f} s")
-    assert (done.returncode, done.stderr) == (1, ""), (done.returncode, done.stderr)
-    return lines
+def printed_lines(command, *files):
+    ran = run(command, *files, exit_codes=[1])
+    print(f"{command}: {len(ran.lines)} lines in {ran.seconds:.2f} s")
+    return ran.lines
 
 
 def pair_line(a, b):
@@ -65,7 +56,7 @@ def check_pairs(faults):
         if not (a.trips & b.quiet or a.quiet & b.trips) and a.recovery != b.recovery
     ]
     summary = f"{FAULT_COUNT:,} faults, {MONITOR_COUNT} monitors, {len(pairs):,} look-alike pairs"
-    assert run("pairs", "faults.csv") == [pair_line(a, b) for a, b in pairs] + [summary]
+    assert printed_lines("pairs", "faults.csv") == [pair_line(a, b) for a, b in pairs] + [summary]
     return pairs
 
 
@@ -78,7 +69,7 @@ def check_proposal(faults, pairs):
     rows = [[name, *responses] for name, responses in cells.items()]
     write_csv("offers.csv", [["fault", *names], ["price", *map(str, prices)], *rows])
 
-    lines = run("propose", "faults.csv", "offers.csv")
+    lines = printed_lines("propose", "faults.csv", "offers.csv")
     chosen = [names.index(line.split()[1]) for line in lines if line.startswith("add ")]
     chosen_bits = [1 << (OFFER_COUNT - 1 - offer) for offer in chosen]
     all_chosen = sum(chosen_bits)
@@ -124,7 +115,7 @@ def check_diagnoses(faults, monitors):
     rows = [[name, *readings] for name, readings in samples.items()]
     write_csv("alarms.csv", [["sample", *monitors], *rows])
     expected = [line for sample in samples.items() for line in diagnosis_lines(*sample, faults)]
-    assert run("diagnose", "faults.csv", "alarms.csv") == expected
+    assert printed_lines("diagnose", "faults.csv", "alarms.csv") == expected
 
 
 def main():

@@ -2,38 +2,26 @@
 """Checks `diagnose --next` on the built program, $PROGRAM, and times it at full size.
 
 That's 20,000 faults, 600 monitors and 5,000 samples that each miss a quarter of their readings.
-The other tests are small and run on one core. It writes its files in the current folder.
+The other tests are small and run on one core.
 """
-import os
 import random
 import re
-import subprocess
-import sys
 from functools import cache
-from pathlib import Path
 
-sys.dont_write_bytecode = True
-sys.path.append(str(Path(__file__).resolve().parent.parent / "bench"))
-import invent
+from harness import invent, run, write_csv
 
 MONITORS = [f"m{at}" for at in range(invent.MONITOR_COUNT)]
 LOST_COUNT = len(MONITORS) // 4
 
 
 def diagnose(*options, cores=None):
-    """Returns what's printed, and the processor's time in seconds."""
-    settings = {"STET_CORES": str(cores)} if cores else {}
-    start = os.times().children_user
-    command = [os.environ["PROGRAM"], "diagnose", *options, "faults.csv", "alarms.csv"]
-    done = subprocess.run(command, env=os.environ | settings, capture_output=True, text=True)
-    assert (done.returncode, done.stderr) == (1, ""), (done.returncode, done.stderr)
-    return done.stdout, os.times().children_user - start
+    return run("diagnose", *options, "faults.csv", "alarms.csv", exit_codes=[1], cores=cores)
 
 
 def check(title, rng, faults, draw_lost):
     """`faults` has each name's recovery and cells, and `draw_lost` picks one sample's missing readings."""
     rows = ([name, recovery, *cells] for name, (recovery, cells) in faults.items())
-    invent.write_csv("faults.csv", [["fault", "recovery", *MONITORS], *rows])
+    write_csv("faults.csv", [["fault", "recovery", *MONITORS], *rows])
     samples = []
     for _, cells in rng.choices(list(faults.values()), k=invent.SAMPLE_COUNT):
         lost = set(draw_lost())
@@ -41,7 +29,7 @@ def check(title, rng, faults, draw_lost):
         raised = [rng.choice("0" * 49 + "1") if cell == "?" else cell for cell in cells]
         samples.append(["?" if at in lost else reading for at, reading in enumerate(raised)])
     rows = ([f"s{at}", *reversed(readings)] for at, readings in enumerate(samples))
-    invent.write_csv("alarms.csv", [["sample", *reversed(MONITORS)], *rows])
+    write_csv("alarms.csv", [["sample", *reversed(MONITORS)], *rows])
 
     @cache
     def read_line(could_be, monitor):
@@ -52,18 +40,18 @@ def check(title, rng, faults, draw_lost):
             return f"  read {MONITORS[monitor]}: {tripping.pop()} if it trips, {quiet.pop()} if it stays quiet\n"
         return ""
 
-    without, _ = diagnose()  # test/large.py checks this.
+    without = diagnose().text  # test/large.py checks this.
     expected = []
     for readings, (advice, could_be) in zip(samples, re.findall(r"(s.*\n)((?: .*\n)*)", without), strict=True):
         expected += [advice, could_be]
         expected += [read_line(could_be, at) for at, reading in enumerate(readings) if reading == "?"]
 
-    printed, took = diagnose("--next", cores=1)
-    read_count = printed.count("\n  read ")
-    print(f"{title}: {read_count} read lines in {took:.2f} s")
-    assert printed == "".join(expected) and read_count > 100, title
-    assert diagnose("--next")[0] == printed, title
-    assert took < 3, "it should take under a second, and this allows for a slow machine"
+    ran = diagnose("--next", cores=1)
+    read_count = ran.text.count("\n  read ")
+    print(f"{title}: {read_count} read lines in {ran.seconds:.2f} s")
+    assert ran.text == "".join(expected) and read_count > 100, title
+    assert diagnose("--next").text == ran.text, title
+    assert ran.seconds < 3, "it should take under a second, and this allows for a slow machine"
 
 
 def check_review(rng):

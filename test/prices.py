@@ -4,14 +4,11 @@
 Each design is timed with its faults listed by unit and with widely spread prices, which leave no
 doubt about what to buy next. Any other prices and order may take only a few times as long, with a
 budget or without. It goes by processor time, so that a slow or busy machine makes no difference.
-It writes its files in the current folder.
 """
-import os
 import random
-import resource
-import subprocess
 import sys
-from pathlib import Path
+
+from harness import run, write_csv
 
 rng = random.Random(1)
 
@@ -32,16 +29,12 @@ PRICES = {
 }
 
 
-def write_csv(name, rows):
-    Path(name).write_text("".join(",".join(row) + "\n" for row in rows))
-
-
 def amount(cents):
     return f"{cents // 100}.{cents % 100:02}"
 
 
 def times(faults, cells, units_per_alarm, prices, limits):
-    """Returns the seconds without a budget, and with weights and one that falls short. A run is stopped at its limit."""
+    """Returns the seconds without a budget, and with weights and one that falls short. A run fails soon after its limit."""
     alarms = range(len(prices) // units_per_alarm)
     rows = ([name, f"r{unit}", *("01"[unit // units_per_alarm == alarm] for alarm in alarms)] for name, unit in faults)
     write_csv("faults.csv", [["fault", "recovery", *(f"a{alarm}" for alarm in alarms)], *rows])
@@ -49,18 +42,11 @@ def times(faults, cells, units_per_alarm, prices, limits):
     write_csv("offers.csv", [["fault", *(f"x{offer}" for offer in range(len(prices)))], ["price", *map(amount, prices)], *rows])
     write_csv("weights.csv", [["fault", "weight"], *([name, "3"] for name, _ in faults)])
 
-    seconds = []
-    for options, limit in zip([[], ["--budget", amount(sum(prices) // 4), "--weights", "weights.csv"]], limits):
-        start = os.times().children_user
-        done = subprocess.run(
-            [os.environ["PROGRAM"], "propose", "--summary", *options, "faults.csv", "offers.csv"],
-            capture_output=True,
-            text=True,
-            preexec_fn=lambda: resource.setrlimit(resource.RLIMIT_CPU, (int(limit) + 2,) * 2),
-        )
-        seconds.append(os.times().children_user - start)
-        assert done.returncode in (0, 1) or seconds[-1] > limit, (done.returncode, done.stderr)
-    return seconds
+    budgets = [[], ["--budget", amount(sum(prices) // 4), "--weights", "weights.csv"]]
+    return [
+        run("propose", "--summary", *options, "faults.csv", "offers.csv", max_seconds=int(limit) + 2).seconds
+        for options, limit in zip(budgets, limits)
+    ]
 
 
 def check(watch, unit_count, faults_per_unit, units_per_alarm):

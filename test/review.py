@@ -4,18 +4,12 @@ and on a spacecraft with too many look-alikes for a table, or for one piece of a
 
 The other tests run on one core, so this is what tries real threads. The digests are of what the
 program printed before it was tuned, when it compared, diagnosed and searched in the plain ways.
-It writes its files in the current folder.
 """
 import hashlib
-import os
 import random
-import subprocess
-import sys
 from pathlib import Path
 
-sys.dont_write_bytecode = True
-sys.path.append(str(Path(__file__).resolve().parent.parent / "bench"))
-import invent
+from harness import invent, run, write_csv
 
 EXPECTED = {
     ("3", "pairs faults.csv"): (1, "fd000671e1c76e04"),
@@ -32,11 +26,9 @@ EXPECTED = {
 }
 
 
-def run(folder, command, settings, stdin=None):
-    arguments = [os.path.abspath(os.environ["PROGRAM"]), *command.split()]
-    done = subprocess.run(arguments, cwd=folder, env=os.environ | settings, input=stdin, capture_output=True)
-    assert done.stderr == b"", done.stderr
-    return done.returncode, hashlib.sha256(done.stdout).hexdigest()[:16]
+def digest(folder, command, cores=None, stdin=None):
+    ran = run(*command.split(), folder=folder, cores=cores, stdin=stdin)
+    return ran.exit_code, hashlib.sha256(ran.text.encode()).hexdigest()[:16]
 
 
 def write_crowded(folder):
@@ -45,10 +37,10 @@ def write_crowded(folder):
     monitors = ["m0", "m1", "m2"]
     faults = [(0, f"f{at}", f"r{rng.randrange(3)}", rng.choices("10?", k=3)) for at in range(2000)]
     rows = ([name, recovery, *cells] for _, name, recovery, cells in faults)
-    invent.write_csv(folder / "faults.csv", [["fault", "recovery", *monitors], *rows])
+    write_csv(folder / "faults.csv", [["fault", "recovery", *monitors], *rows])
     invent.write_offers(folder / "offers.csv", rng, faults, lambda _: rng.choices("10?", [1, 6, 9], k=invent.OFFER_COUNT))
     rows = ([f"s{at}", *rng.choices("10?", k=3)] for at in range(100))
-    invent.write_csv(folder / "alarms.csv", [["sample", *reversed(monitors)], *rows])
+    write_csv(folder / "alarms.csv", [["sample", *reversed(monitors)], *rows])
 
 
 write_crowded(Path("crowded"))
@@ -56,8 +48,8 @@ for revision in [3, 4]:
     invent.write_revision(Path(str(revision)), revision)
 
 for (folder, command), expected in EXPECTED.items():
-    for settings in [{"STET_CORES": "1"}, {"STET_CORES": "2"}, {}, {}, {}]:
-        assert run(folder, command, settings) == expected, (folder, command, settings)
+    for cores in [1, 2, None, None, None]:
+        assert digest(folder, command, cores) == expected, (folder, command, cores)
 
-piped = run("3", "pairs /dev/stdin", {}, Path("3/faults.csv").read_bytes())
+piped = digest("3", "pairs /dev/stdin", stdin=Path("3/faults.csv").read_bytes())
 assert piped == EXPECTED["3", "pairs faults.csv"], "a pipe is read differently"

@@ -1,21 +1,14 @@
 #!/usr/bin/env python3
 """Checks what the built program, $PROGRAM, proposes when each of many units has its own monitor, and how soon.
 
-It goes by processor time, so that a busy machine makes no difference. It writes its files in the
-current folder.
+It goes by processor time, so that a busy machine makes no difference.
 """
-import os
 import random
-import resource
-import subprocess
-from pathlib import Path
+
+from harness import run, write_csv
 
 # The owner will wait ten seconds, on four cores.
 MAX_SECONDS = 40
-
-
-def write_csv(name, rows):
-    Path(name).write_text("".join(",".join(row) + "\n" for row in rows))
 
 
 def only(position, count):
@@ -37,16 +30,9 @@ def write_units(prices, faults_per_unit, units_per_alarm, is_shuffled):
 
 def propose(title, *options):
     """Returns the lines for the total and for the count of pairs."""
-    start = os.times().children_user
-    done = subprocess.run(
-        [os.environ["PROGRAM"], "propose", "--summary", *options, "faults.csv", "offers.csv"],
-        capture_output=True,
-        text=True,
-        preexec_fn=lambda: resource.setrlimit(resource.RLIMIT_CPU, (MAX_SECONDS, MAX_SECONDS)),
-    )
-    print(*[title, *options], f"took {os.times().children_user - start:.1f} s")
-    assert done.returncode in (0, 1), f"{title} didn't finish in {MAX_SECONDS} s of processor time: {done.stderr}"
-    return done.stdout.splitlines()[-2:]
+    ran = run("propose", "--summary", *options, "faults.csv", "offers.csv", max_seconds=MAX_SECONDS)
+    print(*[title, *options], f"took {ran.seconds:.1f} s")
+    return ran.lines[-2:]
 
 
 def check(title, prices, faults_per_unit, units_per_alarm, is_shuffled=False):

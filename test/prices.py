@@ -9,12 +9,13 @@ import random
 import sys
 
 from harness import run, write_csv
+from unit_design import UnitDesign, its_own_unit
 
 rng = random.Random(1)
 
 # The cell of an offer for a unit. There are as many offers as units.
 WATCHES = {
-    "its own unit": lambda offer, unit: "01"[offer == unit],
+    "its own unit": its_own_unit,
     "all but its own unit": lambda offer, unit: "10"[offer == unit],
     "its own unit, with gaps": lambda offer, unit: "1" if offer == unit else "0?"[(offer + unit) % 9 == 0],
     "a few neighbours": lambda offer, unit: "01"[0 <= unit - offer < 3],
@@ -33,14 +34,10 @@ def amount(cents):
     return f"{cents // 100}.{cents % 100:02}"
 
 
-def times(faults, cells, units_per_alarm, prices, limits):
+def times(design, prices, limits):
     """Returns the seconds without a budget, and with weights and one that falls short. A run fails soon after its limit."""
-    alarms = range(len(prices) // units_per_alarm)
-    rows = ([name, f"r{unit}", *("01"[unit // units_per_alarm == alarm] for alarm in alarms)] for name, unit in faults)
-    write_csv("faults.csv", [["fault", "recovery", *(f"a{alarm}" for alarm in alarms)], *rows])
-    rows = ([name, cells[unit]] for name, unit in faults)
-    write_csv("offers.csv", [["fault", *(f"x{offer}" for offer in range(len(prices)))], ["price", *map(amount, prices)], *rows])
-    write_csv("weights.csv", [["fault", "weight"], *([name, "3"] for name, _ in faults)])
+    design.write(map(amount, prices))
+    write_csv("weights.csv", [["fault", "weight"], *([name, "3"] for name, _ in design.faults)])
 
     budgets = [[], ["--budget", amount(sum(prices) // 4), "--weights", "weights.csv"]]
     return [
@@ -51,18 +48,16 @@ def times(faults, cells, units_per_alarm, prices, limits):
 
 def check(watch, unit_count, faults_per_unit, units_per_alarm):
     """Returns the titles of the runs that were too slow."""
-    units = range(unit_count)
-    faults = [(f"f{unit}_{at}", unit) for unit in units for at in range(faults_per_unit)]
-    cells = [",".join(WATCHES[watch](offer, unit) for offer in units) for unit in units]
-    usual = times(faults, cells, units_per_alarm, [int(1000 * 1.01**offer) for offer in units], [600, 600])
+    design = UnitDesign(unit_count, faults_per_unit, units_per_alarm, WATCHES[watch])
+    usual = times(design, [int(1000 * 1.01**offer) for offer in design.units], [600, 600])
     limits = [4 * seconds + 2 for seconds in usual]
 
     too_slow = []
     for pricing, price in PRICES.items():
-        rng.shuffle(faults)
-        took = times(faults, cells, units_per_alarm, [price(offer) for offer in units], limits)
+        rng.shuffle(design.faults)
+        took = times(design, [price(offer) for offer in design.units], limits)
         for budget, seconds, before, limit in zip(["no budget", "a budget"], took, usual, limits):
-            title = f"{len(faults)} faults, offers that watch {watch}, {pricing}, {budget}"
+            title = f"{len(design.faults)} faults, offers that watch {watch}, {pricing}, {budget}"
             print(f"{title}: {seconds:.2f} s, against {before:.2f} s")
             if seconds > limit:
                 too_slow.append(title)

@@ -5,27 +5,11 @@ It goes by processor time, so that a busy machine makes no difference.
 """
 import random
 
-from harness import run, write_csv
+from harness import run
+from unit_design import UnitDesign
 
 # The owner will wait ten seconds, on four cores.
 MAX_SECONDS = 40
-
-
-def only(position, count):
-    return ",".join("0" * position + "1" + "0" * (count - position - 1))
-
-
-def write_units(prices, faults_per_unit, units_per_alarm, is_shuffled):
-    """Each unit has a recovery and an offer. A fault trips only its own alarm and its own offer."""
-    units, alarms = range(len(prices)), range(len(prices) // units_per_alarm)
-    faults = [(f"f{unit}_{at}", unit) for unit in units for at in range(faults_per_unit)]
-    if is_shuffled:
-        random.Random(1).shuffle(faults)
-    rows = ([name, f"reset_{unit}", only(unit // units_per_alarm, len(alarms))] for name, unit in faults)
-    write_csv("faults.csv", [["fault", "recovery", *(f"alarm{at}" for at in alarms)], *rows])
-    cells = [only(unit, len(units)) for unit in units]
-    rows = ([name, cells[unit]] for name, unit in faults)
-    write_csv("offers.csv", [["fault", *(f"x{unit}" for unit in units)], ["price", *map(str, prices)], *rows])
 
 
 def propose(title, *options):
@@ -36,7 +20,10 @@ def propose(title, *options):
 
 
 def check(title, prices, faults_per_unit, units_per_alarm, is_shuffled=False):
-    write_units(prices, faults_per_unit, units_per_alarm, is_shuffled)
+    design = UnitDesign(len(prices), faults_per_unit, units_per_alarm)
+    if is_shuffled:
+        random.Random(1).shuffle(design.faults)
+    design.write(prices)
     pairs_per_offer = (units_per_alarm - 1) * faults_per_unit**2
     pair_count = len(prices) * pairs_per_offer // 2
 

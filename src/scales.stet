@@ -56,12 +56,13 @@ pub fn Scales.weigh_separated(self, offer: Size, open: [Plane]) -> Int {
 }
 
 simd fn Scales.weigh_from(self, start: Size, offer: Size, open: [Plane]) -> Int {
+  digits = @digits[start..start + open.size]
   var total = 0
   @cover.each_reached(offer, start, open.size, at => {
     if bits.is_clear(open[at]) { return }
     var separated = @cover.separated(offer, start + at)
     bits.keep_only(edit separated, open[at])
-    if not bits.is_clear(separated) { total += weight_of(separated, @digits[start + at]) }
+    if not bits.is_clear(separated) { total += weight_of(separated, digits[at]) }
   })
 
   total

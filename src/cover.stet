@@ -188,16 +188,35 @@ pub fn Cover.separated_by_any(self, offers: [Size]) -> List<Plane> {
 // Returns the pairs in one plane of places that at least one of the offers separates, and those
 // that at least two do.
 pub simd fn Cover.tally(self, offers: [Size], at: Size) -> (Plane, Plane) {
+  // Most offers may not reach the plane, and passing over those is quickest with the layout known.
+  match @layout {
+    :tabled(tabled) =>
+      tally_of(offers, @everything[at], _ => true, offer => tabled.table[at][offer])
+    :untabled(untabled) => tally_of(
+      offers,
+      @everything[at],
+      offer => untabled.reaches(offer, at),
+      offer => untabled.separated(offer, at),
+    )
+  }
+}
+
+inline fn tally_of(
+  offers: [Size],
+  all_pairs: Plane,
+  reaches: fn(Size) -> Bool,
+  separated_by: fn(Size) -> Plane,
+) -> (Plane, Plane) {
   var once = empty_plane, twice = empty_plane
   for offer in offers {
-    if not @reaches(offer, at) { continue }
-    separated = @separated(offer, at)
+    if not reaches(offer) { continue }
+    separated = separated_by(offer)
     for k in 0..plane_words {
       twice[k] |= once[k] & separated[k]
       once[k] |= separated[k]
     }
 
-    if twice == @everything[at] { break }
+    if twice == all_pairs { break }
   }
 
   (once, twice)

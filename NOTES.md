@@ -23,8 +23,8 @@
 - An offered monitor can't have a fitted one's name. A price may be 0 but not negative, and the list's total must be under about 92 quadrillion.
 - A price is refused if it has a third decimal place, even a zero, or an exponent. `1.500` may mean fifteen hundred, and `1.23E+05` may have been rounded.
 - A budget is read just as a price is, so it too must be under about 92 quadrillion. A weight may have leading zeros.
-- The options are checked first, and then the faults, the priced list and the weights, in that order.
+- `--weights` without `--budget` is refused. The options are checked first, and then the faults, the priced list and the weights, in that order.
 - Only the first mistake is reported, and then nothing is printed on standard output. A file must be UTF-8, which is checked before anything else in it.
-- Pairs and candidates are listed in the order of the faults, with candidates grouped by recovery, and proposed monitors in the order of the priced list.
+- Pairs and candidates are listed in the order of the faults, with candidates grouped by recovery. Proposed monitors are in the order of the priced list, and `read` lines in the order of the monitors in the faults file.
 - A pair that two proposed monitors separate is counted for both. Those counts are of pairs, whatever they weigh.
 - The same files always give the same proposal, on any machine and with any number of cores.

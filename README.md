@@ -58,7 +58,7 @@ The option `--next` only adds the `read` lines, each of which names a missing re
   - After copying a file, compare its checksum with the original's.
 - **A healthy spacecraft is a candidate only if it is listed,** with a recovery such as `none`. Otherwise a fault that might trip nothing fits an all-quiet sample, and may get its recovery recommended.
 - **Faults happen one at a time.** If two together raise the alarms of a third, the third's recovery is recommended. To prevent that, list the combination as a fault of its own.
-- **The searches have a fixed limit on their work,** and the report says if a cheaper or better choice may exist. Clusters of more than 12 offers share the limit, so one may get a cheaper choice by itself than among many. The search within a budget doesn't go cluster by cluster, and may stop early if the list has more than 12 offers.
+- **The searches have a fixed limit on their work,** and the report says if a cheaper or better choice may exist. Clusters of more than 12 offers share the limit, so one may get a cheaper choice by itself than among many. The search within a budget doesn't go cluster by cluster, and may stop early if the list has more than 12 offers. A larger budget can then give a dearer choice.
 - **`--next` doesn't look for combinations of readings.**
 - **Names aren't quoted in reports,** so a fault called `leak, slow` reads like two candidates.
 
